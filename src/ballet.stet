@@ -1,0 +1,99 @@
+// What stays the same whoever is cast: the roles, the running order and what the dancers have
+// rehearsed.
+
+// A position in `Ballet.roles`.
+pub type RoleId = Size
+pub type DancerId = index of Ballet.dancers
+pub type Seconds = u32
+
+pub data Role {
+  name: Text,
+  // How long it takes to get into this role's costume, from any other.
+  dressing_time: Seconds,
+  known_by: List<DancerId>,
+}
+
+// An interval is a scene with no roles.
+pub data Scene { name: Text, length: Seconds, roles: List<RoleId> }
+
+pub data Ballet {
+  title: Text,
+  dancers: List<Text>,
+  roles: List<Role>,
+  // In running order.
+  scenes: List<Scene>,
+  // Each of these two holds a pair in either order.
+  partnered: Set<(RoleId, RoleId)>,
+  rehearsed: Set<(DancerId, DancerId)>,
+}
+
+// Why one dancer can't take two roles. The numbers are positions in `Ballet.scenes`.
+pub type Clash = same_scene(Size) | rushed(CostumeChange)
+
+pub data CostumeChange { exit: Size, entrance: Size, into: RoleId }
+
+pub spec fn Ballet.share_stage(self, a: RoleId, b: RoleId) -> Bool {
+  any scene in @scenes { scene.roles.has(a) and scene.roles.has(b) }
+}
+
+// Between any exit as `from` and any later entrance as `into`, there's time to dress for `into`.
+pub spec fn Ballet.has_time_to_change(self, from: RoleId, into: RoleId) -> Bool {
+  into < @roles.size and every exit in 0..@scenes.size {
+    every entrance in exit + 1..@scenes.size {
+      if @scenes[exit].roles.has(from) and @scenes[entrance].roles.has(into) {
+        @scenes[exit + 1..entrance].sum(scene => Int(scene.length)) >= @roles[into].dressing_time
+      }
+    }
+  }
+}
+
+pub spec fn Ballet.can_double(self, a: RoleId, b: RoleId) -> Bool {
+  not @share_stage(a, b) and @has_time_to_change(a, b) and @has_time_to_change(b, a)
+}
+
+pub fn Ballet.knows(self, dancer: DancerId, role: RoleId) -> Bool {
+  role < @roles.size and @roles[role].known_by.has(dancer)
+}
+
+pub fn Ballet.are_partnered(self, a: RoleId, b: RoleId) -> Bool {
+  @partnered.has((a, b)) or @partnered.has((b, a))
+}
+
+pub fn Ballet.have_rehearsed(self, a: DancerId, b: DancerId) -> Bool {
+  @rehearsed.has((a, b)) or @rehearsed.has((b, a))
+}
+
+// Returns why one dancer can't take both roles, or none if one can.
+pub fn Ballet.clash(self, a: RoleId, b: RoleId) -> Clash? {
+  require a < @roles.size, b < @roles.size
+  claim (result is none) == @can_double(a, b)
+
+  if @scenes.find_where(scene => scene.roles.has(a) and scene.roles.has(b)) is some(shared) {
+    return :same_scene(shared)
+  }
+
+  :rushed(try (@rushed_change(a, b) else @rushed_change(b, a)))
+}
+
+fn Ballet.rushed_change(self, from: RoleId, into: RoleId) -> CostumeChange? {
+  require into < @roles.size
+  claim (result is none) == @has_time_to_change(from, into)
+
+  for exit in 0..@scenes.size {
+    if not @scenes[exit].roles.has(from) { continue }
+    for entrance in exit + 1..@scenes.size {
+      if not @scenes[entrance].roles.has(into) { continue }
+      change = CostumeChange { exit, entrance, into }
+      if @time_for(change) < @roles[into].dressing_time { return change }
+    }
+  }
+
+  none
+}
+
+// The seconds that the running order leaves for this change.
+pub fn Ballet.time_for(self, change: CostumeChange) -> Int {
+  require change.exit < change.entrance <= @scenes.size
+
+  @scenes[change.exit + 1..change.entrance].sum(scene => Int(scene.length))
+}
