@@ -1,0 +1,115 @@
+// Who dances what. A Cast can have empty roles, but it can't break a rule.
+import ./ballet { Ballet, Clash, DancerId, RoleId }
+
+pub type Cast {
+  pub readonly ballet: Frozen<Ballet>,
+  // The dancer of each role, so a role never has two.
+  pub readonly dancers: List<DancerId?>,
+}
+  claim @dancers.size == @ballet.roles.size
+  // Everyone knows their roles.
+  claim every role in 0..@dancers.size {
+    if @dancers[role] is some(dancer) { @ballet.knows(dancer, role) }
+  }
+  // Nobody has two roles that share the stage or leave too little time to change.
+  claim every a in 0..@dancers.size {
+    every b in 0..@dancers.size {
+      if a != b and @dancers[a] is not none and @dancers[a] == @dancers[b] {
+        @ballet.can_double(a, b)
+      }
+    }
+  }
+  // Partners have rehearsed together.
+  claim every a in 0..@dancers.size {
+    every b in 0..@dancers.size {
+      if a != b and @dancers[a] is some(first) and @dancers[b] is some(second) {
+        if @ballet.are_partnered(a, b) { @ballet.have_rehearsed(first, second) }
+      }
+    }
+  }
+
+// Why a role's dancer can't stay in it when someone takes another role.
+pub type Conflict = doubling(Clash) | unrehearsed
+
+pub fn Cast.empty(take ballet: Frozen<Ballet>) -> Cast {
+  dancers = List<DancerId?>.filled(ballet.roles.size, none)
+  Cast { ballet, dancers }
+}
+
+pub fn Cast.empty_roles(self) -> List<RoleId> {
+  var roles = List<RoleId>()
+  for role, dancer in @dancers {
+    if dancer is none { roles.push(role) }
+  }
+
+  roles
+}
+
+pub fn Cast.roles_of(self, dancer: DancerId) -> List<RoleId> {
+  var roles = List<RoleId>()
+  for role, holder in @dancers {
+    if holder == dancer { roles.push(role) }
+  }
+
+  roles
+}
+
+// The dancer of `other` would break a rule by staying in it, if `dancer` took `role`.
+pub spec fn Cast.is_in_the_way(self, other: RoleId, role: RoleId, dancer: DancerId) -> Bool {
+  holder = @dancers.get(other) else return false
+  staying = holder else return false
+  cannot_double = staying == dancer and not @ballet.can_double(role, other)
+  cannot_partner =
+    @ballet.are_partnered(role, other) and not @ballet.have_rehearsed(dancer, staying)
+  other != role and (cannot_double or cannot_partner)
+}
+
+// Returns why `other` would be left empty if `dancer` took `role`, or none if it wouldn't be.
+pub fn Cast.conflict(self, other: RoleId, role: RoleId, dancer: DancerId) -> Conflict? {
+  require other < @dancers.size, role < @dancers.size
+  claim (result is not none) == @is_in_the_way(other, role, dancer)
+
+  if other == role { return none }
+  holder = try @dancers[other]
+  if holder == dancer and @ballet.clash(role, other) is some(clash) { return :doubling(clash) }
+  if @ballet.are_partnered(role, other) and not @ballet.have_rehearsed(dancer, holder) {
+    return :unrehearsed
+  }
+
+  none
+}
+
+// Returns the cast in which `dancer` has `role`, and the roles that were in the way are empty.
+pub fn Cast.with_dancer(self, role: RoleId, dancer: DancerId) -> Cast {
+  require role < @dancers.size, @ballet.knows(dancer, role)
+  claim identical(result.ballet, @ballet)
+  claim result.dancers[role] == dancer
+  claim every other in 0..@dancers.size {
+    if @is_in_the_way(other, role, dancer) {
+      result.dancers[other] is none
+    } else if other != role {
+      result.dancers[other] == @dancers[other]
+    }
+  }
+
+  var dancers = @dancers
+  for other in 0..@dancers.size {
+    if @conflict(other, role, dancer) is not none { dancers[other] = none }
+  }
+
+  dancers[role] = dancer
+  Cast { ballet: @ballet, dancers }
+}
+
+// Returns the cast in which these dancers' roles are empty.
+pub fn Cast.without(self, out: [DancerId]) -> Cast {
+  claim identical(result.ballet, @ballet)
+  claim every role in 0..@dancers.size {
+    is_out = @dancers[role] is some(dancer) and out.has(dancer)
+    result.dancers[role] == if is_out { none } else { @dancers[role] }
+  }
+
+  dancers =
+    @dancers.map(holder => if holder is some(dancer) and out.has(dancer) { none } else { holder })
+  Cast { ballet: @ballet, dancers }
+}
