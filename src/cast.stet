@@ -92,7 +92,7 @@ pub fn Cast.with_dancer(self, role: RoleId, dancer: DancerId) -> Cast {
     }
   }
 
-  var dancers = @dancers
+  var dancers = copy @dancers
   for other in 0..@dancers.size {
     if @conflict(other, role, dancer) is not none { dancers[other] = none }
   }

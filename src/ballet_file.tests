@@ -1,0 +1,93 @@
+import ./samples { swan_lake }
+
+// Returns what's wrong with the sample once `before` has been replaced by `after`.
+fn mistake_with(before: Str, after: Str) -> Text {
+  expect swan_lake.contains(before)
+  _ = parse(swan_lake.replace(before, after)) catch e { return "{e.line_number}: {e.message}" }
+  "accepted"
+}
+
+test "every section is read" {
+  billed = parse(swan_lake)
+  ballet = billed.ballet
+  expect ballet.title == "Swan Lake"
+  expect ballet.dancers == ["Ada", "Gia", "Dot", "Bea", "Carl", "Eve", "Finn"]
+  expect billed.dancers.map(dancer => dancer.map(id => Int(id))) == [0, 4, 3, 6, 1]
+  expect ballet.roles.map(role => role.dressing_time) == [300, 90, 90, 90, 300]
+  expect ballet.roles[2]
+    == Role { name: "Swan", dressing_time: 90, known_by: [DancerId(3), DancerId(5)] }
+
+  expect ballet.scenes == [
+    Scene { name: "Palace", length: 600, roles: [1, 3, 4] },
+    Scene { name: "Scene change", length: 150, roles: [] },
+    Scene { name: "Lakeside", length: 1200, roles: [0, 1, 2] },
+  ]
+
+  expect ballet.partnered.keys() == [(0, 1)]
+  expect ballet.rehearsed.keys().map(((a, b)) => (Int(a), Int(b)))
+    == [(0, 4), (3, 4), (4, 1), (2, 6)]
+}
+
+test "case, spacing, comments and Windows line ends make no difference" {
+  untidy = swan_lake
+    .replace("[Rehearsed]", "# As of Tuesday\n[REHEARSED]")
+    .replace("Bea & Carl", "\tbea&CARL ")
+    .replace("\n", "\r\n")
+  expect parse("\u{feff}{untidy}").ballet.value == parse(swan_lake).ballet.value
+}
+
+test "a role can be left uncast, and a scene's name can have punctuation" {
+  expect parse(swan_lake.replace("Swan: Bea", "Swan:")).empty_roles() == [2]
+  renamed = swan_lake.replace("Lakeside", "Act II: Lakeside (night)")
+  expect parse(renamed).ballet.scenes[2].name == "Act II: Lakeside (night)"
+}
+
+test "a casting that breaks a rule is refused" {
+  expect mistake_with("Swan: Bea", "Swan: Dot") == "6: [Dancers] doesn't say that Dot knows Swan"
+  expect mistake_with("Odette: Ada", "Odette: Bea")
+    == "6: Bea can't dance Swan: Swan and Odette share the stage in Lakeside"
+  expect mistake_with("Odette: Ada", "Odette: Dot")
+    == "5: Carl can't dance Prince: Carl hasn't rehearsed with Dot"
+  expect mistake_with("Odette: Ada", "Odette: Gia")
+    == "8: Gia can't dance Queen: changing into Odette takes 5m, "
+      + "and there's 2m30s between Palace and Lakeside"
+}
+
+test "a slip that could hide a clash is refused" {
+  expect mistake_with("Swan, Jester", "Swan") == "7: Jester has no time under [Costume changes]"
+  expect mistake_with("90s: Prince", "90s: Queen, Prince") == "30: Queen already has a time"
+  expect mistake_with("Jester, Queen", "Jester") == "8: Queen isn't in any scene of [Running order]"
+  expect mistake_with("Jester, Queen", "Jester, Jester") == "33: Jester is listed twice"
+  expect mistake_with("Jester, Queen", "Jester, Quen") == "33: Quen isn't listed under [Casting]"
+  expect mistake_with("Odette & Prince", "Odette & Jester")
+    == "20: these roles are never in the same scene"
+  expect mistake_with("Dot & Finn", "Dot & dot") == "26: Dot is listed twice"
+  expect mistake_with("Dot & Finn", "Dot & Fin") == "26: Fin isn't listed under [Dancers]"
+  expect mistake_with("Eve: Swan", "BEA: Swan") == "16: BEA is listed twice"
+  expect mistake_with("Scene change", "Scene change: Swan").starts_with("34: expected a scene")
+  expect mistake_with("[Partnered roles]", "[Partners]").starts_with("19: expected one of the")
+}
+
+test "a time has units, and is in whole seconds" {
+  expect mistake_with("2m30s", each("19:30", "150", "1.5s", ""))
+    == "34: expected a time in whole seconds, such as 20m, 45s or 4m30s"
+  expect mistake_with("2m30s", "-1m") == "34: -1m is out of range"
+  expect mistake_with("2m30s", "999y") == "34: 999y is out of range"
+}
+
+test "a malformed line is refused" {
+  expect parse("") fails Mistake { line_number: 1, .. }
+  expect parse("Swan Lake") fails Mistake { line_number: 1, .. }
+  expect mistake_with("Swan Lake", "") == "1: expected the ballet's title"
+  expect mistake_with("[Casting]", "") == "4: expected a heading, such as [Casting]"
+  expect mistake_with("Swan: Bea", "Swan") == "6: expected a line like Odette: Ada"
+  expect mistake_with("Eve: Swan", "Eve: Swan,") == "16: a name is missing"
+  expect mistake_with("Eve", "E\x1b[2Jve") == "16: there's a control character in this line"
+  expect mistake_with("(20m):", "(20m)").starts_with("35: expected a scene")
+}
+
+test "a damaged file is read or refused, and never crashes" (at: u16, cut: u8, inserted: Text) {
+  start = Int(at) % swan_lake.size
+  end = min(start + cut % 16, swan_lake.size)
+  _ = parse("{swan_lake[..start]}{inserted}{swan_lake[end..]}") catch _ { return }
+}

@@ -1,0 +1,78 @@
+// A chain of understudies, as far as it has been followed. Each step fills one empty role, and may
+// leave others empty. No step undoes an earlier one, so a chain can't go round in a circle.
+import ./ballet { DancerId, RoleId }
+import ./cast { Cast }
+
+pub data Step { role: RoleId, dancer: DancerId, emptied: List<RoleId> }
+
+pub type Chain {
+  pub readonly billed: Cast,
+  pub readonly out: List<DancerId>,
+  pub readonly steps: List<Step>,
+  pub readonly cast: Cast,
+}
+  claim identical(@cast.ballet, @billed.ballet)
+  // A dancer who is out doesn't dance.
+  claim every role in 0..@cast.dancers.size {
+    if @cast.dancers[role] is some(dancer) { not @out.has(dancer) }
+  }
+  // Whoever has stepped in stays in.
+  claim every step in @steps {
+    step.role < @cast.dancers.size and @cast.dancers[step.role] == step.dancer
+  }
+
+pub fn Chain.new(take billed: Cast, take out: List<DancerId>) -> Chain {
+  claim identical(result.billed, billed) and result.out == out and result.steps.is_empty()
+
+  cast = billed.without(out)
+  Chain { billed, out, steps: [], cast }
+}
+
+// Returns everyone who knows this role and isn't out, apart from the dancer who has just left it.
+pub fn Chain.understudies(self, role: RoleId) -> List<DancerId> {
+  require role < @cast.dancers.size
+
+  @cast.ballet.roles[role].known_by.filter(dancer => {
+    not @out.has(dancer) and @billed.dancers[role] != dancer
+  })
+}
+
+// Returns a role that an earlier step filled, and that `dancer` would empty again by taking `role`.
+pub fn Chain.obstacle(self, role: RoleId, dancer: DancerId) -> RoleId? {
+  require role < @cast.dancers.size
+  claim (result is none)
+    == every step in @steps { not @cast.is_in_the_way(step.role, role, dancer) }
+
+  @steps.first_where(step => @cast.conflict(step.role, role, dancer) is not none)?.role
+}
+
+// Returns the chain with one more step, or none if `dancer` can't step into this role.
+pub fn Chain.step_in(self, role: RoleId, dancer: DancerId) -> Chain? {
+  require role < @cast.dancers.size
+  claim (result is not none)
+    == (@cast.dancers[role] is none
+      and @cast.ballet.knows(dancer, role)
+      and not @out.has(dancer)
+      and every step in @steps { not @cast.is_in_the_way(step.role, role, dancer) })
+  claim if result is some(next) {
+    identical(next.billed, @billed) and next.out == @out and next.cast.dancers[role] == dancer
+  }
+
+  // The roles that are in the way are left empty, and nobody else moves.
+  claim if result is some(next) {
+    every other in 0..@cast.dancers.size {
+      if @cast.is_in_the_way(other, role, dancer) {
+        next.cast.dancers[other] is none
+      } else if other != role {
+        next.cast.dancers[other] == @cast.dancers[other]
+      }
+    }
+  }
+
+  if @cast.dancers[role] is not none or not @cast.ballet.knows(dancer, role) { return none }
+  if @out.has(dancer) or @obstacle(role, dancer) is not none { return none }
+
+  cast = @cast.with_dancer(role, dancer)
+  emptied = cast.empty_roles().filter(other => @cast.dancers[other] is not none)
+  Chain { billed: @billed, out: @out, steps: @steps + [Step { role, dancer, emptied }], cast }
+}

@@ -1,0 +1,60 @@
+// Ballets that several modules' tests share.
+import ./ballet { DancerId }
+import ./ballet_file
+import ./chain { Chain }
+
+// If Ada is out, Bea can dance Odette and hand the Swan to Eve. Dot can too, but only with Finn,
+// who has to hand on the Jester. Gia is the only Queen.
+pub const swan_lake = """
+  Swan Lake
+
+  [Casting]
+  Odette: Ada
+  Prince: Carl
+  Swan: Bea
+  Jester: Finn
+  Queen: Gia
+
+  [Dancers]
+  Ada: Odette
+  Gia: Queen, Odette
+  Dot: Odette
+  Bea: Swan, Odette
+  Carl: Prince, Jester
+  Eve: Swan
+  Finn: Jester, Prince
+
+  [Partnered roles]
+  Odette & Prince
+
+  [Rehearsed]
+  Ada & Carl
+  Bea & Carl
+  Carl & Gia
+  Dot & Finn
+
+  [Costume changes]
+  5m: Odette, Queen
+  90s: Prince, Swan, Jester
+
+  [Running order]
+  Palace (10m): Prince, Jester, Queen
+  Scene change (2m30s)
+  Lakeside (20m): Odette, Prince, Swan
+  """
+
+pub const odette = 0
+pub const prince = 1
+pub const swan = 2
+pub const jester = 3
+pub const queen = 4
+
+pub const ada = DancerId(0)
+pub const gia = DancerId(1)
+pub const dot = DancerId(2)
+pub const bea = DancerId(3)
+pub const carl = DancerId(4)
+pub const eve = DancerId(5)
+pub const finn = DancerId(6)
+
+pub fn swan_lake_without(out: [DancerId]) -> Chain { Chain.new(ballet_file.parse(swan_lake), out) }

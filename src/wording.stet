@@ -1,0 +1,32 @@
+// Sentences that explain the rules to a ballet mistress.
+import ./ballet { DancerId, RoleId }
+import ./cast { Cast, Conflict }
+
+pub fn duration(seconds: Int) -> Text {
+  if seconds == 0 { return "no time" }
+  if seconds < 60 { return "{seconds}s" }
+  if seconds % 60 == 0 { "{seconds / 60}m" } else { "{seconds / 60}m{seconds % 60}s" }
+}
+
+expect [0, 45, 120, 270].map(seconds => duration(seconds)) == ["no time", "45s", "2m", "4m30s"]
+
+// Says why `other` can't keep its dancer if `dancer` takes `role`. It has no full stop.
+pub fn conflict(cast: Cast, other: RoleId, role: RoleId, dancer: DancerId, why: Conflict) -> Text {
+  ballet = cast.ballet
+  match why {
+    :doubling(:same_scene(scene)) => {
+      both = "{ballet.roles[role].name} and {ballet.roles[other].name}"
+      "{both} share the stage in {ballet.scenes[scene].name}"
+    }
+    :doubling(:rushed(change)) => {
+      costume = ballet.roles[change.into]
+      needed = "changing into {costume.name} takes {duration(costume.dressing_time)}"
+      between = "{ballet.scenes[change.exit].name} and {ballet.scenes[change.entrance].name}"
+      "{needed}, and there's {duration(ballet.time_for(change))} between {between}"
+    }
+    :unrehearsed => {
+      partner = cast.dancers[other] else panic("an empty role is in nobody's way")
+      "{ballet.dancers[dancer]} hasn't rehearsed with {ballet.dancers[partner]}"
+    }
+  }
+}
