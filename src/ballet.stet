@@ -97,3 +97,8 @@ pub fn Ballet.time_for(self, change: CostumeChange) -> Int {
 
   @scenes[change.exit + 1..change.entrance].sum(scene => Int(scene.length))
 }
+
+// Returns the position of the first scene that has this role.
+pub fn Ballet.first_entrance(self, role: RoleId) -> Size {
+  @scenes.find_where(scene => scene.roles.has(role)) else panic("a file's roles are all in a scene")
+}

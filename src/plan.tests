@@ -1,0 +1,46 @@
+import ./ballet_file
+import ./samples { ada, carl, dot, eve, finn, jester, odette, prince, swan }
+
+fn plan_after(take start: Chain, steps: [(RoleId, DancerId)]) -> Plan? {
+  var chain = start
+  for (role, dancer) in steps {
+    chain = chain.step_in(role, dancer) else panic("step refused")
+  }
+
+  Plan.of(chain)
+}
+
+test "there's no plan while a role is empty" {
+  steps: List<(RoleId, DancerId)> = [(odette, dot), (prince, finn)]
+  expect plan_after(samples.swan_lake_without([ada]), steps[..each(0..=2)]) is none
+}
+
+test "the sheet lists the changes in order of first entrance" {
+  steps: List<(RoleId, DancerId)> = [(odette, dot), (prince, finn), (jester, carl)]
+  expect plan_after(samples.swan_lake_without([ada]), steps)?.sheet() == """
+    Swan Lake
+    CAST CHANGES
+
+    Not dancing: Ada
+
+    ROLE    DANCED BY  IN PLACE OF  FIRST ON IN
+    Prince  Finn       Carl         Palace
+    Jester  Carl       Finn         Palace
+    Odette  Dot        Ada          Lakeside
+
+    Every other role is danced as billed.
+
+    """
+}
+
+test "nothing changes if whoever is out had no role" {
+  expect plan_after(samples.swan_lake_without([dot, eve]), [])?.sheet()
+    == "Swan Lake\nCAST CHANGES\n\nNot dancing: Dot, Eve\n\nEvery role is danced as billed.\n"
+}
+
+test "a role that was billed with no dancer has to be covered too" {
+  chain = Chain.new(ballet_file.parse(samples.swan_lake.replace("Swan: Bea", "Swan:")), [])
+  expect plan_after(chain, []) is none
+  sheet = plan_after(chain, [(swan, eve)])?.sheet() else panic("no plan")
+  expect sheet.contains("Swan  Eve        (not cast)   Lakeside") and not sheet.contains("Not danc")
+}
