@@ -1,0 +1,60 @@
+import ./model
+import ./samples { ada, bea, eve, gia, odette, swan }
+
+fn search_to_end(take start: Chain) -> Outlook {
+  links = Frozen.of(Links.new(start.cast.ballet))
+  var search = Search.new(start, links)
+  while not search.is_finished() { search.advance() }
+  search.outlook
+}
+
+test "the shortest way is found" {
+  :shortest(found) = search_to_end(samples.swan_lake_without([ada])) else panic("none was found")
+  expect found.steps.map(step => (step.role, step.dancer)) == [(odette, bea), (swan, eve)]
+}
+
+test "a longer way is found when the short one is closed" {
+  expect search_to_end(samples.swan_lake_without([ada, eve])) is :shortest(found)
+    and found.steps.size == 3
+}
+
+test "a role that nobody else knows is a dead end" {
+  expect search_to_end(samples.swan_lake_without([gia])) is :dead_end
+}
+
+// Compares the search with the model, and returns the length that they agree on.
+fn checked_length(start: Chain) -> Int? {
+  expected = model.fewest_changes(start)
+  var search = Search.new(start, Frozen.of(Links.new(start.cast.ballet)))
+  while search.outlook is :at_least(bound) {
+    expect bound <= (expected else bound)
+    search.advance()
+  }
+
+  if search.outlook is :shortest(found) {
+    dancers = found.cast.dancers.map(dancer => dancer else panic("a role is empty"))
+    expect model.can_perform(start.cast.ballet, start.out, dancers)
+    expect found.steps[..start.steps.size] == start.steps and expected == found.steps.size
+  } else {
+    expect expected is none
+  }
+
+  expected
+}
+
+test "the search agrees with trying every cast, from the start and after any first step" {
+  set_time_limit(120s)
+  var lengths = Set<Int?>()
+  for seed in 0..1500 {
+    start = model.random_chain(u64(seed))
+    lengths.add(checked_length(start))
+    for role in start.cast.empty_roles() {
+      for dancer in start.understudies(role) {
+        lengths.add(checked_length(start.step_in(role, dancer) else panic("a first step is free")))
+      }
+    }
+  }
+
+  // The random ballets do include dead ends and long chains.
+  expect lengths.has(none) and lengths.has(0) and lengths.has(5)
+}
