@@ -78,13 +78,3 @@ pub fn Choices.hardest_open_role(self, cast: Cast) -> RoleId? {
 
   hardest
 }
-
-// No complete cast within these choices differs from `cast` in fewer roles than this.
-pub fn Choices.fewest_changes(self, cast: Cast) -> Size {
-  var count: Size = 0
-  for role in 0..@possible.size {
-    if @must_change(role, cast) { count += 1 }
-  }
-
-  count
-}

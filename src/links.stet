@@ -7,6 +7,9 @@ pub data Links {
   clashing: List<List<RoleId>>,
   // For each role, the others that it's partnered with.
   partners: List<List<RoleId>>,
+  // Sets of roles that all clash with each other, and so need a different dancer each. The largest
+  // come first.
+  crowds: List<List<RoleId>>,
 }
 
 pub fn Links.new(ballet: Ballet) -> Links {
@@ -20,5 +23,20 @@ pub fn Links.new(ballet: Ballet) -> Links {
     }
   }
 
-  Links { clashing, partners }
+  var crowds = List<List<RoleId>>()
+  for scene in ballet.scenes {
+    if not scene.roles.is_empty() { _ = crowds.push_unique(crowd_around(scene.roles, clashing)) }
+  }
+
+  Links { clashing, partners, crowds: crowds.sorted_by(crowd => -crowd.size) }
+}
+
+// Returns a scene's roles, together with any others that clash with all of them and each other.
+fn crowd_around(on_stage: [RoleId], clashing: [List<RoleId>]) -> List<RoleId> {
+  var crowd = copy on_stage
+  for role, others in clashing {
+    if crowd.all(member => others.has(member)) { crowd.push(role) }
+  }
+
+  crowd.sorted()
 }

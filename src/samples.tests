@@ -58,3 +58,28 @@ pub const eve = DancerId(5)
 pub const finn = DancerId(6)
 
 pub fn swan_lake_without(out: [DancerId]) -> Chain { Chain.new(ballet_file.parse(swan_lake), out) }
+
+// One scene of swans, numbered from 0. Each dancer knows the places up to `reach` away from her
+// own, and one more dancer has no role.
+pub fn corps(size: Size, reach: Size, spare_knows: Str) -> Text {
+  swans = List.filled_by(size, place => "Swan {place}")
+  var casting = "", dancers = ""
+  for place, name in swans {
+    known = swans[max(place - reach, 0)..min(place + reach + 1, size)]
+    casting.add("{name}: Dancer {place}\n")
+    dancers.add("Dancer {place}: {known.join(", ")}\n")
+  }
+
+  """
+    Corps
+    [Casting]
+    {casting}
+    [Dancers]
+    {dancers}
+    Spare: {spare_knows}
+    [Costume changes]
+    5m: {swans.join(", ")}
+    [Running order]
+    Lakeside (20m): {swans.join(", ")}
+    """
+}

@@ -4,6 +4,7 @@
 // changes, so the first that works is a shortest one. The search only proposes a cast. The answer
 // is made by `Chain.step_in`, which can't break a rule.
 import ./ballet { DancerId, RoleId }
+import ./bound
 import ./chain { Chain }
 import ./choices { Choices }
 import ./links { Links }
@@ -52,7 +53,7 @@ fn Search.begin_round(edit self, limit: Size) {
 
 fn Search.explore(edit self, take reached: Choices?) {
   choices = Frozen.of(reached else return)
-  needed = choices.fewest_changes(@start.cast)
+  needed = bound.fewest_changes(choices, @start.cast, @links) else return
   if needed > @limit {
     @next_limit = min(needed, @next_limit else needed)
   } else if choices.hardest_open_role(@start.cast) is some(role) {

@@ -1,3 +1,4 @@
+import ./ballet_file
 import ./model
 import ./samples { ada, bea, eve, gia, odette, swan }
 
@@ -26,8 +27,8 @@ test "a role that nobody else knows is a dead end" {
 fn checked_length(start: Chain) -> Int? {
   expected = model.fewest_changes(start)
   var search = Search.new(start, Frozen.of(Links.new(start.cast.ballet)))
-  while search.outlook is :at_least(bound) {
-    expect bound <= (expected else bound)
+  while search.outlook is :at_least(least) {
+    expect least <= (expected else least)
     search.advance()
   }
 
@@ -57,4 +58,21 @@ test "the search agrees with trying every cast, from the start and after any fir
 
   // The random ballets do include dead ends and long chains.
   expect lengths.has(none) and lengths.has(0) and lengths.has(5)
+}
+
+// Returns the outlook after this many branches, with the first swan of a corps out.
+fn corps_outlook(ballet: Str, branches: Int) -> Outlook {
+  start = Chain.new(ballet_file.parse(ballet), [DancerId(0)])
+  var search = Search.new(start, Frozen.of(Links.new(start.cast.ballet)))
+  for _ in 0..branches { search.advance() }
+  search.outlook
+}
+
+test "a corps with nobody to spare is a dead end, without trying every order" {
+  expect corps_outlook(samples.corps(32, reach: 32, spare_knows: ""), 1) is :dead_end
+}
+
+test "a long chain through a corps is found, without trying every order" {
+  outlook = corps_outlook(samples.corps(32, reach: 3, spare_knows: "Swan 31"), 500)
+  expect outlook is :shortest(found) and found.steps.size == 12
 }
