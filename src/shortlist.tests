@@ -1,0 +1,56 @@
+import ./ballet_file
+import ./model
+import ./samples { ada, bea, dot, gia, odette, swan }
+
+fn opened(chain: Chain, role: RoleId) -> Shortlist {
+  Shortlist.new(chain, role, Frozen.of(Links.new(chain.cast.ballet)))
+}
+
+fn Candidate.length(self) -> Int? {
+  :open(search) = @prospect else return none
+  if search.outlook is :shortest(found) { found.steps.size } else { none }
+}
+
+test "short chains come first, and dead ends last" {
+  shortlist = opened(samples.swan_lake_without([ada]), odette)
+  expect shortlist.candidates.map(candidate => (candidate.dancer, candidate.length()))
+    == [(bea, 2), (dot, 3), (gia, none)]
+  expect shortlist.selected == 0 and not shortlist.is_searching()
+}
+
+test "someone who would undo an earlier step is listed at the end" {
+  ballet = ballet_file.parse(samples.swan_lake.replace("Dot: Odette", "Dot: Odette, Swan"))
+  chain = Chain.new(ballet, [ada, bea]).step_in(odette, dot) else panic("Dot can step in")
+  [first, last] = opened(chain, swan).candidates else panic("Dot and Eve know the Swan")
+  expect first.length() == 4 and last.dancer == dot and last.prospect is :blocked(0)
+}
+
+test "a list that's still searching keeps its selection as the order changes" {
+  corps = ballet_file.parse(samples.corps(48, reach: 8, spare_knows: "Swan 47"))
+  var shortlist = opened(Chain.new(corps, [DancerId(20)]), 20)
+  shortlist.selected = 1
+  dancer = shortlist.candidates[1].dancer
+
+  // The searches finish at different times, so the dancer moves about on the way.
+  var rows = Set<Size>()
+  while shortlist.is_searching() {
+    shortlist.search_more()
+    expect shortlist.candidates[shortlist.selected].dancer == dancer
+    rows.add(shortlist.selected)
+  }
+
+  expect rows.size > 1
+}
+
+test "always taking the first name ends in as few changes as any cast could" (seed: u64) {
+  var chain = model.random_chain(seed)
+  fewest = model.fewest_changes(chain) else return
+  while chain.cast.empty_roles().last() is some(role) {
+    shortlist = opened(chain, role)
+    lengths = shortlist.candidates.map(candidate => candidate.length() else Int.max_value())
+    expect lengths.is_sorted() and lengths[0] == fewest
+    chain = chain.step_in(role, shortlist.candidates[0].dancer) else panic("the first is blocked")
+  }
+
+  expect chain.steps.size == fewest
+}
