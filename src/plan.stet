@@ -3,6 +3,7 @@ import unicode
 import ./ballet { DancerId, RoleId }
 import ./cast { Cast }
 import ./chain { Chain }
+import ./wording
 
 pub type Plan { billed: Cast, out: List<DancerId>, tonight: Cast }
   claim identical(@tonight.ballet, @billed.ballet)
@@ -54,7 +55,7 @@ pub fn Plan.sheet(self) -> Text {
   ballet = @tonight.ballet
   var sheet = "{ballet.title}\nCAST CHANGES\n\n"
   if not @out.is_empty() {
-    sheet.add("Not dancing: {@out.map(dancer => ballet.dancers[dancer][..]).join(", ")}\n\n")
+    sheet.add("Not dancing: {wording.dancer_names(ballet, @out)}\n\n")
   }
 
   changes = @changes().sorted_by(change => ballet.first_entrance(change.role))

@@ -1,6 +1,14 @@
 // Sentences that explain the rules to a ballet mistress.
-import ./ballet { DancerId, RoleId }
+import ./ballet { Ballet, DancerId, RoleId }
 import ./cast { Cast, Conflict }
+
+pub fn dancer_names(ballet: Ballet, dancers: [DancerId]) -> Text {
+  dancers.map(dancer => ballet.dancers[dancer][..]).join(", ")
+}
+
+pub fn role_names(ballet: Ballet, roles: [RoleId]) -> Text {
+  roles.map(role => ballet.roles[role].name[..]).join(", ")
+}
 
 pub fn duration(seconds: Int) -> Text {
   if seconds == 0 { return "no time" }
