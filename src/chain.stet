@@ -74,5 +74,7 @@ pub fn Chain.step_in(self, role: RoleId, dancer: DancerId) -> Chain? {
 
   cast = @cast.with_dancer(role, dancer)
   emptied = cast.empty_roles().filter(other => @cast.dancers[other] is not none)
-  Chain { billed: @billed, out: @out, steps: @steps + [Step { role, dancer, emptied }], cast }
+  var steps = copy @steps
+  steps.push(Step { role, dancer, emptied })
+  Chain { billed: copy @billed, out: copy @out, steps, cast }
 }

@@ -1,11 +1,19 @@
 // What the screen shows, and what each key does.
 import extra/term_ui as ui
 import extra/tui { Style }
-import ./app { App }
-import ./ballet { DancerId }
+import ./app { App, Level }
+import ./ballet { DancerId, RoleId }
+import ./chain { Chain }
+import ./shortlist { Candidate, Shortlist }
 import ./wording
 
 const alarm = Style { color: :red, bold: true }
+const good = Style { color: :green }
+const waiting = Style { color: :yellow }
+const muted = Style { dim: true }
+
+// The pause between slices of a long search, in which keys are read.
+const search_pause = 10ms
 
 // This runs again after every key or timer, so it changes the state only inside a handler.
 pub fn show(edit app: App) {
@@ -16,9 +24,28 @@ pub fn show(edit app: App) {
     ui.label(out, style: alarm, align: :right, width: :fill)
   })
 
-  show_company(edit app)
+  if edit app.levels.last() is some(level) {
+    show_level(edit level)
+  } else {
+    show_company(edit app)
+  }
+
+  if ui.is_pressed(:enter, help: open_help(app)) or ui.is_pressed(:right) { app.open() }
+  if not app.levels.is_empty() and is_back_pressed() { app.go_back() }
   if ui.is_pressed(:char('q'), help: "quit") { ui.quit() }
   ui.row(padding: (1, 0), () => ui.key_help())
+}
+
+fn open_help(app: App) -> Str {
+  level = app.levels.last() else {
+    return if app.is_as_billed() { "this dancer is out" } else { "find cover" }
+  }
+
+  if level.chain.cast.empty_roles().is_empty() { "" } else { "open" }
+}
+
+fn is_back_pressed() -> Bool {
+  ui.is_pressed(:left, help: "back") or ui.is_pressed(:escape) or ui.is_pressed(:backspace)
 }
 
 fn show_company(edit app: App) {
@@ -48,4 +75,97 @@ fn show_company(edit app: App) {
   })
 
   if ui.is_pressed(:char(' '), help: "out or in") { app.toggle_out() }
+}
+
+fn show_level(edit level: Level) {
+  if edit level.shortlist is some(opened) {
+    show_shortlist(level.chain, edit opened)
+  } else if level.chain.cast.empty_roles().is_empty() {
+    ui.panel("Everything is covered", height: :fill, border_style: good, () => {})
+  } else {
+    show_empty_roles(level.chain, edit level.selected_role)
+  }
+}
+
+fn show_empty_roles(chain: Chain, edit selected: Size) {
+  roles = chain.cast.empty_roles()
+  ui.panel("Left empty", padding: (1, 0), () => {
+    selected = ui.list("roles", roles.size, selected, row => {
+      name = chain.cast.ballet.roles[roles[row]].name
+      count =
+        chain.understudies(roles[row]).count(dancer => chain.obstacle(roles[row], dancer) is none)
+      if count == 0 {
+        list_row(name, "nobody free", alarm)
+      } else {
+        list_row(name, count.with_noun("understudy", "understudies"), Style {})
+      }
+    })
+  })
+
+  explanation(
+    chain.cast.ballet.roles[roles[selected]].name,
+    wording.why_empty(chain, roles[selected]),
+  )
+}
+
+fn show_shortlist(chain: Chain, edit opened: Shortlist) {
+  if opened.is_searching() and ui.every("search", search_pause) { opened.search_more() }
+
+  ballet = chain.cast.ballet
+  role_name = ballet.roles[opened.role].name
+  ui.panel("Who could dance {role_name}?", height: :fill, padding: (1, 0), () => {
+    if opened.candidates.is_empty() { return ui.label("Nobody.", style: alarm) }
+    opened.selected = ui.list("candidates", opened.candidates.size, opened.selected, row => {
+      (summary, style) = summarize(opened.candidates[row])
+      list_row(ballet.dancers[opened.candidates[row].dancer], summary, style)
+    })
+  })
+
+  if opened.selected_candidate() is some(candidate) {
+    title = "{ballet.dancers[candidate.dancer]} as {role_name}"
+    explanation(title, consequences(chain, opened.role, candidate))
+  } else {
+    explanation(
+      role_name,
+      "{wording.why_empty(chain, opened.role)} No other dancer here knows the role.",
+    )
+  }
+}
+
+fn summarize(candidate: Candidate) -> (Text, Style) {
+  :open(search) = candidate.prospect else return ("ruled out", muted)
+  match search.outlook {
+    :shortest(chain) => (chain.steps.size.with_noun("change", "changes"), good)
+    :at_least(length) => ("{length} or more?", waiting)
+    :dead_end => ("dead end", alarm)
+  }
+}
+
+fn consequences(chain: Chain, role: RoleId, candidate: Candidate) -> Text {
+  match candidate.prospect {
+    :blocked(filled) => wording.why_blocked(chain.cast, filled, role, candidate.dancer)
+    :open(search) => {
+      emptied = search.start.steps[chain.steps.size].emptied
+      var lines = emptied.map(other => wording.why_empty(search.start, other))
+      if emptied.is_empty() { lines.push("This leaves no other role empty.") }
+      match search.outlook {
+        :shortest(_) => {}
+        :at_least(_) => lines.insert(0, "Still looking for a way to cover everything.")
+        :dead_end => lines.insert(0, "There's no way to cover everything from here.")
+      }
+
+      lines.join("\n")
+    }
+  }
+}
+
+fn list_row(name: Str, note: Str, note_style: Style) {
+  ui.row(gap: 1, () => {
+    ui.label(name, width: :fill)
+    ui.label(note, style: note_style)
+  })
+}
+
+fn explanation(title: Str, text: Str) {
+  ui.panel(title, height: :percent(34), padding: (1, 0), () => ui.text(text))
 }

@@ -3,6 +3,7 @@ import ./ballet_file
 import ./samples
 
 const down = "\x1b[B"
+const left = "\x1b[D"
 
 // Returns the frame after these keys are typed.
 fn frame_after(keys: Str, file: Str = samples.swan_lake) -> tui.Frame {
@@ -11,15 +12,83 @@ fn frame_after(keys: Str, file: Str = samples.swan_lake) -> tui.Frame {
   session.render((edit provider) => with ui.View = edit provider { show(edit app) })
 }
 
-fn screen_after(keys: Str) -> Text { frame_after(keys).text() }
+// Runs of spaces are left out, so that the tests don't depend on the widths of the columns.
+fn words_on(frame: tui.Frame) -> Text { frame.text().words().list().join(" ") }
+
+fn screen_after(keys: Str) -> Text { words_on(frame_after(keys)) }
+
+fn selection_after(keys: Str) -> Text {
+  ui.highlighted_text(frame_after(keys)).words().list().join(" ")
+}
 
 test "the company is listed with their roles" {
   screen = screen_after("")
-  expect screen.contains("Swan Lake") and screen.contains("Ada    Odette")
+  expect screen.contains("Swan Lake") and screen.contains("Ada Odette")
 }
 
 test "Space marks a dancer as out, or back in" {
   expect screen_after(" {down} ").contains("Out: Ada, Gia")
   expect screen_after(" ").contains("OUT Ada")
   expect not screen_after("  ").contains("Out:")
+}
+
+test "Enter marks the first dancer out, and shows the roles that leaves" {
+  expect selection_after("\r") == "Odette 3 understudies"
+  expect screen_after("\r").contains("Ada is out.")
+}
+
+test "once someone is marked, Enter doesn't mark whoever the cursor is on" {
+  expect not screen_after(" {down}\r").contains("Gia")
+}
+
+test "opening a role lists its replacements, shortest chain first" {
+  expect selection_after("\r\r") == "Bea 2 changes"
+  expect selection_after("\r\r{down}") == "Dot 3 changes"
+  expect selection_after("\r\r{down}{down}") == "Gia dead end"
+}
+
+test "a replacement comes with the reasons for the roles it leaves empty" {
+  expect screen_after("\r\r").contains("Bea can't keep Swan: Odette and Swan share the stage in")
+  expect screen_after("\r\r{down}")
+    .contains("Carl can't keep Prince: Dot hasn't rehearsed with Carl.")
+  expect screen_after("\r\r{down}{down}")
+    .contains("Gia can't keep Queen: changing into Odette takes 5m")
+}
+
+test "opening a replacement shows those roles, until everything is covered" {
+  expect selection_after("\r\r\r") == "Swan 1 understudy"
+  expect selection_after("\r\r\r\r") == "Eve 2 changes"
+  expect screen_after("\r\r\r\r\r").contains("Everything is covered")
+}
+
+test "a dead end can be opened, to see where it ends" {
+  expect selection_after("\r\r{down}{down}\r") == "Queen nobody free"
+  expect screen_after("\r\r{down}{down}\r\r\r").contains("No other dancer here knows the role.")
+}
+
+test "someone who would undo an earlier step can't be opened" {
+  file = samples.swan_lake.replace("Dot: Odette", "Dot: Odette, Prince")
+  screen = words_on(frame_after("\r\r{down}\r\r{down}\r", file))
+  expect screen.contains("Dot ruled out") and screen.contains("would undo the choice for Odette")
+}
+
+test "going back undoes one opening, and keeps the selection" {
+  expect selection_after("\r\r{down}\r\r{left}") == "Prince 1 understudy"
+  expect selection_after("\r\r{down}\r\r{left}{left}") == "Dot 3 changes"
+  expect selection_after("\r\r{left}{left}{left}") == "OUT Ada Odette"
+}
+
+test "a long search goes on while the list is showing" {
+  var app = App.new(ballet_file.parse(samples.corps(48, reach: 8, spare_knows: "Swan 47")))
+  var session = ui.Session.new((80, 24))
+  session.send_keys("\r\r")
+  var frame = session.render((edit provider) => with ui.View = edit provider { show(edit app) })
+  expect frame.text().contains("or more?")
+
+  while session.next_timeout() is some(pause) {
+    session.advance(pause)
+    frame = session.render((edit provider) => with ui.View = edit provider { show(edit app) })
+  }
+
+  expect frame.text().contains("7 changes") and not frame.text().contains("or more?")
 }

@@ -1,6 +1,7 @@
 // Sentences that explain the rules to a ballet mistress.
 import ./ballet { Ballet, DancerId, RoleId }
 import ./cast { Cast, Conflict }
+import ./chain { Chain }
 
 pub fn dancer_names(ballet: Ballet, dancers: [DancerId]) -> Text {
   dancers.map(dancer => ballet.dancers[dancer][..]).join(", ")
@@ -37,4 +38,24 @@ pub fn conflict(cast: Cast, other: RoleId, role: RoleId, dancer: DancerId, why: 
       "{ballet.dancers[dancer]} hasn't rehearsed with {ballet.dancers[partner]}"
     }
   }
+}
+
+// Says why a role that the chain has left empty needs a dancer.
+pub fn why_empty(chain: Chain, role: RoleId) -> Text {
+  billed = chain.billed
+  role_name = billed.ballet.roles[role].name
+  holder = billed.dancers[role] else return "Nobody was cast as {role_name}."
+  name = billed.ballet.dancers[holder]
+  step = chain.steps.first_where(each => each.emptied.has(role)) else return "{name} is out."
+
+  // Only a dancer from the billing is ever displaced, so the conflict is with that cast too.
+  why = billed.conflict(role, step.role, step.dancer) else panic("an emptied role has a conflict")
+  "{name} can't keep {role_name}: {conflict(billed, role, step.role, step.dancer, why)}."
+}
+
+// Says why `dancer` can't take `role`, now that an earlier step has filled `filled`.
+pub fn why_blocked(cast: Cast, filled: RoleId, role: RoleId, dancer: DancerId) -> Text {
+  why = cast.conflict(filled, role, dancer) else panic("an obstacle has a conflict")
+  reason = conflict(cast, filled, role, dancer, why)
+  "This would undo the choice for {cast.ballet.roles[filled].name}: {reason}."
 }
