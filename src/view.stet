@@ -1,9 +1,10 @@
 // What the screen shows, and what each key does.
 import extra/term_ui as ui
-import extra/tui { Style }
+import extra/tui { Run, Style }
 import ./app { App, Level }
 import ./ballet { DancerId, RoleId }
 import ./chain { Chain }
+import ./outline
 import ./shortlist { Candidate, Shortlist }
 import ./wording
 
@@ -11,6 +12,8 @@ const alarm = Style { color: :red, bold: true }
 const good = Style { color: :green }
 const waiting = Style { color: :yellow }
 const muted = Style { dim: true }
+
+const list_width = ui.Length.percent(48)
 
 // The pause between slices of a long search, in which keys are read.
 const search_pause = 10ms
@@ -89,23 +92,24 @@ fn show_level(edit level: Level) {
 
 fn show_empty_roles(chain: Chain, edit selected: Size) {
   roles = chain.cast.empty_roles()
-  ui.panel("Left empty", padding: (1, 0), () => {
-    selected = ui.list("roles", roles.size, selected, row => {
-      name = chain.cast.ballet.roles[roles[row]].name
-      count =
-        chain.understudies(roles[row]).count(dancer => chain.obstacle(roles[row], dancer) is none)
-      if count == 0 {
-        list_row(name, "nobody free", alarm)
-      } else {
-        list_row(name, count.with_noun("understudy", "understudies"), Style {})
-      }
+  ui.row(() => {
+    ui.panel("Left empty", width: list_width, padding: (1, 0), () => {
+      selected = ui.list("roles", roles.size, selected, row => empty_role_row(chain, roles[row]))
+      ui.autofocus("roles")
     })
+
+    show_tree(chain, chain.steps.size, roles[selected])
   })
 
-  explanation(
-    chain.cast.ballet.roles[roles[selected]].name,
-    wording.why_empty(chain, roles[selected]),
-  )
+  role = roles[selected]
+  explanation(chain.cast.ballet.roles[role].name, wording.why_empty(chain, role))
+}
+
+fn empty_role_row(chain: Chain, role: RoleId) {
+  name = chain.cast.ballet.roles[role].name
+  count = chain.understudies(role).count(dancer => chain.obstacle(role, dancer) is none)
+  if count == 0 { return list_row(name, "nobody free", alarm) }
+  list_row(name, count.with_noun("understudy", "understudies"), Style {})
 }
 
 fn show_shortlist(chain: Chain, edit opened: Shortlist) {
@@ -113,23 +117,57 @@ fn show_shortlist(chain: Chain, edit opened: Shortlist) {
 
   ballet = chain.cast.ballet
   role_name = ballet.roles[opened.role].name
-  ui.panel("Who could dance {role_name}?", height: :fill, padding: (1, 0), () => {
-    if opened.candidates.is_empty() { return ui.label("Nobody.", style: alarm) }
-    opened.selected = ui.list("candidates", opened.candidates.size, opened.selected, row => {
-      (summary, style) = summarize(opened.candidates[row])
-      list_row(ballet.dancers[opened.candidates[row].dancer], summary, style)
+  ui.row(height: :fill, () => {
+    ui.panel("Who could dance {role_name}?", width: list_width, padding: (1, 0), () => {
+      if opened.candidates.is_empty() { return ui.label("Nobody.", style: alarm) }
+      opened.selected = ui.list("candidates", opened.candidates.size, opened.selected, row => {
+        (summary, style) = summarize(opened.candidates[row])
+        list_row(ballet.dancers[opened.candidates[row].dancer], summary, style)
+      })
+
+      ui.autofocus("candidates")
     })
+
+    show_tree(preview(chain, opened), chain.steps.size, opened.role)
   })
 
   if opened.selected_candidate() is some(candidate) {
     title = "{ballet.dancers[candidate.dancer]} as {role_name}"
     explanation(title, consequences(chain, opened.role, candidate))
   } else {
-    explanation(
-      role_name,
-      "{wording.why_empty(chain, opened.role)} No other dancer here knows the role.",
-    )
+    why = wording.why_empty(chain, opened.role)
+    explanation(role_name, "{why}\nNo other dancer here knows the role.")
   }
+}
+
+// The chain as it would go on from the selected candidate, as far as that's known.
+fn preview(chain: Chain, opened: Shortlist) -> Chain {
+  :open(search) = (opened.selected_candidate() else return chain).prospect else return chain
+  if search.outlook is :shortest(found) { found } else { search.start }
+}
+
+// The first `taken` steps are the user's own, and the rest are suggestions.
+fn show_tree(chain: Chain, taken: Size, current: RoleId) {
+  ballet = chain.cast.ballet
+  rows = outline.rows(chain)
+  title = if taken < chain.steps.size { "The chain (? is a suggestion)" } else { "The chain" }
+  ui.panel(title, width: :fill, padding: (1, 0), () => {
+    ui.scroll_list("chain", rows.size, at => {
+      row = rows[at]
+      name = Run { text: ballet.roles[row.role].name, style: Style { bold: row.role == current } }
+      filling = match row.step {
+        none => Run { text: "empty", style: alarm }
+        some(step) if step < taken => Run {
+          text: ballet.dancers[chain.steps[step].dancer],
+          style: good,
+        }
+        some(step) => Run { text: "{ballet.dancers[chain.steps[step].dancer]}?", style: waiting }
+      }
+
+      runs: List<Run> = [Run { text: row.guide, style: muted }, name, Run { text: ": " }, filling]
+      ui.styled_text(runs)
+    })
+  })
 }
 
 fn summarize(candidate: Candidate) -> (Text, Style) {

@@ -61,6 +61,17 @@ test "opening a replacement shows those roles, until everything is covered" {
   expect screen_after("\r\r\r\r\r").contains("Everything is covered")
 }
 
+test "the tree suggests the shortest way on from the selected replacement" {
+  screen = screen_after("\r\r{down}")
+  expect screen.contains("Odette: Dot?") and screen.contains("└ Prince: Finn?")
+  expect screen.contains("└ Jester: Carl?")
+}
+
+test "the tree shows the steps that have been taken, and what's still empty" {
+  screen = screen_after("\r\r{down}\r")
+  expect screen.contains("Odette: Dot │") and screen.contains("└ Prince: empty")
+}
+
 test "a dead end can be opened, to see where it ends" {
   expect selection_after("\r\r{down}{down}\r") == "Queen nobody free"
   expect screen_after("\r\r{down}{down}\r\r\r").contains("No other dancer here knows the role.")
