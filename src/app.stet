@@ -3,6 +3,7 @@ import ./ballet { DancerId }
 import ./cast { Cast }
 import ./chain { Chain }
 import ./links { Links }
+import ./plan { Plan }
 import ./shortlist { Shortlist }
 
 // One depth of the descent. It shows the chain's empty roles, until one is opened as a shortlist.
@@ -14,6 +15,8 @@ pub type App {
   pub selected_dancer: Size = 0,
   // The last is on the screen. While there are none, the company is.
   pub levels: List<Level> = [],
+  // The plan that the user has chosen, to be printed once the screen has closed.
+  pub to_print: Plan? = none,
   links: Frozen<Links>,
 }
 
@@ -55,3 +58,6 @@ pub fn App.go_back(edit self) {
   edit level = @levels.last() else return
   if level.shortlist is none { _ = @levels.pop() } else { level.shortlist = none }
 }
+
+// Returns the plan on the screen, if the chain has covered everything.
+pub fn App.complete_plan(self) -> Plan? { Plan.of((try @levels.last()).chain) }

@@ -1,6 +1,6 @@
 // understudy FILE
 //
-// Opens a ballet's cast into chains of understudies.
+// Opens a ballet's cast into chains of understudies, and prints the changes for the stage door.
 import cli
 import io
 import screen_io { ScreenIo }
@@ -41,12 +41,18 @@ fn main() -> u8 {
   }
 
   var app = App.new(billed)
-  ending = run_on_screen(edit app) catch e {
+
+  // The screen is drawn on the terminal even if the sheet is going to a file or a printer.
+  ending = terminal.take_over_output(() => run_on_screen(edit app)) catch e {
     return io.report(1, "understudy: can't use the terminal: {e}")
   }
 
-  match ending {
-    :quit => 0
-    :interrupted => 130  // as a shell reports Ctrl-C
+  if ending is :interrupted { return 130 }  // as a shell reports Ctrl-C
+
+  plan = app.to_print else return 0
+  io.write_stdout(plan.sheet()) catch e {
+    return io.report(1, "understudy: can't print the changes: {e}")
   }
+
+  0
 }

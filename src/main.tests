@@ -56,3 +56,30 @@ test "a missing file is reported" {
   Fs.files.clear()
   expect main() == 1 and Log.lines == [`understudy: "ballet.txt": no such file or folder`]
 }
+
+test "p prints the sheet, once the screen has closed" {
+  run_as_written()
+  Terminal.has_piped_output = each(false, true)
+  Stdin.after(1s, "\r\r\r\r\rp")
+  expect main() == 0 and Terminal.mode is :normal
+  expect Stdout.out.ends_with("""
+    Swan Lake
+    CAST CHANGES
+
+    Not dancing: Ada
+
+    ROLE    DANCED BY  IN PLACE OF  FIRST ON IN
+    Odette  Bea        Ada          Lakeside
+    Swan    Eve        Bea          Lakeside
+
+    Every other role is danced as billed.
+
+    """)
+}
+
+test "nothing is printed while a role is empty, or after q" {
+  run_as_written()
+  Stdin.after(1s, each("p\rp\rp\rp\rp", "\r\r\r\r\r"))
+  Stdin.after(2s, "q")
+  expect main() == 0 and not Stdout.out.contains("danced as billed.\n")
+}

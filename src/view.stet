@@ -27,24 +27,30 @@ pub fn show(edit app: App) {
     ui.label(out, style: alarm, align: :right, width: :fill)
   })
 
-  if edit app.levels.last() is some(level) {
-    show_level(edit level)
+  if app.complete_plan() is some(plan) {
+    show_sheet(plan.sheet())
+    if ui.is_pressed(:char('p'), help: "print and quit") {
+      app.to_print = plan
+      ui.quit()
+    }
   } else {
-    show_company(edit app)
+    if edit app.levels.last() is some(level) {
+      show_level(edit level)
+    } else {
+      show_company(edit app)
+    }
+
+    if ui.is_pressed(:enter, help: open_help(app)) or ui.is_pressed(:right) { app.open() }
   }
 
-  if ui.is_pressed(:enter, help: open_help(app)) or ui.is_pressed(:right) { app.open() }
   if not app.levels.is_empty() and is_back_pressed() { app.go_back() }
   if ui.is_pressed(:char('q'), help: "quit") { ui.quit() }
   ui.row(padding: (1, 0), () => ui.key_help())
 }
 
 fn open_help(app: App) -> Str {
-  level = app.levels.last() else {
-    return if app.is_as_billed() { "this dancer is out" } else { "find cover" }
-  }
-
-  if level.chain.cast.empty_roles().is_empty() { "" } else { "open" }
+  if not app.levels.is_empty() { return "open" }
+  if app.is_as_billed() { "this dancer is out" } else { "find cover" }
 }
 
 fn is_back_pressed() -> Bool {
@@ -80,11 +86,15 @@ fn show_company(edit app: App) {
   if ui.is_pressed(:char(' '), help: "out or in") { app.toggle_out() }
 }
 
+fn show_sheet(sheet: Str) {
+  ui.panel("Everything is covered", padding: (1, 0), border_style: good, () => {
+    ui.scroll("sheet", () => ui.text(sheet))
+  })
+}
+
 fn show_level(edit level: Level) {
   if edit level.shortlist is some(opened) {
     show_shortlist(level.chain, edit opened)
-  } else if level.chain.cast.empty_roles().is_empty() {
-    ui.panel("Everything is covered", height: :fill, border_style: good, () => {})
   } else {
     show_empty_roles(level.chain, edit level.selected_role)
   }

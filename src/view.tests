@@ -1,5 +1,6 @@
 // A Session runs the view with no terminal.
 import ./ballet_file
+import ./model
 import ./samples
 
 const down = "\x1b[B"
@@ -61,6 +62,11 @@ test "opening a replacement shows those roles, until everything is covered" {
   expect screen_after("\r\r\r\r\r").contains("Everything is covered")
 }
 
+test "the sheet is shown before it's printed, and the last step can still be undone" {
+  expect screen_after("\r\r\r\r\r").contains("Swan Eve Bea Lakeside")
+  expect selection_after("\r\r\r\r\r\r{left}") == "Eve 2 changes"
+}
+
 test "the tree suggests the shortest way on from the selected replacement" {
   screen = screen_after("\r\r{down}")
   expect screen.contains("Odette: Dot?") and screen.contains("└ Prince: Finn?")
@@ -102,4 +108,24 @@ test "a long search goes on while the list is showing" {
   }
 
   expect frame.text().contains("7 changes") and not frame.text().contains("or more?")
+}
+
+test "whatever keys are pressed, only a cast that can perform is printed" (
+  seed: u64,
+  presses: List<u8>,
+) {
+  keys = ["\r", "\r", "\r", "\x1b[C", down, down, "\x1b[A", left, " ", "\t", "p"]
+  var app = App.new(model.random_chain(seed).billed)
+  var session = ui.Session.new(each((80, 24), (12, 5)))
+  for press in presses.first_items(60) + [0, 0, 0, 0, 0, 0, 0, 10] {
+    session.send_keys(keys[press % keys.size])
+    _ = session.render((edit provider) => with ui.View = edit provider { show(edit app) })
+    expect session.has_quit() == (app.to_print is not none)
+    if session.has_quit() {
+      cast = app.levels[app.levels.size - 1].chain.cast
+      dancers = cast.dancers.map(dancer => dancer else panic("a role is empty"))
+      expect model.can_perform(cast.ballet, app.out, dancers)
+      return
+    }
+  }
 }

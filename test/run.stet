@@ -33,9 +33,11 @@ fn main() {
   terminal = Exec.stream(child, :input) else panic("it has no terminal")
   var screen = tui.Pane.new(80, 24, 0)
   wait_for(terminal, edit screen, "Who is out?")
-  terminal.add(" ".bytes)
-  wait_for(terminal, edit screen, "Out: Alina Moreau")
-  terminal.add("q".bytes)
+  terminal.add("\r\r".bytes)
+  wait_for(terminal, edit screen, "4 changes")
+  terminal.add("\r\r\r\r\r\r\r".bytes)
+  wait_for(terminal, edit screen, "Everything is covered")
+  terminal.add("p".bytes)
 
   // Read to the end, since it can't end while the terminal's buffer is full.
   while tasks.limit_waits(10s, () => terminal.next()) is not none {}
