@@ -9,7 +9,7 @@ pub type Cast {
   claim @dancers.size == @ballet.roles.size
   // Everyone knows their roles.
   claim every role in 0..@dancers.size {
-    if @dancers[role] is some(dancer) { @ballet.knows(dancer, role) }
+    if @dancers[role] is some(dancer) { @ballet.roles[role].known_by.has(dancer) }
   }
   // Nobody has two roles that share the stage or leave too little time to change.
   claim every a in 0..@dancers.size {
@@ -23,7 +23,9 @@ pub type Cast {
   claim every a in 0..@dancers.size {
     every b in 0..@dancers.size {
       if a != b and @dancers[a] is some(first) and @dancers[b] is some(second) {
-        if @ballet.are_partnered(a, b) { @ballet.have_rehearsed(first, second) }
+        if @ballet.partnered.has((a, b)) {
+          @ballet.rehearsed.has((first, second)) or @ballet.rehearsed.has((second, first))
+        }
       }
     }
   }

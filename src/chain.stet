@@ -24,6 +24,12 @@ pub type Chain {
 pub fn Chain.new(take billed: Cast, take out: List<DancerId>) -> Chain {
   claim identical(result.billed, billed) and result.out == out and result.steps.is_empty()
 
+  // Only the roles of those who are out are emptied.
+  claim every role in 0..billed.dancers.size {
+    is_out = billed.dancers[role] is some(dancer) and out.has(dancer)
+    result.cast.dancers[role] == if is_out { none } else { billed.dancers[role] }
+  }
+
   cast = billed.without(out)
   Chain { billed, out, steps: [], cast }
 }
