@@ -95,6 +95,13 @@ test "going back undoes one opening, and keeps the selection" {
   expect selection_after("\r\r{left}{left}{left}") == "OUT Ada Odette"
 }
 
+test "Tab scrolls a long tree, and the next list has the keys again" {
+  corps = samples.corps(20, reach: 1, spare_knows: "Swan 19")
+  expect not words_on(frame_after("\r\r", corps)).contains("Spare?")
+  expect words_on(frame_after("\r\r\t\x1b[F", corps)).contains("Spare?")
+  expect selection_after("\r\t\r{down}") == "Dot 3 changes"
+}
+
 test "a long search goes on while the list is showing" {
   var app = App.new(ballet_file.parse(samples.corps(48, reach: 8, spare_knows: "Swan 47")))
   var session = ui.Session.new((80, 24))

@@ -1,6 +1,4 @@
 // Types into the built program, PROGRAM, on a terminal of its own, and checks what it draws.
-//
-// Keep this to starting, a key or two and quitting. Test whole screens with a ui.Session.
 import exec
 import io
 import net
@@ -13,12 +11,13 @@ const giselle: [u8] = embed "../examples/giselle.txt"
 // Plays the program's output on `screen`, which is a terminal emulator, until that shows `text`.
 fn wait_for(terminal: net.Conn, edit screen: tui.Pane, text: Str) {
   while not screen.frame(0).text().contains(text) {
-    output = tasks.limit_waits(10s, () => terminal.next()) catch _ { none }
+    output = tasks.limit_waits(30s, () => terminal.next()) catch _ { none }
     _ = screen.push(output else panic("it didn't show {text}, but {screen.frame(0).text()}"))
   }
 }
 
-fn main() {
+// Runs the program on this ballet. Each step is the keys to press, and the text to wait for.
+fn play(ballet: [u8], steps: [(Str, Str)]) {
   program = settings.program("PROGRAM") else panic("PROGRAM isn't set")
   options = exec.Start {
     input: :terminal,
@@ -28,18 +27,42 @@ fn main() {
     input_permit: exec.any_input(),
   }
 
-  io.save("giselle.txt", giselle)
-  :started(child) = exec.start("{program} giselle.txt", options) else panic("it didn't start")
+  io.save("ballet.txt", ballet)
+  :started(child) = exec.start("{program} ballet.txt", options) else panic("it didn't start")
   terminal = Exec.stream(child, :input) else panic("it has no terminal")
   var screen = tui.Pane.new(80, 24, 0)
-  wait_for(terminal, edit screen, "Who is out?")
-  terminal.add("\r\r".bytes)
-  wait_for(terminal, edit screen, "4 changes")
-  terminal.add("\r\r\r\r\r\r\r".bytes)
-  wait_for(terminal, edit screen, "Everything is covered")
-  terminal.add("p".bytes)
+  for (keys, awaited) in steps {
+    terminal.add(keys.bytes)
+    wait_for(terminal, edit screen, awaited)
+  }
 
   // Read to the end, since it can't end while the terminal's buffer is full.
-  while tasks.limit_waits(10s, () => terminal.next()) is not none {}
+  while tasks.limit_waits(30s, () => terminal.next()) is not none {}
   if not exec.wait_for_end(child) is :exited(0) { panic("it didn't end cleanly") }
+}
+
+// More swans than any stage holds. Each dancer knows the ten places on either side of her own, and
+// the only spare dancer is at the far end.
+fn huge_corps() -> Text {
+  swans = List.filled_by(120, place => "Swan {place}")
+  var ballet = "Corps\n[Dancers]\n"
+  for place in 0..swans.size {
+    known = swans[max(place - 10, 0)..min(place + 11, swans.size)]
+    ballet.add("Dancer {place}: {known.join(", ")}\n")
+  }
+
+  ballet.add("Spare: Swan 119\n[Casting]\n")
+  for place, swan in swans { ballet.add("{swan}: Dancer {place}\n") }
+  ballet.add("[Costume changes]\n5m: {swans.join(", ")}\n")
+  ballet + "[Running order]\nLakeside (20m): {swans.join(", ")}\n"
+}
+
+fn main() {
+  play(giselle, [
+    ("", "Who is out?"),
+    ("\r\r", "4 changes"),
+    ("\r\r\r\r\r\r\r", "Everything is covered"),
+    ("p", "\nWili 1   Elif Demir   Noor Haddad   The Wilis rise"),
+  ])
+  play(huge_corps(), [("", "Who is out?"), ("\r\r", "13 changes"), ("q", "")])
 }
