@@ -16,3 +16,20 @@
 5. A plan is complete, and can be printed, only when every role has exactly one dancer.
 6. The sheet for the stage door has every change, and nothing that hasn't changed.
 7. Short chains are listed first, and no chain is called a dead end if it could be finished.
+
+## Other rules
+- A replacement keeps every role of theirs that doesn't clash with the new one.
+- A costume change that has exactly its time is allowed.
+- A chain's length is the number of roles that change dancer. Equal chains are in the order of
+  [Dancers]. After them come those still being searched, then dead ends, then those ruled out.
+- When a list is sorted again during a search, the selection stays with its dancer.
+- A role's list leaves out the dancer who has just had to give it up.
+- Changing who is out means going back to the list of dancers, which drops the chain.
+- The sheet is in order of first entrance. If whoever is out had no role, it says nothing changes.
+- The file is refused if a role is in no scene, partnered roles never share one, or a name is
+  repeated in a list, since each of those could hide a clash.
+- Times need units and are whole seconds, so that 19:30 is never taken for a length.
+- A role's or a dancer's name can't have a colon, and a role's can't have a comma. A name with &
+  can't come first in a pair.
+- The exit code is 0 after p or q, 1 for a bad file, no terminal or a failed print, 2 for a wrong
+  command line, and 130 after Ctrl-C.
