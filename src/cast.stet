@@ -61,8 +61,10 @@ pub spec fn Cast.is_in_the_way(self, other: RoleId, role: RoleId, dancer: Dancer
   holder = @dancers.get(other) else return false
   staying = holder else return false
   cannot_double = staying == dancer and not @ballet.can_double(role, other)
-  cannot_partner =
-    @ballet.are_partnered(role, other) and not @ballet.have_rehearsed(dancer, staying)
+  is_partner = @ballet.partnered.has((role, other)) or @ballet.partnered.has((other, role))
+  is_rehearsed =
+    @ballet.rehearsed.has((dancer, staying)) or @ballet.rehearsed.has((staying, dancer))
+  cannot_partner = is_partner and not is_rehearsed
   other != role and (cannot_double or cannot_partner)
 }
 

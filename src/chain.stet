@@ -57,7 +57,7 @@ pub fn Chain.step_in(self, role: RoleId, dancer: DancerId) -> Chain? {
   require role < @cast.dancers.size
   claim (result is not none)
     == (@cast.dancers[role] is none
-      and @cast.ballet.knows(dancer, role)
+      and @cast.ballet.roles[role].known_by.has(dancer)
       and not @out.has(dancer)
       and every step in @steps { not @cast.is_in_the_way(step.role, role, dancer) })
   claim if result is some(next) {
