@@ -1,4 +1,4 @@
-// Small random ballets, and a slow model of the rules that's written from the spec's words. The
+// Random ballets, and a slow model of the rules that's written from the spec's words. The
 // model calls none of the program's code.
 import random
 import ./ballet { Ballet, DancerId, Role, RoleId, Scene }
@@ -50,14 +50,69 @@ pub fn random_chain(seed: u64) -> Chain {
   Chain.new(billed, out)
 }
 
-// Walks each dancer through the evening. `dancers` has one dancer for each role.
+// Returns a ballet of 10 to 16 roles, in five to eight crowded scenes that have roles in common.
+// Most dancers have several roles and few are spare, so one who is out disturbs several scenes.
+pub fn crowded_chain(seed: u64) -> Chain {
+  var rng = random.new(seed)
+  (role_count, busy_count) = (10 + rng.below(7), 5 + rng.below(3))
+  dancer_count = busy_count + 1 + rng.below(3)
+  var ballet = Ballet {
+    title: "Crowded",
+    dancers: List.filled_by(dancer_count, dancer => "Dancer {dancer}"),
+    roles: [],
+    scenes: [],
+    partnered: Set(),
+    rehearsed: Set(),
+  }
+
+  // The roles are dealt out to the busy dancers, and each scene has one role of most of them.
+  billing = List.filled_by(role_count, role => DancerId(role % busy_count))
+  for role, billed in billing {
+    var known_by: List<DancerId> = [billed]
+    for _ in 0..2 + rng.below(2) { _ = known_by.push_unique(DancerId(rng.below(dancer_count))) }
+    dressing_time = u32(if rng.below(8) == 0 { 60 } else { 0 })
+    ballet.roles.push(Role { name: "Role {role}", dressing_time, known_by: known_by.sorted() })
+  }
+
+  for scene in 0..5 + rng.below(4) {
+    var roles = List<RoleId>()
+    for dancer in 0..busy_count {
+      role = dancer + busy_count * rng.below((role_count - dancer).ceil_div(busy_count))
+      if rng.below(4) > 0 { roles.push(role) }
+    }
+
+    if roles.size > 1 and rng.below(4) == 0 { ballet.partnered.add((roles[0], roles[1])) }
+    ballet.scenes.push(Scene { name: "Scene {scene}", length: 60, roles })
+  }
+
+  for role in 0..role_count {
+    if ballet.scenes.any(scene => scene.roles.has(role)) { continue }
+    ballet.scenes.push(Scene { name: "Solo {role}", length: 60, roles: [role] })
+  }
+
+  for a in 0..dancer_count {
+    for b in 0..a {
+      if rng.below(4) > 0 { ballet.rehearsed.add((DancerId(a), DancerId(b))) }
+    }
+  }
+
+  var billed = Cast.empty(Frozen.of(ballet))
+  for role, dancer in billing { billed = billed.with_dancer(role, dancer) }
+  Chain.new(billed, [DancerId(rng.below(busy_count))])
+}
+
 pub fn can_perform(ballet: Ballet, out: [DancerId], dancers: [DancerId]) -> Bool {
+  dancers.size == ballet.roles.size and can_perform_first_roles(ballet, out, dancers)
+}
+
+// Walks each dancer through the evening, as if it had only the roles that `dancers` has got to.
+fn can_perform_first_roles(ballet: Ballet, out: [DancerId], dancers: [DancerId]) -> Bool {
   for role, dancer in dancers {
     if out.has(dancer) or not ballet.roles[role].known_by.has(dancer) { return false }
   }
 
   for (a, b) in ballet.partnered {
-    (first, second) = (dancers[a], dancers[b])
+    (some(first), some(second)) = (dancers.get(a), dancers.get(b)) else continue
     if not ballet.rehearsed.has((first, second)) and not ballet.rehearsed.has((second, first)) {
       return false
     }
@@ -65,8 +120,9 @@ pub fn can_perform(ballet: Ballet, out: [DancerId], dancers: [DancerId]) -> Bool
 
   var clock = 0, last_exit = Map<DancerId, (RoleId, Int)>()
   for scene in ballet.scenes {
-    if Set.of(scene.roles.map(role => dancers[role])).size < scene.roles.size { return false }
-    for role in scene.roles {
+    roles = scene.roles.filter(role => role < dancers.size)
+    if Set.of(roles.map(role => dancers[role])).size < roles.size { return false }
+    for role in roles {
       if last_exit.get(dancers[role]) is some((costume, left_at)) and costume != role {
         if clock - left_at < ballet.roles[role].dressing_time { return false }
       }
@@ -103,4 +159,34 @@ pub fn fewest_changes(chain: Chain) -> Int? {
   }
 
   fewest
+}
+
+// The same answer, for ballets with too many casts to list. It casts one role after another, and
+// turns back once a rule is broken or it has made as many changes as the best cast so far.
+pub fn fewest_changes_by_backtracking(chain: Chain) -> Int? {
+  var fewest: Int? = none
+  cast_the_rest(chain, [], 0, edit fewest)
+  fewest
+}
+
+fn cast_the_rest(chain: Chain, dancers: [DancerId], changes: Int, edit fewest: Int?) {
+  ballet = chain.billed.ballet
+  if fewest is some(best) and changes >= best { return }
+  if not can_perform_first_roles(ballet, chain.out, dancers) { return }
+  role = dancers.size
+  if role == ballet.roles.size {
+    fewest = changes
+    return
+  }
+
+  billed = chain.billed.dancers[role]
+  for dancer in ballet.roles[role].known_by.sorted_by(dancer => dancer != billed) {
+    if chain.steps.any(step => step.role == role and step.dancer != dancer) { continue }
+    cast_the_rest(chain, dancers + [dancer], changes + Int(dancer != billed), edit fewest)
+  }
+}
+
+test "backtracking agrees with trying every cast" (seed: u64) {
+  chain = random_chain(seed)
+  expect fewest_changes_by_backtracking(chain) == fewest_changes(chain)
 }

@@ -24,8 +24,8 @@ test "a role that nobody else knows is a dead end" {
 }
 
 // Compares the search with the model, and returns the length that they agree on.
-fn checked_length(start: Chain) -> Int? {
-  expected = model.fewest_changes(start)
+fn checked_length(start: Chain, fewest_changes: fn(Chain) -> Int?) -> Int? {
+  expected = fewest_changes(start)
   var search = Search.new(start, Frozen.of(Links.new(start.cast.ballet)))
   while search.outlook is :at_least(least) {
     expect least <= (expected else least)
@@ -43,21 +43,41 @@ fn checked_length(start: Chain) -> Int? {
   expected
 }
 
+// Returns the chain itself, and the chain after each first step.
+fn with_first_steps(start: Chain) -> List<Chain> {
+  var chains: List<Chain> = [start]
+  for role in start.cast.empty_roles() {
+    for dancer in start.understudies(role) {
+      chains.push(start.step_in(role, dancer) else panic("a first step is free"))
+    }
+  }
+
+  chains
+}
+
 test "the search agrees with trying every cast, from the start and after any first step" {
   set_time_limit(120s)
   var lengths = Set<Int?>()
   for seed in 0..1500 {
-    start = model.random_chain(u64(seed))
-    lengths.add(checked_length(start))
-    for role in start.cast.empty_roles() {
-      for dancer in start.understudies(role) {
-        lengths.add(checked_length(start.step_in(role, dancer) else panic("a first step is free")))
-      }
+    for chain in with_first_steps(model.random_chain(u64(seed))) {
+      lengths.add(checked_length(chain, model.fewest_changes))
     }
   }
 
   // The random ballets do include dead ends and long chains.
   expect lengths.has(none) and lengths.has(0) and lengths.has(5)
+}
+
+test "the search agrees with backtracking where several crowds overlap" {
+  set_time_limit(120s)
+  var lengths = Set<Int?>()
+  for seed in 0..300 {
+    for chain in with_first_steps(model.crowded_chain(u64(seed))) {
+      lengths.add(checked_length(chain, model.fewest_changes_by_backtracking))
+    }
+  }
+
+  expect lengths.has(none) and lengths.has(10)
 }
 
 // Returns the outlook after this many branches, with the first swan of a corps out.

@@ -1,0 +1,66 @@
+import ./ballet { DancerId }
+import ./ballet_file
+import ./chain { Chain }
+import ./model
+
+fn bound_at_start(chain: Chain) -> Size? {
+  links = Links.new(chain.cast.ballet)
+  fewest_changes(try Choices.new(chain, links), chain.cast, links)
+}
+
+// Ada is out of Dawn and Dusk, which are in different scenes. Only Bea and Cat know them, and they
+// are the Swans and the Wilis. Dawn is on with the Swans, and Dusk with `beside_dusk`.
+fn two_crowds(beside_dusk: Str) -> Chain {
+  file = """
+    Two crowds
+    [Casting]
+    Dawn: Ada
+    Dusk: Ada
+    Swan 1: Bea
+    Swan 2: Cat
+    Wili 1: Bea
+    Wili 2: Cat
+    [Dancers]
+    Ada: Dawn, Dusk
+    Bea: Dawn, Dusk, Swan 1, Wili 1
+    Cat: Dawn, Dusk, Swan 2, Wili 2
+    Spare: Swan 1, Swan 2, Wili 1, Wili 2
+    [Costume changes]
+    0s: Dawn, Dusk, Swan 1, Swan 2, Wili 1, Wili 2
+    [Running order]
+    Morning (5m): Dawn, Swan 1, Swan 2
+    Evening (5m): Dusk, {beside_dusk}
+    Night (5m): Wili 1, Wili 2
+    """
+  Chain.new(ballet_file.parse(file), [DancerId(0)])
+}
+
+test "the knock-on changes of separate crowds add up" {
+  chain = two_crowds("Wili 1, Wili 2")
+  expect bound_at_start(chain) == 4 and model.fewest_changes(chain) == 4
+}
+
+test "one change that serves two crowds is counted once" {
+  chain = two_crowds("Swan 1, Swan 2")
+  expect bound_at_start(chain) == 3 and model.fewest_changes(chain) == 3
+}
+
+// A bound that's too high doesn't always change the search's answer, so it's checked by itself.
+test "the bound is never above the fewest changes, and its crowds often make it exact" {
+  set_time_limit(120s)
+  var made_exact = 0
+  for seed in 0..500 {
+    chain = model.crowded_chain(u64(seed))
+    fewest = model.fewest_changes_by_backtracking(chain) else continue
+    links = Links.new(chain.cast.ballet)
+    choices = Choices.new(chain, links) else panic("a false dead end")
+    least = fewest_changes(choices, chain.cast, links) else panic("a false dead end")
+    expect least <= fewest
+
+    var forced = 0
+    for role in 0..chain.cast.dancers.size { forced += Int(choices.must_change(role, chain.cast)) }
+    if forced < least == fewest { made_exact += 1 }
+  }
+
+  expect made_exact >= 20
+}
