@@ -39,6 +39,12 @@ pub fn Cast.empty(take ballet: Frozen<Ballet>) -> Cast {
 }
 
 pub fn Cast.empty_roles(self) -> List<RoleId> {
+  claim every role: RoleId {
+    result.has(role) == (role < @dancers.size and @dancers[role] is none)
+  }
+
+  claim result.all_distinct(role => role)
+
   var roles = List<RoleId>()
   for role, dancer in @dancers {
     if dancer is none { roles.push(role) }
@@ -54,6 +60,17 @@ pub fn Cast.roles_of(self, dancer: DancerId) -> List<RoleId> {
   }
 
   roles
+}
+
+// The role is filled, and not by whoever has it in `earlier`.
+pub spec fn Cast.has_new_dancer(self, earlier: Cast, role: Int) -> Bool {
+  @dancers.get(role) is some(some(dancer))
+    and earlier.dancers.get(role) is some(holder)
+    and holder != dancer
+}
+
+pub spec fn Cast.changes_from(self, earlier: Cast) -> Int {
+  range_list(0, @dancers.size).count(role => @has_new_dancer(earlier, role))
 }
 
 // The dancer of `other` would break a rule by staying in it, if `dancer` took `role`.

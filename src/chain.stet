@@ -20,6 +20,29 @@ pub type Chain {
   claim every step in @steps {
     step.role < @cast.dancers.size and @cast.dancers[step.role] == step.dancer
   }
+  // A billed dancer only loses a role by being out, or in the way of a step.
+  claim every role in 0..@cast.dancers.size {
+    if @billed.dancers[role] is some(dancer) and @cast.dancers[role] != dancer {
+      @out.has(dancer) or any step in @steps { @billed.is_in_the_way(role, step.role, step.dancer) }
+    }
+  }
+  // A role only gets a new dancer by a step.
+  claim every role in 0..@cast.dancers.size {
+    if @cast.has_new_dancer(@billed, role) {
+      any step in @steps { step.role == role }
+    }
+  }
+  // A chain's length is the number of roles that have a new dancer.
+  claim @steps.size == @cast.changes_from(@billed)
+
+// The role is empty, the dancer knows it and isn't out, and taking it undoes no earlier step.
+pub spec fn Chain.allows(self, role: RoleId, dancer: DancerId) -> Bool {
+  role < @cast.dancers.size
+    and @cast.dancers[role] is none
+    and @cast.ballet.roles[role].known_by.has(dancer)
+    and not @out.has(dancer)
+    and every step in @steps { not @cast.is_in_the_way(step.role, role, dancer) }
+}
 
 pub fn Chain.new(take billed: Cast, take out: List<DancerId>) -> Chain {
   claim identical(result.billed, billed) and result.out == out and result.steps.is_empty()
@@ -38,6 +61,16 @@ pub fn Chain.new(take billed: Cast, take out: List<DancerId>) -> Chain {
 pub fn Chain.understudies(self, role: RoleId) -> List<DancerId> {
   require role < @cast.dancers.size
 
+  // Nobody who could step in is left out.
+  claim every dancer: DancerId {
+    if @allows(role, dancer) { result.has(dancer) }
+  }
+
+  claim every dancer: DancerId {
+    is_free = @cast.ballet.roles[role].known_by.has(dancer) and not @out.has(dancer)
+    result.has(dancer) == (is_free and @billed.dancers[role] != dancer)
+  }
+
   @cast.ballet.roles[role].known_by.filter(dancer => {
     not @out.has(dancer) and @billed.dancers[role] != dancer
   })
@@ -55,11 +88,7 @@ pub fn Chain.obstacle(self, role: RoleId, dancer: DancerId) -> RoleId? {
 // Returns the chain with one more step, or none if `dancer` can't step into this role.
 pub fn Chain.step_in(self, role: RoleId, dancer: DancerId) -> Chain? {
   require role < @cast.dancers.size
-  claim (result is not none)
-    == (@cast.dancers[role] is none
-      and @cast.ballet.roles[role].known_by.has(dancer)
-      and not @out.has(dancer)
-      and every step in @steps { not @cast.is_in_the_way(step.role, role, dancer) })
+  claim (result is not none) == @allows(role, dancer)
   claim if result is some(next) {
     identical(next.billed, @billed) and next.out == @out and next.cast.dancers[role] == dancer
   }
@@ -75,11 +104,41 @@ pub fn Chain.step_in(self, role: RoleId, dancer: DancerId) -> Chain? {
     }
   }
 
+  // The earlier steps are kept, and this one is added.
+  claim if result is some(next) {
+    next.steps.size == @steps.size + 1
+      and next.steps[..@steps.size] == @steps
+      and next.steps[@steps.size].role == role
+      and next.steps[@steps.size].dancer == dancer
+  }
+
+  // It names each role that it has left empty, once, and no other.
+  claim if result is some(next) {
+    emptied = next.steps[@steps.size].emptied
+    emptied.all_distinct(other => other) and every other: RoleId {
+      emptied.has(other)
+        == (other < @cast.dancers.size
+          and @cast.dancers[other] is not none
+          and next.cast.dancers[other] is none)
+    }
+  }
+
   if @cast.dancers[role] is not none or not @cast.ballet.knows(dancer, role) { return none }
   if @out.has(dancer) or @obstacle(role, dancer) is not none { return none }
 
   cast = @cast.with_dancer(role, dancer)
   emptied = cast.empty_roles().filter(other => @cast.dancers[other] is not none)
+  prove @billed.dancers[role] != dancer
+  prove every other in 0..cast.dancers.size {
+    other == role or cast.has_new_dancer(@billed, other) == @cast.has_new_dancer(@billed, other)
+  }
+
+  proof count_differs_at(
+    range_list(0, cast.dancers.size),
+    role,
+    other => cast.has_new_dancer(@billed, other),
+    other => @cast.has_new_dancer(@billed, other),
+  )
   var steps = copy @steps
   steps.push(Step { role, dancer, emptied })
   Chain { billed: copy @billed, out: copy @out, steps, cast }
