@@ -100,5 +100,8 @@ pub fn Ballet.time_for(self, change: CostumeChange) -> Int {
 
 // Returns the position of the first scene that has this role.
 pub fn Ballet.first_entrance(self, role: RoleId) -> Size {
+  claim result < @scenes.size and @scenes[result].roles.has(role)
+  claim every earlier in 0..result { not @scenes[earlier].roles.has(role) }
+
   @scenes.find_where(scene => scene.roles.has(role)) else panic("a file's roles are all in a scene")
 }

@@ -190,3 +190,28 @@ test "backtracking agrees with trying every cast" (seed: u64) {
   chain = random_chain(seed)
   expect fewest_changes_by_backtracking(chain) == fewest_changes(chain)
 }
+
+// Reads a printed sheet as the stage door would, and returns who it says dances each role. It
+// expects each row to change a different role, in order of first entrance. Names here have no two
+// spaces in a row, so that's where a cell ends.
+pub fn cast_on_sheet(billed: Cast, sheet: Str) -> List<DancerId> {
+  ballet = billed.ballet
+  var dancers = copy billed.dancers, entrances = List<Size>()
+  for line in sheet.lines().filter(line => line.contains("  ") and not line.starts_with("ROLE ")) {
+    cells = line.split_text("  ").map(cell => cell.trim()).filter(cell => not cell.is_empty())
+    [role_name, dancer_name, replaced, scene_name] = cells else panic("a row has four cells")
+    role = ballet.roles.find_where(each => each.name == role_name) else panic("no such role")
+    dancer = ballet.dancers.find_where(name => name == dancer_name) else panic("no such dancer")
+    entrance = ballet.scenes.find_where(scene => scene.roles.has(role)) else panic("it's never on")
+
+    expect dancers[role] == billed.dancers[role] and dancers[role] != DancerId(dancer)
+    expect replaced == (dancers[role].map(id => copy ballet.dancers[id]) else "(not cast)")
+    expect scene_name == ballet.scenes[entrance].name
+    dancers[role] = DancerId(dancer)
+    entrances.push(entrance)
+  }
+
+  expect entrances.is_sorted()
+  expect sheet.contains("Every role is danced as billed.") == entrances.is_empty()
+  dancers.map(dancer => dancer else panic("the sheet leaves a role empty"))
+}

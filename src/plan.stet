@@ -26,6 +26,7 @@ pub fn Plan.of(chain: Chain) -> Plan? {
   Plan { billed: chain.billed, out: chain.out, tonight: chain.cast }
 }
 
+// Whoever has to be ready first is at the top.
 fn Plan.changes(self) -> List<Change> {
   // Every change is listed.
   claim every role in 0..@tonight.dancers.size {
@@ -40,6 +41,13 @@ fn Plan.changes(self) -> List<Change> {
       and change.replaces != change.dancer
   }
 
+  // No role is listed twice.
+  claim result.all_distinct(change => change.role)
+  claim every at in 1..result.size {
+    ballet = @tonight.ballet
+    ballet.first_entrance(result[at - 1].role) <= ballet.first_entrance(result[at].role)
+  }
+
   var changes = List<Change>()
   for role, holder in @tonight.dancers {
     dancer = holder else panic("a plan has no empty role")
@@ -47,22 +55,32 @@ fn Plan.changes(self) -> List<Change> {
     if replaces != dancer { changes.push(Change { role, dancer, replaces }) }
   }
 
-  changes
+  changes.sorted_by(change => @tonight.ballet.first_entrance(change.role))
 }
 
-// The changes for the stage door. Whoever has to be ready first is at the top.
-pub fn Plan.sheet(self) -> Text {
+// The row names the role, who dances it tonight, who was billed for it and its first scene.
+spec fn Plan.is_row_for(self, row: [Text], role: RoleId) -> Bool {
   ballet = @tonight.ballet
-  var sheet = "{ballet.title}\nCAST CHANGES\n\n"
-  if not @out.is_empty() {
-    sheet.add("Not dancing: {wording.dancer_names(ballet, @out)}\n\n")
-  }
+  some(some(dancer)) = @tonight.dancers.get(role) else return false
+  row.size == 4
+    and row[0] == ballet.roles[role].name
+    and ballet.dancers.get(Int(dancer)) == row[1]
+    and match @billed.dancers[role] {
+      some(billed) => ballet.dancers.get(Int(billed)) == row[2]
+      none => row[2] == "(not cast)"
+    }
+    and ballet.scenes.first_where(scene => scene.roles.has(role))?.name == row[3]
+}
 
-  changes = @changes().sorted_by(change => ballet.first_entrance(change.role))
-  if changes.is_empty() { return sheet + "Every role is danced as billed.\n" }
+fn Plan.table_rows(self) -> List<List<Text>> {
+  // Under the titles, there's one row for each change and no other.
+  claim result.size == @changes().size + 1
+  claim result[0] == ["ROLE", "DANCED BY", "IN PLACE OF", "FIRST ON IN"]
+  claim every at, change in @changes() { @is_row_for(result[at + 1], change.role) }
 
+  ballet = @tonight.ballet
   var rows: List<List<Text>> = [["ROLE", "DANCED BY", "IN PLACE OF", "FIRST ON IN"]]
-  for change in changes {
+  for change in @changes() {
     rows.push([
       ballet.roles[change.role].name,
       ballet.dancers[change.dancer],
@@ -71,5 +89,27 @@ pub fn Plan.sheet(self) -> Text {
     ])
   }
 
-  sheet + unicode.format_table(rows, []) + "\nEvery other role is danced as billed.\n"
+  rows
+}
+
+fn Plan.heading(self) -> Text {
+  ballet = @tonight.ballet
+  title = "{ballet.title}\nCAST CHANGES\n\n"
+  if @out.is_empty() { return title }
+  "{title}Not dancing: {wording.dancer_names(ballet, @out)}\n\n"
+}
+
+// The changes for the stage door.
+pub fn Plan.sheet(self) -> Text {
+  // It has the whole table, and only says that nothing changes if that's so.
+  claim if @tonight.dancers == @billed.dancers {
+    result == @heading() + "Every role is danced as billed.\n"
+  } else {
+    laid_out = unicode.format_table(@table_rows(), [])
+    result == @heading() + laid_out + "\nEvery other role is danced as billed.\n"
+  }
+
+  rows = @table_rows()
+  if rows.size == 1 { return @heading() + "Every role is danced as billed.\n" }
+  @heading() + unicode.format_table(rows, []) + "\nEvery other role is danced as billed.\n"
 }

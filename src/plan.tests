@@ -1,4 +1,7 @@
 import ./ballet_file
+import ./links { Links }
+import ./model
+import ./search { Search }
 import ./samples { ada, carl, dot, eve, finn, jester, odette, prince, swan }
 
 fn plan_after(take start: Chain, steps: [(RoleId, DancerId)]) -> Plan? {
@@ -43,4 +46,23 @@ test "a role that was billed with no dancer has to be covered too" {
   expect plan_after(chain, []) is none
   sheet = plan_after(chain, [(swan, eve)])?.sheet() else panic("no plan")
   expect sheet.contains("Swan  Eve        (not cast)   Lakeside") and not sheet.contains("Not danc")
+}
+
+test "whoever follows the printed sheet gets the plan's cast" {
+  var longest = 0
+  for seed in 0..150 {
+    for start in [model.random_chain(u64(seed)), model.crowded_chain(u64(seed))] {
+      var finding = Search.new(start, Frozen.of(Links.new(start.cast.ballet)))
+      while not finding.is_finished() { finding.advance() }
+      :shortest(chain) = finding.outlook else continue
+
+      sheet = Plan.of(chain)?.sheet() else panic("a finished chain is a plan")
+      announced = model.cast_on_sheet(start.billed, sheet)
+      expect announced == chain.cast.dancers.filter_map(dancer => dancer)
+      expect model.can_perform(start.billed.ballet, start.out, announced)
+      longest = max(longest, chain.steps.size)
+    }
+  }
+
+  expect longest >= 8
 }
