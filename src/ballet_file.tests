@@ -1,4 +1,7 @@
+import random
+import ./model
 import ./samples { swan_lake }
+import ./scribe
 
 // Returns what's wrong with the sample once `before` has been replaced by `after`.
 fn mistake_with(before: Str, after: Str) -> Text {
@@ -90,4 +93,44 @@ test "a damaged file is read or refused, and never crashes" (at: u16, cut: u8, i
   start = Int(at) % swan_lake.size
   end = min(start + cut % 16, swan_lake.size)
   _ = parse("{swan_lake[..start]}{inserted}{swan_lake[end..]}") catch _ { return }
+}
+
+// Bills the roles one at a time, each with a dancer who keeps the rules or else with nobody.
+fn random_billing(ballet: Ballet, edit rng: random.Rng) -> List<DancerId?> {
+  var billed = Cast.empty(Frozen.of(ballet))
+  for role, each in ballet.roles {
+    billed = billed.with_dancer(role, rng.choice(each.known_by) else continue)
+  }
+
+  billed.dancers
+}
+
+test "a ballet that's written down reads back with every scene, time, pair and dancer" (seed: u64) {
+  var rng = random.new(seed)
+  for chain in [model.random_chain(seed), model.crowded_chain(seed)] {
+    ballet = scribe.embellished(chain.billed.ballet.value, edit rng)
+    billing = random_billing(ballet, edit rng)
+    billed = parse(scribe.file_for(ballet, billing, edit rng))
+    expect billed.ballet.value == ballet and billed.dancers == billing
+  }
+}
+
+test "a full casting is accepted just when it can be performed" {
+  var accepted = 0, refused = 0
+  for seed in 0..600 {
+    var rng = random.new(u64(seed))
+    ballet = scribe.embellished(model.random_chain(u64(seed)).billed.ballet.value, edit rng)
+    dancers = ballet.roles.map(role => rng.choice(role.known_by) else DancerId(0))
+    billing = dancers.map(dancer => some(dancer))
+    file = scribe.file_for(ballet, billing, edit rng)
+    if model.can_perform(ballet, [], dancers) {
+      expect parse(file).dancers == billing
+      accepted += 1
+    } else {
+      expect parse(file) fails Mistake { .. }
+      refused += 1
+    }
+  }
+
+  expect accepted >= 100 and refused >= 100
 }
