@@ -28,6 +28,8 @@
 - The sheet is in order of first entrance. If whoever is out had no role, it says nothing changes.
 - The file is refused if a role is in no scene, partnered roles never share one, or a name is
   repeated in a list, since each of those could hide a clash.
+- A line ends with LF or CR LF. Any other line break inside a line is refused, even in a comment,
+  where it could hide the line after it.
 - Times need units and are whole seconds, so that 19:30 is never taken for a length.
 - A role's or a dancer's name can't have a colon, and a role's can't have a comma. A name with &
   can't come first in a pair.

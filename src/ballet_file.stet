@@ -61,7 +61,7 @@ fn split_lines(text: Str) -> (Text, List<Line>) {
     line_number = index + 1
     spaced = raw.replace("\t", " ")
     content = unicode.trim(spaced)
-    if content.is_empty() or content.starts_with("#") { continue }
+    if content.is_empty() or is_comment(content) { continue }
     if content.char_list().any(char => char.is_unsafe_to_print()) {
       fail Mistake { line_number, message: "there's a control character in this line" }
     }
@@ -79,6 +79,12 @@ fn split_lines(text: Str) -> (Text, List<Line>) {
 
   found = title else fail Mistake { line_number: 1, message: "expected the ballet's title" }
   (found, lines)
+}
+
+// A line with a break in it isn't one, since an editor may show the rest as a line of its own.
+fn is_comment(line: Str) -> Bool {
+  line.starts_with("#")
+    and not line.char_list().any(char => char.is_space() and char.is_unsafe_to_print())
 }
 
 fn find_section(heading: Str, line_number: Size) -> Section {

@@ -71,6 +71,14 @@ test "a slip that could hide a clash is refused" {
   expect mistake_with("[Partnered roles]", "[Partners]").starts_with("19: expected one of the")
 }
 
+// An editor may show what follows such a break as a line of its own.
+test "a comment can't swallow the next line through an unusual line break" {
+  line_break = each("\r", "\x0b", "\x0c", "\u{85}", "\u{2028}", "\u{2029}")
+  expect mistake_with("Odette & Prince", "# Act II{line_break}Odette & Prince")
+    == "20: there's a control character in this line"
+  expect mistake_with("Odette & Prince", "# Act II{line_break}\nOdette & Prince") == "accepted"
+}
+
 test "a time has units, and is in whole seconds" {
   expect mistake_with("2m30s", each("19:30", "150", "1.5s", ""))
     == "34: expected a time in whole seconds, such as 20m, 45s or 4m30s"
