@@ -51,6 +51,18 @@ pub spec fn Ballet.can_double(self, a: RoleId, b: RoleId) -> Bool {
   not @share_stage(a, b) and @has_time_to_change(a, b) and @has_time_to_change(b, a)
 }
 
+// No rule stops `first` from dancing `a` on the night that `second` dances `b`.
+pub spec fn Ballet.can_cast_both(
+  self,
+  a: RoleId,
+  first: DancerId,
+  b: RoleId,
+  second: DancerId,
+) -> Bool {
+  (first != second or @can_double(a, b))
+    and (not @are_partnered(a, b) or @have_rehearsed(first, second))
+}
+
 pub fn Ballet.knows(self, dancer: DancerId, role: RoleId) -> Bool {
   role < @roles.size and @roles[role].known_by.has(dancer)
 }

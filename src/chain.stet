@@ -44,6 +44,14 @@ pub spec fn Chain.allows(self, role: RoleId, dancer: DancerId) -> Bool {
     and every step in @steps { not @cast.is_in_the_way(step.role, role, dancer) }
 }
 
+// `tonight` is one way to finish the chain: it has a dancer who isn't out in every role, and it has
+// the steps so far. Being a Cast, it keeps the other rules.
+pub spec fn Chain.can_end_with(self, tonight: Cast) -> Bool {
+  identical(tonight.ballet, @cast.ballet)
+    and (every holder in tonight.dancers { holder is some(dancer) and not @out.has(dancer) })
+    and every step in @steps { tonight.dancers[step.role] == step.dancer }
+}
+
 pub fn Chain.new(take billed: Cast, take out: List<DancerId>) -> Chain {
   claim identical(result.billed, billed) and result.out == out and result.steps.is_empty()
 

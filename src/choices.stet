@@ -1,62 +1,262 @@
 // Who could still end up in each role, partway through a search for a way to finish a chain.
-import ./ballet { DancerId, RoleId }
+import ./ballet { Ballet, DancerId, RoleId }
 import ./cast { Cast }
 import ./chain { Chain }
 import ./links { Links }
 
 // Every role has at least one possible dancer. Where it has just one, whoever conflicts with that
 // has been struck from the other roles.
-pub type Choices { possible: List<List<DancerId>> }
+pub type Choices { pub readonly possible: List<List<DancerId>> }
+  claim every dancers in @possible { not dancers.is_empty() }
+
+// `tonight` is among the casts that are still possible.
+pub spec fn Choices.admits(self, tonight: Cast) -> Bool { is_drawn_from(tonight, @possible) }
+
+// Whoever is still possible may dance the role, and nobody conflicts with a role that's decided.
+pub spec fn Choices.fits(self, chain: Chain) -> Bool {
+  is_allowed(@possible, chain) and is_narrowed(@possible, [], chain.cast.ballet)
+}
+
+spec fn is_drawn_from(tonight: Cast, possible: [List<DancerId>]) -> Bool {
+  tonight.dancers.size == possible.size and every role in 0..possible.size {
+    tonight.dancers[role] is some(dancer) and possible[role].has(dancer)
+  }
+}
+
+spec fn is_allowed(possible: [List<DancerId>], chain: Chain) -> Bool {
+  possible.size == chain.cast.dancers.size
+    and (every role in 0..possible.size {
+      every dancer in possible[role] {
+        chain.cast.ballet.knows(dancer, role) and not chain.out.has(dancer)
+      }
+    })
+    and every step in chain.steps {
+      every dancer in possible[step.role] { dancer == step.dancer }
+    }
+}
+
+// Conflicts have been struck out for each role that has one dancer, unless it's in `pending`.
+spec fn is_narrowed(possible: [List<DancerId>], pending: [RoleId], ballet: Ballet) -> Bool {
+  every role in 0..possible.size {
+    if possible[role].size == 1 and not pending.has(role) {
+      every other in 0..possible.size {
+        every dancer in possible[other] {
+          other == role or ballet.can_cast_both(role, possible[role][0], other, dancer)
+        }
+      }
+    }
+  }
+}
+
+spec fn is_within(fewer: [List<DancerId>], more: [List<DancerId>]) -> Bool {
+  fewer.size == more.size and every role in 0..fewer.size {
+    every dancer in fewer[role] { more[role].has(dancer) }
+  }
+}
 
 // Returns none if some role plainly can't be covered.
 pub fn Choices.new(chain: Chain, links: Links) -> Choices? {
+  proved require identical(links.ballet, chain.cast.ballet)
+  claim if result is some(choices) { choices.fits(chain) }
+
+  // No way to finish the chain is ruled out.
+  claim every tonight: Cast {
+    if chain.can_end_with(tonight) { result is some(choices) and choices.admits(tonight) }
+  }
+
   var possible = chain.cast.ballet.roles.map(role => {
     role.known_by.filter(dancer => not chain.out.has(dancer))
   })
 
-  for step in chain.steps { possible[step.role] = [step.dancer] }
+  for at, step in chain.steps {
+    invariant possible.size == chain.cast.dancers.size
+    invariant every role in 0..possible.size {
+      every dancer in possible[role] {
+        chain.cast.ballet.knows(dancer, role) and not chain.out.has(dancer)
+      }
+    }
+
+    invariant every earlier in chain.steps[..at] { possible[earlier.role] == [earlier.dancer] }
+    invariant every tonight: Cast {
+      if chain.can_end_with(tonight) { is_drawn_from(tonight, possible) }
+    }
+
+    possible[step.role] = [step.dancer]
+  }
+
+  prove is_allowed(possible, chain)
 
   var decided = List<RoleId>()
   for role, dancers in possible {
+    invariant every earlier in 0..role { not possible[earlier].is_empty() }
+    invariant every each: RoleId {
+      decided.has(each) == (each < role and possible[each].size == 1)
+    }
+
     if dancers.is_empty() { return none }
     if dancers.size == 1 { decided.push(role) }
   }
 
-  narrowed(possible, decided, chain.cast, links)
+  narrowed(possible, decided, links)
 }
 
 // Returns none if giving `role` to `dancer` leaves some role with nobody.
-pub fn Choices.choose(self, role: RoleId, dancer: DancerId, cast: Cast, links: Links) -> Choices? {
+pub fn Choices.choose(
+  self,
+  role: RoleId,
+  dancer: DancerId,
+  chain: Chain,
+  links: Links,
+) -> Choices? {
+  proved require identical(links.ballet, chain.cast.ballet) and @fits(chain)
+  proved require role < @possible.size and @possible[role].has(dancer)
+  claim if result is some(choices) { choices.fits(chain) }
+
+  // The only casts that are ruled out have someone else in the role.
+  claim every tonight: Cast {
+    if chain.can_end_with(tonight) and @admits(tonight) and tonight.dancers[role] == dancer {
+      result is some(choices) and choices.admits(tonight)
+    }
+  }
+
   var possible = copy @possible
   possible[role] = [dancer]
-  narrowed(possible, [role], cast, links)
+  narrowed(possible, [role], links)
 }
 
 // Strikes out whoever conflicts with the `decided` roles, and with any that are decided in turn.
 fn narrowed(
   take possible: List<List<DancerId>>,
   take decided: List<RoleId>,
-  cast: Cast,
   links: Links,
 ) -> Choices? {
-  while decided.pop() is some(role) {
-    dancer = possible[role][0]
-    for other in links.clashing[role] {
-      at = possible[other].find(dancer) else continue
-      _ = possible[other].remove(at)
-      if possible[other].is_empty() { return none }
-      if possible[other].size == 1 { decided.push(other) }
-    }
+  proved require possible.size == links.ballet.roles.size
+  proved require every dancers in possible { not dancers.is_empty() }
+  proved require every role in decided { role < possible.size and possible[role].size == 1 }
+  proved require is_narrowed(possible, decided, links.ballet)
+  claim if result is some(choices) {
+    is_within(choices.possible, old possible) and is_narrowed(choices.possible, [], links.ballet)
+  }
 
-    for other in links.partners[role] {
-      size_before = possible[other].size
-      possible[other].retain(partner => cast.ballet.have_rehearsed(dancer, partner))
-      if possible[other].is_empty() { return none }
-      if possible[other].size == 1 < size_before { decided.push(other) }
+  claim every tonight: Cast {
+    if identical(tonight.ballet, links.ballet) and is_drawn_from(tonight, old possible) {
+      result is some(choices) and choices.admits(tonight)
     }
   }
 
+  while decided.pop() is some(role) {
+    invariant is_within(possible, old possible)
+    invariant every dancers in possible { not dancers.is_empty() }
+    invariant every each in decided { each < possible.size and possible[each].size == 1 }
+    invariant is_narrowed(possible, decided, links.ballet)
+    invariant every tonight: Cast {
+      if identical(tonight.ballet, links.ballet) and is_drawn_from(tonight, old possible) {
+        is_drawn_from(tonight, possible)
+      }
+    }
+
+    if not strike_conflicts(edit possible, edit decided, role, links) { return none }
+  }
+
   Choices { possible }
+}
+
+// Strikes out whoever conflicts with the one dancer of `role`, and adds the roles that are left
+// with one to `decided`. Returns false if a role is left with nobody.
+fn strike_conflicts(
+  edit possible: List<List<DancerId>>,
+  edit decided: List<RoleId>,
+  role: RoleId,
+  links: Links,
+) -> Bool {
+  proved require possible.size == links.ballet.roles.size
+  proved require every dancers in possible { not dancers.is_empty() }
+  proved require role < possible.size and possible[role].size == 1
+  spec chosen = old possible[role][0]
+  claim is_within(possible, old possible)
+  claim every other in 0..possible.size {
+    every each in (old possible)[other] {
+      other == role
+        or possible[other].has(each)
+        or not links.ballet.can_cast_both(role, chosen, other, each)
+    }
+  }
+
+  claim possible[role] == (old possible)[role]
+  claim if result {
+    every other in 0..possible.size {
+      every each in possible[other] {
+        other == role or links.ballet.can_cast_both(role, chosen, other, each)
+      }
+    }
+  }
+
+  claim result == every dancers in possible { not dancers.is_empty() }
+  claim if result { has_noted(possible, decided, old possible, old decided) }
+
+  dancer = possible[role][0]
+  for done, other in links.clashing[role] {
+    invariant is_within(possible, old possible)
+      and has_noted(possible, decided, old possible, old decided)
+    invariant every dancers in possible { not dancers.is_empty() }
+    invariant possible[role] == (old possible)[role]
+    invariant every at in 0..possible.size {
+      every each in (old possible)[at] {
+        at == role
+          or possible[at].has(each)
+          or not links.ballet.can_cast_both(role, dancer, at, each)
+      }
+    }
+
+    invariant every at in links.clashing[role][..done] { not possible[at].has(dancer) }
+
+    if not possible[other].has(dancer) { continue }
+    possible[other].retain(rival => rival != dancer)
+    if possible[other].is_empty() { return false }
+    if possible[other].size == 1 { decided.push(other) }
+  }
+
+  for done, other in links.partners[role] {
+    invariant is_within(possible, old possible)
+      and has_noted(possible, decided, old possible, old decided)
+    invariant every dancers in possible { not dancers.is_empty() }
+    invariant possible[role] == (old possible)[role]
+    invariant every at in 0..possible.size {
+      every each in (old possible)[at] {
+        at == role
+          or possible[at].has(each)
+          or not links.ballet.can_cast_both(role, dancer, at, each)
+      }
+    }
+
+    invariant every at in links.clashing[role] { not possible[at].has(dancer) }
+    invariant every at in links.partners[role][..done] {
+      every each in possible[at] { links.ballet.have_rehearsed(dancer, each) }
+    }
+
+    size_before = possible[other].size
+    possible[other].retain(partner => links.ballet.have_rehearsed(dancer, partner))
+    if possible[other].is_empty() { return false }
+    if possible[other].size == 1 < size_before { decided.push(other) }
+  }
+
+  true
+}
+
+// `decided` has gained the roles that have come down to one dancer, and no others.
+spec fn has_noted(
+  possible: [List<DancerId>],
+  decided: [RoleId],
+  earlier: [List<DancerId>],
+  earlier_decided: [RoleId],
+) -> Bool {
+  possible.size == earlier.size
+    and (every role in 0..possible.size { possible[role].size <= earlier[role].size })
+    and every role: RoleId {
+      decided.has(role)
+        == (earlier_decided.has(role)
+          or (role < possible.size and possible[role].size == 1 < earlier[role].size))
+    }
 }
 
 pub fn Choices.dancers_for(self, role: RoleId) -> [DancerId] { @possible[role] }
@@ -69,6 +269,11 @@ pub fn Choices.must_change(self, role: RoleId, cast: Cast) -> Bool {
 // Of the roles that must change and aren't decided, returns the one with the fewest choices. If
 // there's none, then every other role can keep its dancer, and the cast is complete.
 pub fn Choices.hardest_open_role(self, cast: Cast) -> RoleId? {
+  require cast.dancers.size == @possible.size
+  claim if result is some(role) { role < @possible.size }
+  claim (result is none)
+    == every role in 0..@possible.size { @possible[role].size == 1 or not @must_change(role, cast) }
+
   var hardest: RoleId? = none
   for role, dancers in @possible {
     if dancers.size == 1 or not @must_change(role, cast) { continue }

@@ -2,41 +2,71 @@
 // time.
 import ./ballet { Ballet, RoleId }
 
-pub data Links {
+pub type Links {
+  pub readonly ballet: Frozen<Ballet>,
   // For each role, the others that its dancer can't take.
-  clashing: List<List<RoleId>>,
+  pub readonly clashing: List<List<RoleId>>,
   // For each role, the others that it's partnered with.
-  partners: List<List<RoleId>>,
+  pub readonly partners: List<List<RoleId>>,
   // Sets of roles that all clash with each other, and so need a different dancer each. The largest
   // come first.
-  crowds: List<List<RoleId>>,
+  pub readonly crowds: List<List<RoleId>>,
 }
-
-pub fn Links.new(ballet: Ballet) -> Links {
-  count = ballet.roles.size
-  var clashing = List.filled(count, List<RoleId>()), partners = List.filled(count, List<RoleId>())
-  for a in 0..count {
-    for b in 0..count {
-      if a == b { continue }
-      if ballet.clash(a, b) is not none { clashing[a].push(b) }
-      if ballet.are_partnered(a, b) { partners[a].push(b) }
+  claim @clashing.size == @ballet.roles.size and @partners.size == @ballet.roles.size
+  claim every a, others in @clashing {
+    every b: RoleId {
+      others.has(b) == (b < @clashing.size and a != b and not @ballet.can_double(a, b))
     }
   }
+  claim every a, others in @partners {
+    every b: RoleId {
+      others.has(b) == (b < @partners.size and a != b and @ballet.are_partnered(a, b))
+    }
+  }
+  claim every crowd in @crowds { is_crowd(crowd, @clashing) }
+
+pub spec fn is_crowd(roles: [RoleId], clashing: [List<RoleId>]) -> Bool {
+  roles.all_distinct(role => role)
+    and (every role in roles { role < clashing.size })
+    and every a in roles {
+      every b in roles { a == b or clashing[a].has(b) or clashing[b].has(a) }
+    }
+}
+
+pub fn Links.new(take ballet: Frozen<Ballet>) -> Links {
+  claim identical(result.ballet, ballet)
+
+  count = ballet.roles.size
+  clashing =
+    List.filled_by(count, a => other_roles(count, a).filter(b => ballet.clash(a, b) is not none))
+  partners =
+    List.filled_by(count, a => other_roles(count, a).filter(b => ballet.are_partnered(a, b)))
 
   var crowds = List<List<RoleId>>()
   for scene in ballet.scenes {
     if not scene.roles.is_empty() { _ = crowds.push_unique(crowd_around(scene.roles, clashing)) }
   }
 
-  Links { clashing, partners, crowds: crowds.sorted_by(crowd => -crowd.size) }
+  Links { ballet, clashing, partners, crowds: crowds.sorted_by(crowd => -crowd.size) }
 }
 
 // Returns a scene's roles, together with any others that clash with all of them and each other.
 fn crowd_around(on_stage: [RoleId], clashing: [List<RoleId>]) -> List<RoleId> {
-  var crowd = copy on_stage
-  for role, others in clashing {
-    if crowd.all(member => others.has(member)) { crowd.push(role) }
+  claim is_crowd(result, clashing)
+
+  var crowd = List<RoleId>()
+  for role in on_stage + List.filled_by(clashing.size, role => RoleId(role)) {
+    invariant is_crowd(crowd, clashing)
+
+    others = clashing[role]
+    if not crowd.has(role) and crowd.all(member => others.has(member)) { crowd.push(role) }
   }
 
   crowd.sorted()
+}
+
+fn other_roles(count: Size, role: RoleId) -> List<RoleId> {
+  claim every other: RoleId { result.has(other) == (other < count and other != role) }
+
+  List.filled_by(count, other => RoleId(other)).filter(other => other != role)
 }

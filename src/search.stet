@@ -37,7 +37,7 @@ pub fn Search.is_finished(self) -> Bool { @outlook is not :at_least(_) }
 pub fn Search.advance(edit self) {
   if @is_finished() { return }
   if @untried.pop() is some(branch) {
-    @explore(branch.choices.choose(branch.role, branch.dancer, @start.cast, @links))
+    @explore(branch.choices.choose(branch.role, branch.dancer, @start, @links))
   } else if @next_limit is some(limit) {
     @begin_round(limit)
   } else {
