@@ -1,4 +1,4 @@
-import ./ballet { DancerId }
+import ./ballet { DancerId, Scene }
 import ./ballet_file
 import ./chain { Chain }
 import ./model
@@ -63,4 +63,18 @@ test "the bound is never above the fewest changes, and its crowds often make it 
   }
 
   expect made_exact >= 20
+}
+
+// The proof holds for any prices, but poor ones would leave the search too slow for a corps.
+test "the bound is exact for a ballet that's one crowd" (seed: u64) {
+  chain = model.crowded_chain(seed)
+  var ballet = copy chain.billed.ballet.value
+  ballet.roles.truncate(5)
+  ballet.scenes = [Scene { name: "Finale", length: 60, roles: [0, 1, 2, 3, 4] }]
+  ballet.partnered.clear()
+
+  var billed = Cast.empty(Frozen.of(ballet))
+  for role in 0..5 { billed = billed.with_dancer(role, DancerId(role)) }
+  start = Chain.new(billed, [DancerId(each(0..5)), DancerId(each(0, 5))])
+  expect bound_at_start(start) == model.fewest_changes(start)
 }

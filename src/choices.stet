@@ -266,6 +266,16 @@ pub fn Choices.must_change(self, role: RoleId, cast: Cast) -> Bool {
   not (cast.dancers[role] is some(dancer) and @possible[role].has(dancer))
 }
 
+pub spec fn Choices.forced_changes(self, cast: Cast) -> Int {
+  range_list(0, @possible.size).count(role => @is_forced(role, cast))
+}
+
+pub spec fn Choices.is_forced(self, role: Int, cast: Cast) -> Bool {
+  not (cast.dancers.get(role) is some(some(dancer))
+    and @possible.get(role) is some(dancers)
+    and dancers.has(dancer))
+}
+
 // Of the roles that must change and aren't decided, returns the one with the fewest choices. If
 // there's none, then every other role can keep its dancer, and the cast is complete.
 pub fn Choices.hardest_open_role(self, cast: Cast) -> RoleId? {
