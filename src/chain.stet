@@ -52,6 +52,32 @@ pub spec fn Chain.can_end_with(self, tonight: Cast) -> Bool {
     and every step in @steps { tonight.dancers[step.role] == step.dancer }
 }
 
+// Every way to finish the chain differs from the billing in this many roles or more.
+pub spec fn Chain.needs_at_least(self, changes: Int) -> Bool {
+  every tonight: Cast {
+    if @can_end_with(tonight) { changes <= tonight.changes_from(@billed) }
+  }
+}
+
+pub spec fn Chain.goes_on_from(self, start: Chain) -> Bool {
+  identical(@billed, start.billed) and @out == start.out and start.steps.is_prefix_of(@steps)
+}
+
+pub spec fn Chain.finishes(self, start: Chain) -> Bool {
+  @goes_on_from(start) and start.can_end_with(@cast)
+}
+
+// No way to finish a chain gives a displaced dancer their role back, so no change cancels another.
+pub proof fn Chain.changes_add_up(self, tonight: Cast) {
+  require @can_end_with(tonight)
+  claim tonight.changes_from(@billed) == @steps.size + tonight.changes_from(@cast)
+
+  prove every role in 0..@cast.dancers.size {
+    Int(tonight.has_new_dancer(@billed, role))
+      == Int(@cast.has_new_dancer(@billed, role)) + Int(tonight.has_new_dancer(@cast, role))
+  }
+}
+
 pub fn Chain.new(take billed: Cast, take out: List<DancerId>) -> Chain {
   claim identical(result.billed, billed) and result.out == out and result.steps.is_empty()
 

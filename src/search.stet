@@ -1,10 +1,11 @@
 // Finds the shortest way to finish a chain, a little at a time so that the screen never waits.
 //
 // This is iterative deepening. Each round tries every way that could stay within `limit` more
-// changes, so the first that works is a shortest one. The search only proposes a cast. The answer
-// is made by `Chain.step_in`, which can't break a rule.
+// changes, so the first that works is a shortest one. The answer is made by `Chain.step_in`, which
+// can't break a rule.
 import ./ballet { DancerId, RoleId }
 import ./bound
+import ./cast { Cast }
 import ./chain { Chain }
 import ./choices { Choices }
 import ./links { Links }
@@ -14,66 +15,178 @@ pub type Outlook = shortest(Chain) | at_least(Size) | dead_end
 
 type Branch { choices: Frozen<Choices>, role: RoleId, dancer: DancerId }
 
-pub type Search {
-  pub readonly start: Chain,
-  pub readonly outlook: Outlook,
-  links: Frozen<Links>,
-  limit: Size = 0,
+type Round {
+  limit: Size,
   // The least that was needed by a branch that this round has put off.
   next_limit: Size? = none,
   untried: List<Branch> = [],
 }
 
+pub type Search {
+  pub readonly start: Chain,
+  pub readonly outlook: Outlook,
+  links: Frozen<Links>,
+  round: Round,
+}
+  // A dead end can't be finished in any way.
+  claim if @outlook is :dead_end {
+    every tonight: Cast { not @start.can_end_with(tonight) }
+  }
+  // A chain that's offered goes on from the start, and covers everything.
+  claim if @outlook is :shortest(found) { found.finishes(@start) }
+  // No way to finish has fewer changes than it does.
+  claim if @outlook is :shortest(found) { @start.needs_at_least(found.steps.size) }
+  // Nor fewer than the number that's shown meanwhile.
+  claim if @outlook is :at_least(length) { @start.needs_at_least(length) }
+  claim identical(@links.ballet, @start.cast.ballet)
+  claim if @outlook is :at_least(length) {
+    length == @start.steps.size + @round.limit and @round.fits(@start)
+  }
+  claim if @outlook is :at_least(_) {
+    every tonight: Cast {
+      if @start.can_end_with(tonight) { @round.will_reach(tonight, @start) }
+    }
+  }
+
 pub fn Search.new(take start: Chain, take links: Frozen<Links>) -> Search {
-  outlook = Outlook.at_least(start.steps.size)
-  var search = Search { start, outlook, links }
-  search.begin_round(0)
-  search
+  proved require identical(links.ballet, start.cast.ballet)
+  claim identical(result.start, start)
+
+  var round = Round { limit: 0 }
+  outlook: Outlook = match round.explore(Choices.new(start, links), start, links) {
+    some(found) => :shortest(found)
+    none => :at_least(start.steps.size)
+  }
+
+  Search { start, outlook, links, round }
 }
 
 pub fn Search.is_finished(self) -> Bool { @outlook is not :at_least(_) }
 
 // Tries one more branch.
 pub fn Search.advance(edit self) {
+  claim identical(@start, old @start)
+
   if @is_finished() { return }
-  if @untried.pop() is some(branch) {
-    @explore(branch.choices.choose(branch.role, branch.dancer, @start, @links))
-  } else if @next_limit is some(limit) {
-    @begin_round(limit)
+  var reached: Choices? = none
+  if @round.untried.pop() is some(branch) {
+    reached = branch.choices.choose(branch.role, branch.dancer, @start, @links)
+  } else if @round.next_limit is some(limit) {
+    prove every tonight: Cast {
+      if @start.can_end_with(tonight) {
+        @start.steps.size + limit <= tonight.changes_from(@start.billed)
+      }
+    } by {
+      @start.changes_add_up(tonight)
+    }
+
+    @round = Round { limit }
+    @outlook = :at_least(@start.steps.size + limit)
+    reached = Choices.new(@start, @links)
   } else {
     @outlook = :dead_end
+    return
+  }
+
+  if @round.explore(reached, @start, @links) is some(found) {
+    @outlook = :shortest(found)
+    @round.untried.clear()
   }
 }
 
-fn Search.begin_round(edit self, limit: Size) {
-  (@limit, @next_limit) = (limit, none)
-  @outlook = :at_least(@start.steps.size + limit)
-  @explore(Choices.new(@start, @links))
-}
+// Returns a finished chain if `reached` is one that's within the limit. Otherwise it's split into
+// branches, put off to a later round, or dropped if nothing can come of it.
+fn Round.explore(edit self, take reached: Choices?, start: Chain, links: Links) -> Chain? {
+  proved require identical(links.ballet, start.cast.ballet) and @fits(start)
+  proved require if reached is some(choices) { choices.fits(start) }
+  claim @limit == old @limit and @fits(start)
+  claim if result is some(found) {
+    found.finishes(start) and found.steps.size <= start.steps.size + @limit
+  }
 
-fn Search.explore(edit self, take reached: Choices?) {
-  choices = Frozen.of(reached else return)
-  needed = bound.fewest_changes(choices, @start.cast, @links) else return
+  claim every tonight: Cast {
+    is_reached = old reached is some(choices) and choices.admits(tonight)
+    if result is none
+        and start.can_end_with(tonight)
+        and (is_reached or (old self).will_reach(tonight, start)) {
+      @will_reach(tonight, start)
+    }
+  }
+
+  choices = Frozen.of(try reached)
+  needed = try bound.fewest_changes(choices, start.cast, links)
   if needed > @limit {
     @next_limit = min(needed, @next_limit else needed)
-  } else if choices.hardest_open_role(@start.cast) is some(role) {
+  } else if choices.hardest_open_role(start.cast) is some(role) {
     // The last is tried first, so ties go to whoever is earlier in the file.
-    for dancer in reverse choices.dancers_for(role) {
+    for at, dancer in reverse choices.dancers_for(role) {
+      invariant @limit == old @limit and @next_limit == old @next_limit
+      invariant every branch in @untried { branch.fits(start) }
+      invariant every tonight: Cast {
+        is_listed = choices.admits(tonight)
+          and tonight.dancers[role] is some(chosen)
+          and choices.possible[role][at..].has(chosen)
+        if is_listed or (old self).will_reach(tonight, start) { @will_reach(tonight, start) }
+      }
+
       @untried.push(Branch { choices, role, dancer })
     }
   } else {
-    @outlook = :shortest(finish(@start, choices))
-    @untried.clear()
+    return finish(start, choices)
   }
+
+  none
 }
 
 // Fills each empty role with the one dancer that `choices` has left for it.
 fn finish(start: Chain, choices: Choices) -> Chain {
+  proved require choices.fits(start)
+  proved require every role in 0..choices.possible.size {
+    choices.possible[role].size == 1 or not choices.is_forced(role, start.cast)
+  }
+
+  claim result.finishes(start)
+  claim result.steps.size <= start.steps.size + choices.forced_changes(start.cast)
+
   var chain = copy start
   while chain.cast.empty_roles().first() is some(role) {
+    invariant chain.goes_on_from(start)
+    invariant every each in 0..choices.possible.size {
+      if choices.is_forced(each, start.cast) {
+        chain.cast.dancers[each] == start.cast.dancers[each]
+          or chain.cast.dancers[each] is none
+          or chain.cast.dancers[each] == choices.possible[each][0]
+      } else {
+        chain.cast.dancers[each] == start.cast.dancers[each]
+      }
+    }
+
     dancer = choices.dancers_for(role)[0]
     chain = chain.step_in(role, dancer) else panic("the search proposed a step that isn't allowed")
   }
 
+  proof start.changes_add_up(chain.cast)
+  prove every role in 0..choices.possible.size {
+    choices.is_forced(role, start.cast) or not chain.cast.has_new_dancer(start.cast, role)
+  }
+
+  prove chain.cast.changes_from(start.cast) <= choices.forced_changes(start.cast)
   chain
+}
+
+spec fn Branch.fits(self, start: Chain) -> Bool {
+  @choices.fits(start) and @role < @choices.possible.size and @choices.possible[@role].has(@dancer)
+}
+
+spec fn Round.fits(self, start: Chain) -> Bool {
+  every branch in @untried { branch.fits(start) }
+}
+
+// The search hasn't lost this cast. It's in an untried branch, or within a later round's reach.
+spec fn Round.will_reach(self, tonight: Cast, start: Chain) -> Bool {
+  (@next_limit is some(limit) and limit <= tonight.changes_from(start.cast))
+    or any branch in @untried {
+      branch.choices.admits(tonight)
+        and tonight.dancers.get(branch.role) == some(some(branch.dancer))
+    }
 }
