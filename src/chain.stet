@@ -63,6 +63,13 @@ pub spec fn Chain.goes_on_from(self, start: Chain) -> Bool {
   identical(@billed, start.billed) and @out == start.out and start.steps.is_prefix_of(@steps)
 }
 
+pub spec fn Chain.is_one_step_on(self, start: Chain, role: RoleId, dancer: DancerId) -> Bool {
+  @goes_on_from(start)
+    and @steps.size == start.steps.size + 1
+    and @steps[start.steps.size].role == role
+    and @steps[start.steps.size].dancer == dancer
+}
+
 pub spec fn Chain.finishes(self, start: Chain) -> Bool {
   @goes_on_from(start) and start.can_end_with(@cast)
 }

@@ -54,3 +54,22 @@ test "always taking the first name ends in as few changes as any cast could" (se
 
   expect chain.steps.size == fewest
 }
+
+test "in a crowded ballet, each understudy is listed once, with the length of their chain" {
+  set_time_limit(120s)
+  for seed in 300..400 {
+    chain = model.crowded_chain(u64(seed))
+    role = chain.cast.empty_roles()[0]
+    var shortlist = opened(chain, role)
+    while shortlist.is_searching() { shortlist.search_more() }
+
+    var expected = List<(DancerId, Int?)>()
+    for dancer in chain.cast.ballet.roles[role].known_by {
+      next = chain.step_in(role, dancer) else continue
+      expected.push((dancer, model.fewest_changes_by_backtracking(next)))
+    }
+
+    expect shortlist.candidates.map(candidate => (candidate.dancer, candidate.length()))
+      == expected.sorted_by(((_, length)) => length else Int.max_value())
+  }
+}
