@@ -14,13 +14,27 @@ pub type App {
   pub readonly out: List<DancerId> = [],
   pub selected_dancer: Size = 0,
   // The last is on the screen. While there are none, the company is.
-  pub levels: List<Level> = [],
+  pub readonly levels: List<Level> = [],
   // The plan that the user has chosen, to be printed once the screen has closed.
-  pub to_print: Plan? = none,
+  pub readonly to_print: Plan? = none,
   links: Frozen<Links>,
 }
+  claim identical(@links.ballet, @billed.ballet)
+  // Every chain starts from the file's billing, and leaves out just those who are marked as out.
+  claim every level in @levels {
+    identical(level.chain.billed, @billed) and level.chain.out == @out
+  }
+  // A list is never stale: it's for an empty role of the chain that it's shown with.
+  claim every level in @levels {
+    if level.shortlist is some(opened) {
+      identical(opened.chain, level.chain)
+        and level.chain.cast.dancers.get(opened.role) == some(none)
+    }
+  }
 
 pub fn App.new(take billed: Cast) -> App {
+  claim identical(result.billed, billed) and result.out.is_empty() and result.to_print is none
+
   links = Frozen.of(Links.new(billed.ballet))
   App { billed, links }
 }
@@ -39,6 +53,15 @@ pub fn App.is_as_billed(self) -> Bool { @out.is_empty() and @billed.empty_roles(
 
 // Goes one step down, into whatever is selected. If nobody is out yet, the selected dancer is.
 pub fn App.open(edit self) {
+  // Opening a replacement takes that dancer's step, and no other.
+  claim if (old @levels).last() is some(was) and was.shortlist is some(opened) {
+    if opened.selected_candidate() is some(candidate)
+        and was.chain.allows(opened.role, candidate.dancer) {
+      @levels.last() is some(now)
+        and now.chain.is_one_step_on(was.chain, opened.role, candidate.dancer)
+    }
+  }
+
   if @levels.is_empty() {
     if @is_as_billed() { @toggle_out() }
     return @levels.push(Level { chain: Chain.new(@billed, @out) })
@@ -57,6 +80,32 @@ pub fn App.open(edit self) {
 pub fn App.go_back(edit self) {
   edit level = @levels.last() else return
   if level.shortlist is none { _ = @levels.pop() } else { level.shortlist = none }
+}
+
+// Moves the selection in whichever list of roles or replacements is on the screen.
+pub fn App.select(edit self, row: Size) {
+  edit level = @levels.last() else return
+  if edit level.shortlist is some(opened) {
+    opened.selected = row
+  } else {
+    level.selected_role = row
+  }
+}
+
+pub fn App.search_more(edit self) {
+  edit level = @levels.last() else return
+  if edit level.shortlist is some(opened) { opened.search_more() }
+}
+
+pub fn App.is_searching(self) -> Bool {
+  @levels.last() is some(level) and level.shortlist is some(opened) and opened.is_searching()
+}
+
+// Chooses the plan on the screen as the one to print.
+pub fn App.choose_plan(edit self) {
+  claim identical(@to_print, (old self).complete_plan())
+
+  @to_print = @complete_plan()
 }
 
 // Returns the plan on the screen, if the chain has covered everything.

@@ -30,12 +30,14 @@ pub fn show(edit app: App) {
   if app.complete_plan() is some(plan) {
     show_sheet(plan.sheet())
     if ui.is_pressed(:char('p'), help: "print and quit") {
-      app.to_print = plan
+      app.choose_plan()
       ui.quit()
     }
   } else {
-    if edit app.levels.last() is some(level) {
-      show_level(edit level)
+    if app.is_searching() and ui.every("search", search_pause) { app.search_more() }
+    if app.levels.last() is some(level) {
+      row = show_level(level)
+      app.select(row)
     } else {
       show_company(edit app)
     }
@@ -92,16 +94,18 @@ fn show_sheet(sheet: Str) {
   })
 }
 
-fn show_level(edit level: Level) {
-  if edit level.shortlist is some(opened) {
-    show_shortlist(level.chain, edit opened)
+// Returns the row that's selected now, as the next two do.
+fn show_level(level: Level) -> Size {
+  if level.shortlist is some(opened) {
+    show_shortlist(level.chain, opened)
   } else {
-    show_empty_roles(level.chain, edit level.selected_role)
+    show_empty_roles(level.chain, level.selected_role)
   }
 }
 
-fn show_empty_roles(chain: Chain, edit selected: Size) {
+fn show_empty_roles(chain: Chain, was_selected: Size) -> Size {
   roles = chain.cast.empty_roles()
+  var selected = was_selected
   ui.row(() => {
     ui.panel("Left empty", width: list_width, padding: (1, 0), () => {
       selected = ui.list("roles", roles.size, selected, row => empty_role_row(chain, roles[row]))
@@ -113,6 +117,7 @@ fn show_empty_roles(chain: Chain, edit selected: Size) {
 
   role = roles[selected]
   explanation(chain.cast.ballet.roles[role].name, wording.why_empty(chain, role))
+  selected
 }
 
 fn empty_role_row(chain: Chain, role: RoleId) {
@@ -122,15 +127,14 @@ fn empty_role_row(chain: Chain, role: RoleId) {
   list_row(name, count.with_noun("understudy", "understudies"), Style {})
 }
 
-fn show_shortlist(chain: Chain, edit opened: Shortlist) {
-  if opened.is_searching() and ui.every("search", search_pause) { opened.search_more() }
-
+fn show_shortlist(chain: Chain, opened: Shortlist) -> Size {
+  var selected = opened.selected
   ballet = chain.cast.ballet
   role_name = ballet.roles[opened.role].name
   ui.row(height: :fill, () => {
     ui.panel("Who could dance {role_name}?", width: list_width, padding: (1, 0), () => {
       if opened.candidates.is_empty() { return ui.label("Nobody.", style: alarm) }
-      opened.selected = ui.list("candidates", opened.candidates.size, opened.selected, row => {
+      selected = ui.list("candidates", opened.candidates.size, selected, row => {
         (summary, style) = summarize(opened.candidates[row])
         list_row(ballet.dancers[opened.candidates[row].dancer], summary, style)
       })
@@ -138,21 +142,23 @@ fn show_shortlist(chain: Chain, edit opened: Shortlist) {
       ui.autofocus("candidates")
     })
 
-    show_tree(preview(chain, opened), chain.steps.size, opened.role)
+    show_tree(preview(chain, opened, selected), chain.steps.size, opened.role)
   })
 
-  if opened.selected_candidate() is some(candidate) {
+  if opened.candidates.get(selected) is some(candidate) {
     title = "{ballet.dancers[candidate.dancer]} as {role_name}"
     explanation(title, consequences(chain, opened.role, candidate))
   } else {
     why = wording.why_empty(chain, opened.role)
     explanation(role_name, "{why}\nNo other dancer here knows the role.")
   }
+
+  selected
 }
 
 // The chain as it would go on from the selected candidate, as far as that's known.
-fn preview(chain: Chain, opened: Shortlist) -> Chain {
-  :open(search) = (opened.selected_candidate() else return chain).prospect else return chain
+fn preview(chain: Chain, opened: Shortlist, selected: Size) -> Chain {
+  :open(search) = (opened.candidates.get(selected) else return chain).prospect else return chain
   if search.outlook is :shortest(found) { found } else { search.start }
 }
 
