@@ -9,6 +9,7 @@ import terminal
 import extra/term_ui as ui
 import ./app { App }
 import ./ballet_file
+import ./plan { Plan }
 import ./view
 
 // Finds who can step in when a dancer is out. FILE has the casting, the roles that each dancer
@@ -33,7 +34,17 @@ fn run_on_screen(edit app: App) -> ui.Ending {
   ending
 }
 
+fn print_sheet(chosen: Plan) {
+  claim if succeeds { io.printed() == chosen.sheet().bytes }
+
+  io.write_stdout(chosen.sheet())
+}
+
 fn main() -> u8 {
+  // Apart from --help and the screen, all that's printed is one plan's sheet.
+  claim never uses Stdout except [cli.read, cli.report, run_on_screen, print_sheet]
+  claim print_sheet.calls.size <= 1
+
   options = cli.read<Options>("understudy") catch e { return cli.report(e) }
   text = io.read_text(options.file.path()) catch e { return io.report(1, "understudy: {e}") }
   billed = ballet_file.parse(text) catch e {
@@ -49,8 +60,8 @@ fn main() -> u8 {
 
   if ending is :interrupted { return 130 }  // as a shell reports Ctrl-C
 
-  plan = app.to_print else return 0
-  io.write_stdout(plan.sheet()) catch e {
+  chosen = app.to_print else return 0
+  print_sheet(chosen) catch e {
     return io.report(1, "understudy: can't print the changes: {e}")
   }
 

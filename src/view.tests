@@ -122,7 +122,7 @@ test "whatever keys are pressed, only a cast that can perform is printed" (
   presses: List<u8>,
 ) {
   keys = ["\r", "\r", "\r", "\x1b[C", down, down, "\x1b[A", left, " ", "\t", "p"]
-  var app = App.new(model.random_chain(seed).billed)
+  var app = App.new(each(model.random_chain(seed), model.crowded_chain(seed)).billed)
   var session = ui.Session.new(each((80, 24), (12, 5)))
   for press in presses.first_items(60) + [0, 0, 0, 0, 0, 0, 0, 10] {
     session.send_keys(keys[press % keys.size])
@@ -132,7 +132,32 @@ test "whatever keys are pressed, only a cast that can perform is printed" (
       cast = app.levels[app.levels.size - 1].chain.cast
       dancers = cast.dancers.map(dancer => dancer else panic("a role is empty"))
       expect model.can_perform(cast.ballet, app.out, dancers)
+      sheet = app.to_print?.sheet() else panic("there's nothing to print")
+      expect model.cast_on_sheet(app.billed, sheet) == dancers
       return
     }
   }
+}
+
+test "holding Enter prints the fewest changes that any cast needs, unless there's no such cast" {
+  set_time_limit(120s)
+  var printed = 0
+  for seed in 0..30 {
+    billed = model.crowded_chain(u64(seed)).billed
+    var app = App.new(billed), session = ui.Session.new((80, 24))
+    session.send_keys(" " + "\r".repeat(2 * billed.dancers.size + 1) + "p")
+    _ = session.render((edit provider) => with ui.View = edit provider { show(edit app) })
+
+    fewest = model.fewest_changes_by_backtracking(Chain.new(billed, [DancerId(0)]))
+    expect (app.to_print is none) == (fewest is none)
+    sheet = app.to_print?.sheet() else continue
+    announced = model.cast_on_sheet(billed, sheet)
+    var changes = 0
+    for role, dancer in announced { changes += Int(billed.dancers[role] != dancer) }
+    expect changes == fewest and model.can_perform(billed.ballet, [DancerId(0)], announced)
+    expect sheet.starts_with("Crowded\nCAST CHANGES\n\nNot dancing: Dancer 0\n\n")
+    printed += 1
+  }
+
+  expect 10 <= printed < 30
 }
