@@ -220,14 +220,7 @@ fn read_times(lines: [Line], role_names: Names) -> Map<RoleId, Seconds> {
   }
 
   var times = Map<RoleId, Seconds>()
-  for at, line in lines {
-    invariant every role: RoleId {
-      every seconds: Seconds {
-        (times.get(role) == seconds)
-          == any earlier in lines[..at] { gives_time(earlier, role, seconds, role_names) }
-      }
-    }
-
+  for line in lines {
     (seconds, dressed) = line.costume(role_names)
     spec before = times
     for done, role in dressed {
@@ -260,12 +253,9 @@ fn teach_roles(edit roles: List<Role>, lines: [Line], role_names: Names) {
   claim if succeeds { has_repertory(roles, lines, role_names) }
 
   for dancer, line in lines {
-    invariant has_repertory(roles, lines[..dancer], role_names)
-
     known = line.known_roles(role_names)
     spec earlier = roles
     for done, role in known {
-      invariant roles.size == earlier.size
       invariant every at in 0..roles.size {
         every id: DancerId {
           roles[at].known_by.has(id)
@@ -350,7 +340,6 @@ fn read_casting(casting: [Line], dancer_names: Names, ballet: Frozen<Ballet>) ->
 
   var billed = Cast.empty(ballet)
   for role, line in casting {
-    invariant identical(billed.ballet, ballet)
     invariant every later in role..casting.size { billed.dancers[later] is none }
     invariant every earlier in 0..role {
       casting[earlier].billed_dancer(dancer_names) returns holder

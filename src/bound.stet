@@ -29,12 +29,6 @@ pub fn fewest_changes(choices: Choices, cast: Cast, links: Links) -> Size? {
 
   must_change = List.filled_by(cast.dancers.size, role => choices.must_change(role, cast))
   var fewest = must_change.count(must => must), is_counted = List.filled(cast.dancers.size, false)
-  prove fewest == choices.forced_changes(cast)
-  prove every tonight: Cast {
-    if is_option(tonight, choices, cast) {
-      fewest <= counted_changes(tonight, cast, must_change, is_counted)
-    }
-  }
 
   for crowd in links.crowds {
     invariant is_counted.size == cast.dancers.size and fewest >= choices.forced_changes(cast)
@@ -60,7 +54,6 @@ pub fn fewest_changes(choices: Choices, cast: Cast, links: Links) -> Size? {
       spec was_counted = is_counted
       fewest += knock_on
       for done, role in crowd {
-        invariant is_counted.size == was_counted.size
         invariant every each in 0..is_counted.size {
           is_counted[each] == (was_counted[each] or crowd[..done].has(each))
         }

@@ -84,11 +84,8 @@ pub fn Choices.new(chain: Chain, links: Links) -> Choices? {
     possible[step.role] = [step.dancer]
   }
 
-  prove is_allowed(possible, chain)
-
   var decided = List<RoleId>()
   for role, dancers in possible {
-    invariant every earlier in 0..role { not possible[earlier].is_empty() }
     invariant every each: RoleId {
       decided.has(each) == (each < role and possible[each].size == 1)
     }
@@ -195,7 +192,7 @@ fn strike_conflicts(
   claim if result { has_noted(possible, decided, old possible, old decided) }
 
   dancer = possible[role][0]
-  for done, other in links.clashing[role] {
+  for other in links.clashing[role] {
     invariant is_within(possible, old possible)
       and has_noted(possible, decided, old possible, old decided)
     invariant every dancers in possible { not dancers.is_empty() }
@@ -207,8 +204,6 @@ fn strike_conflicts(
           or not links.ballet.can_cast_both(role, dancer, at, each)
       }
     }
-
-    invariant every at in links.clashing[role][..done] { not possible[at].has(dancer) }
 
     if not possible[other].has(dancer) { continue }
     possible[other].retain(rival => rival != dancer)
@@ -217,18 +212,6 @@ fn strike_conflicts(
   }
 
   for done, other in links.partners[role] {
-    invariant is_within(possible, old possible)
-      and has_noted(possible, decided, old possible, old decided)
-    invariant every dancers in possible { not dancers.is_empty() }
-    invariant possible[role] == (old possible)[role]
-    invariant every at in 0..possible.size {
-      every each in (old possible)[at] {
-        at == role
-          or possible[at].has(each)
-          or not links.ballet.can_cast_both(role, dancer, at, each)
-      }
-    }
-
     invariant every at in links.clashing[role] { not possible[at].has(dancer) }
     invariant every at in links.partners[role][..done] {
       every each in possible[at] { links.ballet.have_rehearsed(dancer, each) }

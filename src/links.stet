@@ -56,8 +56,6 @@ fn crowd_around(on_stage: [RoleId], clashing: [List<RoleId>]) -> List<RoleId> {
 
   var crowd = List<RoleId>()
   for role in on_stage + List.filled_by(clashing.size, role => RoleId(role)) {
-    invariant is_crowd(crowd, clashing)
-
     others = clashing[role]
     if not crowd.has(role) and crowd.all(member => others.has(member)) { crowd.push(role) }
   }

@@ -120,8 +120,6 @@ fn Round.explore(edit self, take reached: Choices?, start: Chain, links: Links) 
   } else if choices.hardest_open_role(start.cast) is some(role) {
     // The last is tried first, so ties go to whoever is earlier in the file.
     for at, dancer in reverse choices.dancers_for(role) {
-      invariant @limit == old @limit and @next_limit == old @next_limit
-      invariant every branch in @untried { branch.fits(start) }
       invariant every tonight: Cast {
         is_listed = choices.admits(tonight)
           and tonight.dancers[role] is some(chosen)

@@ -36,11 +36,6 @@ proof fn prices_are_paid_once(tonight: Cast, crowd: [RoleId], prices: [u32]) {
     dancer = dancer_in(tonight, last)
     unpaid = if 0 <= dancer < prices.size { prices.with_item_at(dancer, 0) } else { prices }
     prices_are_paid_once(tonight, others, unpaid)
-    sum_same(
-      others,
-      role => price_in(tonight, role, prices),
-      role => price_in(tonight, role, unpaid),
-    )
   }
 }
 
