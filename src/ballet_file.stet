@@ -32,8 +32,8 @@ pub fn parse(text: Str) -> Cast {
   read_lines(title, lines)
 }
 
-// These claims say that what each line is taken to mean ends up in the ballet, and that nothing
-// else does. Cutting the text into lines, names and times is only tested.
+// These claims say that the ballet has what each line is taken to mean, with no scene, time, pair
+// or billed dancer lost or added. Cutting the text into names and times is only tested.
 fn read_lines(title: Str, lines: [Line]) -> Cast {
   claim if succeeds { result.ballet.title == title }
   claim if succeeds {

@@ -4,6 +4,8 @@ import ./cast { Cast }
 import ./chain { Chain }
 import ./links { Links }
 
+part proofs/choices
+
 // Every role has at least one possible dancer. Where it has just one, whoever conflicts with that
 // has been struck from the other roles.
 pub type Choices { pub readonly possible: List<List<DancerId>> }
@@ -15,43 +17,6 @@ pub spec fn Choices.admits(self, tonight: Cast) -> Bool { is_drawn_from(tonight,
 // Whoever is still possible may dance the role, and nobody conflicts with a role that's decided.
 pub spec fn Choices.fits(self, chain: Chain) -> Bool {
   is_allowed(@possible, chain) and is_narrowed(@possible, [], chain.cast.ballet)
-}
-
-spec fn is_drawn_from(tonight: Cast, possible: [List<DancerId>]) -> Bool {
-  tonight.dancers.size == possible.size and every role in 0..possible.size {
-    tonight.dancers[role] is some(dancer) and possible[role].has(dancer)
-  }
-}
-
-spec fn is_allowed(possible: [List<DancerId>], chain: Chain) -> Bool {
-  possible.size == chain.cast.dancers.size
-    and (every role in 0..possible.size {
-      every dancer in possible[role] {
-        chain.cast.ballet.knows(dancer, role) and not chain.out.has(dancer)
-      }
-    })
-    and every step in chain.steps {
-      every dancer in possible[step.role] { dancer == step.dancer }
-    }
-}
-
-// Conflicts have been struck out for each role that has one dancer, unless it's in `pending`.
-spec fn is_narrowed(possible: [List<DancerId>], pending: [RoleId], ballet: Ballet) -> Bool {
-  every role in 0..possible.size {
-    if possible[role].size == 1 and not pending.has(role) {
-      every other in 0..possible.size {
-        every dancer in possible[other] {
-          other == role or ballet.can_cast_both(role, possible[role][0], other, dancer)
-        }
-      }
-    }
-  }
-}
-
-spec fn is_within(fewer: [List<DancerId>], more: [List<DancerId>]) -> Bool {
-  fewer.size == more.size and every role in 0..fewer.size {
-    every dancer in fewer[role] { more[role].has(dancer) }
-  }
 }
 
 // Returns none if some role plainly can't be covered.
@@ -171,14 +136,7 @@ fn strike_conflicts(
   proved require role < possible.size and possible[role].size == 1
   spec chosen = old possible[role][0]
   claim is_within(possible, old possible)
-  claim every other in 0..possible.size {
-    every each in (old possible)[other] {
-      other == role
-        or possible[other].has(each)
-        or not links.ballet.can_cast_both(role, chosen, other, each)
-    }
-  }
-
+  claim keeps_compatible(possible, old possible, role, chosen, links.ballet)
   claim possible[role] == (old possible)[role]
   claim if result {
     every other in 0..possible.size {
@@ -197,13 +155,7 @@ fn strike_conflicts(
       and has_noted(possible, decided, old possible, old decided)
     invariant every dancers in possible { not dancers.is_empty() }
     invariant possible[role] == (old possible)[role]
-    invariant every at in 0..possible.size {
-      every each in (old possible)[at] {
-        at == role
-          or possible[at].has(each)
-          or not links.ballet.can_cast_both(role, dancer, at, each)
-      }
-    }
+    invariant keeps_compatible(possible, old possible, role, dancer, links.ballet)
 
     if not possible[other].has(dancer) { continue }
     possible[other].retain(rival => rival != dancer)
@@ -224,22 +176,6 @@ fn strike_conflicts(
   }
 
   true
-}
-
-// `decided` has gained the roles that have come down to one dancer, and no others.
-spec fn has_noted(
-  possible: [List<DancerId>],
-  decided: [RoleId],
-  earlier: [List<DancerId>],
-  earlier_decided: [RoleId],
-) -> Bool {
-  possible.size == earlier.size
-    and (every role in 0..possible.size { possible[role].size <= earlier[role].size })
-    and every role: RoleId {
-      decided.has(role)
-        == (earlier_decided.has(role)
-          or (role < possible.size and possible[role].size == 1 < earlier[role].size))
-    }
 }
 
 pub fn Choices.dancers_for(self, role: RoleId) -> [DancerId] { @possible[role] }

@@ -25,6 +25,7 @@ pub type Links {
   }
   claim every crowd in @crowds { is_crowd(crowd, @clashing) }
 
+// No role is in it twice, and every two of them clash.
 pub spec fn is_crowd(roles: [RoleId], clashing: [List<RoleId>]) -> Bool {
   roles.all_distinct(role => role)
     and (every role in roles { role < clashing.size })

@@ -38,6 +38,7 @@ pub type Search {
   claim if @outlook is :shortest(found) { @start.needs_at_least(found.steps.size) }
   // Nor fewer than the number that's shown meanwhile.
   claim if @outlook is :at_least(length) { @start.needs_at_least(length) }
+  // The rest say why: until the search ends, its round still leads to every way to finish.
   claim identical(@links.ballet, @start.cast.ballet)
   claim if @outlook is :at_least(length) {
     length == @start.steps.size + @round.limit and @round.fits(@start)
