@@ -150,6 +150,7 @@ fn finish(start: Chain, choices: Choices) -> Chain {
   var chain = copy start
   while chain.cast.empty_roles().first() is some(role) {
     invariant chain.goes_on_from(start)
+    invariant every step in chain.steps { choices.possible[step.role].has(step.dancer) }
     invariant every each in 0..choices.possible.size {
       if choices.is_forced(each, start.cast) {
         chain.cast.dancers[each] == start.cast.dancers[each]
@@ -161,6 +162,9 @@ fn finish(start: Chain, choices: Choices) -> Chain {
     }
 
     dancer = choices.dancers_for(role)[0]
+
+    // This rules out the panic below, which the claims alone would let pass.
+    prove chain.allows(role, dancer)
     chain = chain.step_in(role, dancer) else panic("the search proposed a step that isn't allowed")
   }
 
