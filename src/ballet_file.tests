@@ -93,6 +93,7 @@ test "a malformed line is refused" {
   expect mistake_with("[Casting]", "") == "4: expected a heading, such as [Casting]"
   expect mistake_with("Swan: Bea", "Swan") == "6: expected a line like Odette: Ada"
   expect mistake_with("Eve: Swan", "Eve: Swan,") == "16: a name is missing"
+  expect mistake_with("Lakeside", "") == "35: a name is missing"
   expect mistake_with("Eve", "E\x1b[2Jve") == "16: there's a control character in this line"
   expect mistake_with("(20m):", "(20m)").starts_with("35: expected a scene")
 }

@@ -83,3 +83,17 @@ test "nothing is printed while a role is empty, or after q" {
   Stdin.after(2s, "q")
   expect main() == 0 and not Stdout.out.contains("danced as billed.\n")
 }
+
+test "a wrong command line exits with 2" {
+  run_as_written()
+  Env.arguments.clear()
+  expect main() == 2
+}
+
+test "a sheet that can't be written isn't a success" {
+  run_as_written()
+  Terminal.has_piped_output = true
+  Stdin.after(1s, "\r\r\r\r\rp")
+  Stdout.lost = true
+  expect main() == 1 and Log.lines.any(line => line.contains("can't print the changes"))
+}

@@ -161,3 +161,8 @@ test "holding Enter prints the fewest changes that any cast needs, unless there'
 
   expect 10 <= printed < 30
 }
+
+test "a ballet with no dancers shows that nobody is free" {
+  file = "Solo\n[Casting]\nSwan:\n[Costume changes]\n1m: Swan\n[Running order]\nLake (5m): Swan"
+  expect words_on(frame_after(" \r", file)).contains("Swan nobody free")
+}
