@@ -92,6 +92,15 @@ test "a corps with nobody to spare is a dead end, without trying every order" {
   expect corps_outlook(samples.corps(32, reach: 32, spare_knows: ""), 1) is :dead_end
 }
 
+test "so is a scene with more roles than the company has dancers" {
+  file = samples.corps(32, reach: 32, spare_knows: "")
+    .replace("Spare: \n", "")
+    .replace("Swan 31: Dancer 31", "Swan 31:")
+    .replace("Dancer 31:", "# Dancer 31:")
+  expect ballet_file.parse(file).ballet.dancers.size == 31
+  expect corps_outlook(file, 1) is :dead_end
+}
+
 test "a long chain through a corps is found, without trying every order" {
   outlook = corps_outlook(samples.corps(32, reach: 3, spare_knows: "Swan 31"), 500)
   expect outlook is :shortest(found) and found.steps.size == 12

@@ -78,6 +78,14 @@ test "the tree shows the steps that have been taken, and what's still empty" {
   expect screen.contains("Odette: Dot │") and screen.contains("└ Prince: empty")
 }
 
+test "of several empty roles, the selected one is explained and opened" {
+  second_role = " {down}{down}{down} \r{down}"
+  expect selection_after(second_role) == "Swan 1 understudy"
+  expect screen_after(second_role).contains("Bea is out.")
+  expect screen_after("{second_role}\r").contains("Who could dance Swan?")
+  expect selection_after("{second_role}\r{left}") == "Swan 1 understudy"
+}
+
 test "a dead end can be opened, to see where it ends" {
   expect selection_after("\r\r{down}{down}\r") == "Queen nobody free"
   expect screen_after("\r\r{down}{down}\r\r\r").contains("No other dancer here knows the role.")
@@ -107,7 +115,7 @@ test "a long search goes on while the list is showing" {
   var session = ui.Session.new((80, 24))
   session.send_keys("\r\r")
   var frame = session.render((edit provider) => with ui.View = edit provider { show(edit app) })
-  expect frame.text().contains("or more?")
+  expect words_on(frame).contains("Dancer 8 7 or more?")
 
   while session.next_timeout() is some(pause) {
     session.advance(pause)
