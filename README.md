@@ -82,18 +82,46 @@ For the ballet as it was read, in every cast that the program holds:
 - Partnered roles are held only by pairs who have rehearsed together.
 - Everyone knows their roles, and nobody who is out has a role in a chain or a plan.
 
-For chains and plans:
+For chains:
+- Every chain that you open starts from the billing, without just those who are marked as out.
 - A step is allowed exactly when the role is empty, the dancer knows it and isn't out, and it undoes
-  no earlier step. It empties the roles that are in its way, and moves nobody else.
+  no earlier step. It empties the roles that are in its way, and moves nobody else. It's added after
+  the earlier steps, with exactly the roles that it left empty.
+- A chain's length is the number of roles that have a new dancer.
+
+For a role's list, where a way to finish is any full cast that keeps the rules and your choices:
+- It has everyone who could step in, and only those who can't are ruled out. Opening a name takes
+  that dancer's step.
+- A dead end has no way to finish. A suggested chain covers everything, and no way to finish with
+  that dancer has fewer changes. Nor has any fewer than the count during a search.
+- Shorter chains come first, then those still being searched, then dead ends, then those ruled out.
+  So if there's a way to finish, then once the searches end, none is shorter than the first name's.
+
+For the sheet:
 - A chain becomes a plan exactly when every role has a dancer, and a role can't have two.
-- A plan's list of changes has every role whose dancer differs from the billing, with the right
-  dancers, and no other role.
+- Its table has one row for each role whose dancer differs from the billing, and no other. Each row
+  has the right role, dancers and first scene, and they're in order of first entrance.
+- It says that every role is danced as billed only if that's so. Otherwise it has the whole table.
+- A run prints at most one sheet, and a print that succeeds has written all of it.
+
+For a file that's accepted, given how each line is cut into names and times:
+- The ballet has each scene in order, each role's dressing time, who knows each role, each partnered
+  and rehearsed pair, and each billed dancer, with none lost or added.
+
+These proofs are about calls that return. They don't say that a search ends, or that the program
+never panics.
 
 ## What's only tested
-- That the counts are the shortest and the dead ends are real. The search is compared with trying
-  every cast, on 1,500 small random ballets.
-- Reading the file, the order of the lists, the screen and its keys, and turning the list of changes
-  into the printed sheet.
+- That searches end, and how soon. They're compared with trying every cast on 1,500 small random
+  ballets, and with backtracking on 400 of 10 to 16 roles whose crowded scenes overlap.
+- Cutting the file into lines, sections, names and times, matching names, and which files are
+  refused. Random ballets are written down untidily and have to read back the same, and a random
+  casting has to be accepted just when it can be performed.
+- The order of equal chains, and that a name is listed only once.
+- The sheet's title, its line of who isn't dancing, and the library that lines up its columns.
+  Printed sheets are read back and compared with the plan.
+- The screen and its keys: that each result has the right label, the tree, the explanations, and
+  that p chooses the plan on the screen for printing.
 
 With 92 roles and about 60 dancers, most lists that we timed were final within a second. Chains of
 ten or more changes took several seconds, and could take much longer. The keys work meanwhile.
