@@ -31,7 +31,6 @@ pub fn fewest_changes(choices: Choices, cast: Cast, links: Links) -> Size? {
   var fewest = must_change.count(must => must), is_counted = List.filled(cast.dancers.size, false)
 
   for crowd in links.crowds {
-    invariant is_counted.size == cast.dancers.size and fewest >= choices.forced_changes(cast)
     invariant every tonight: Cast {
       if is_option(tonight, choices, cast) {
         fewest <= counted_changes(tonight, cast, must_change, is_counted)

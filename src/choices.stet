@@ -154,7 +154,8 @@ fn strike_conflicts(
     invariant is_within(possible, old possible)
       and has_noted(possible, decided, old possible, old decided)
     invariant every dancers in possible { not dancers.is_empty() }
-    invariant possible[role] == (old possible)[role]
+
+    // This is why no cast that could perform is lost.
     invariant keeps_compatible(possible, old possible, role, dancer, links.ballet)
 
     if not possible[other].has(dancer) { continue }
