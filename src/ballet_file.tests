@@ -86,6 +86,12 @@ test "a time has units, and is in whole seconds" {
   expect mistake_with("2m30s", "999y") == "34: 999y is out of range"
 }
 
+// Gia would have time to change into Odette in 5m, but not in 2m30s.
+test "a scene with two times is refused" {
+  file = swan_lake.replace("(2m30s)", "(2m30s) # was (5m)").replace("Odette: Ada", "Odette: Gia")
+  expect parse(file) fails Mistake { line_number: 34, .. }
+}
+
 test "a malformed line is refused" {
   expect parse("") fails Mistake { line_number: 1, .. }
   expect parse("Swan Lake") fails Mistake { line_number: 1, .. }
