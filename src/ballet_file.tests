@@ -110,6 +110,19 @@ test "a damaged file is read or refused, and never crashes" (at: u16, cut: u8, i
   _ = parse("{swan_lake[..start]}{inserted}{swan_lake[end..]}") catch _ { return }
 }
 
+// The notes are made of what a scene's line is made of, so they can be mistaken for its parts.
+test "a note at the end of any line is refused, or changes nothing" {
+  as_written = parse(swan_lake)
+  pieces = ["", " #", " was", " (5m)", " ( 1h 5m )", " (big)", ":", ",", " Jester", " & Eve"]
+  lines = swan_lake.lines()
+  at = each(1..lines.size)
+  for note in pieces.flat_map(first => pieces.map(second => " {second}{first}")) {
+    file = "{lines[..=at].join("\n")} #{note}\n{lines[at + 1..].join("\n")}"
+    billed = parse(file) catch _ { continue }
+    expect billed.ballet.value == as_written.ballet.value and billed.dancers == as_written.dancers
+  }
+}
+
 // Bills the roles one at a time, each with a dancer who keeps the rules or else with nobody.
 fn random_billing(ballet: Ballet, edit rng: random.Rng) -> List<DancerId?> {
   var billed = Cast.empty(Frozen.of(ballet))
