@@ -31,6 +31,8 @@
 - A line ends with LF or CR LF. Any other line break inside a line is refused, even in a comment,
   where it could hide the line after it.
 - Times need units and are whole seconds, so that 19:30 is never taken for a length.
+- A scene's line has one time in brackets. A second is refused, since either could be meant.
+- A scene's name can't have `):`. If an interval's name has a colon, its line has to end with one.
 - A role's or a dancer's name can't have a colon, and a role's can't have a comma. A name with &
   can't come first in a pair.
 - The exit code is 0 after p or q, 1 for a bad file, no terminal or a failed print, 2 for a wrong

@@ -150,11 +150,17 @@ fn Line.scene(self, role_names: Names) -> Scene {
   (head, some(listed)) = text.cut_text("):") else fail @mistake(expected_scene)
   (name, some(length)) = head.cut_last('(') else fail @mistake(expected_scene)
   if name.is_blank() { fail @mistake("a name is missing") }
+  if has_length(name) { fail @mistake("this scene has two times") }
   Scene {
     name: unicode.trim(name),
     length: @seconds(length),
     roles: role_names.find_all(self, listed),
   }
+}
+
+// Whether some brackets hold what could be a scene's length. In a score, 13d is just a number.
+fn has_length(name: Str) -> Bool {
+  name.split('(').list()[1..].any(rest => read_time(rest.cut(')').0) is some(span) and span < 24h)
 }
 
 spec fn has_names(roles: [Role], role_names: Names) -> Bool {
@@ -385,12 +391,14 @@ fn Line.name_and_rest(self) -> (Text, Text) {
 }
 
 fn Line.seconds(self, text: Str) -> Seconds {
-  if time.parse_duration(unicode.trim(text)) is some(length) and length.micros() % 1_000_000 == 0 {
+  if read_time(text) is some(length) and length.micros() % 1_000_000 == 0 {
     return Seconds.of(length.seconds()) else fail @mistake("{text} is out of range")
   }
 
   fail @mistake("expected a time in whole seconds, such as 20m, 45s or 4m30s")
 }
+
+fn read_time(text: Str) -> Duration? { time.parse_duration(unicode.trim(text)) }
 
 fn Names.declared(lines: [Line], section: Section) -> Names {
   claim if succeeds { result.spellings.size == in_section(lines, section).size }

@@ -7,7 +7,14 @@ import ./ballet { Ballet, DancerId, RoleId }
 // Each has a number added. Between them, they have all the punctuation that a name may have.
 const role_names = ["Swan", "Swan (big)", "Fée", "Pas de deux #", "白鳥", "[x]"]
 const dancer_names = ["Ada", "Zoë O'Neil", "Reyes, Tomas", "Ann (guest)", "Майя"]
-const scene_names = ["Lakeside", "Act II: Dawn", "Waltz (reprise)", "Hunt, feast & dance"]
+
+const scene_names = [
+  "Lakeside",
+  "Act II: Dawn",
+  "Waltz (reprise)",
+  "Cygnets (13d)",
+  "Hunt, feast & dance",
+]
 
 // Returns the ballet with awkward names, and times of up to two hours. A pair of partnered roles
 // that never meet is dropped, since a file can't have one.
