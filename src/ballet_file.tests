@@ -86,6 +86,11 @@ test "a time has units, and is in whole seconds" {
   expect mistake_with("2m30s", "999y") == "34: 999y is out of range"
 }
 
+test "the case of a time doesn't matter" {
+  file = swan_lake.replace("2m30s", each("2M30S", "2 Min 30 Sec", "PT150S", "pt150s"))
+  expect parse(file).ballet.scenes[1].length == 150
+}
+
 // Gia would have time to change into Odette in 5m, but not in 2m30s.
 test "a scene with two times is refused" {
   file = swan_lake.replace("(2m30s)", "(2m30s) # was (5m)").replace("Odette: Ada", "Odette: Gia")
