@@ -131,9 +131,11 @@ fn pair(first: Str, second: Str, edit rng: random.Rng) -> Text {
 }
 
 fn duration(seconds: Int, edit rng: random.Rng) -> Text {
-  match rng.below(3) {
+  spelling = match rng.below(3) {
     0 => "{seconds}s"
     1 => "{seconds / 60}m{seconds % 60}s"
     else => "{seconds / 3600}h {seconds / 60 % 60}m {seconds % 60}s"
   }
+
+  mention(spelling, edit rng)
 }
