@@ -398,7 +398,11 @@ fn Line.seconds(self, text: Str) -> Seconds {
   fail @mistake("expected a time in whole seconds, such as 20m, 45s or 4m30s")
 }
 
-fn read_time(text: Str) -> Duration? { time.parse_duration(unicode.trim(text)) }
+// The library wants 5m in lower case, and PT5M in capitals.
+fn read_time(text: Str) -> Duration? {
+  trimmed = unicode.trim(text)
+  time.parse_duration(trimmed.lower_ascii()) else time.parse_duration(trimmed.upper_ascii())
+}
 
 fn Names.declared(lines: [Line], section: Section) -> Names {
   claim if succeeds { result.spellings.size == in_section(lines, section).size }
