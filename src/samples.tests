@@ -83,3 +83,38 @@ pub fn corps(size: Size, reach: Size, spare_knows: Str) -> Text {
     Lakeside (20m): {swans.join(", ")}
     """
 }
+
+// One scene of couples, numbered from 0. Every woman knows every lady's place, and every man every
+// lord's. Each has rehearsed only with their own partner, apart from the `also_rehearsed` lines.
+// One more woman and one more man have no role.
+pub fn waltz(couples: Size, also_rehearsed: Str) -> Text {
+  ladies = List.filled_by(couples, place => "Lady {place}").join(", ")
+  lords = List.filled_by(couples, place => "Lord {place}").join(", ")
+  var file = "Waltz\n"
+  for place in 0..couples {
+    file.add("""
+      [Casting]
+      Lady {place}: Woman {place}
+      Lord {place}: Man {place}
+      [Dancers]
+      Woman {place}: {ladies}
+      Man {place}: {lords}
+      [Partnered roles]
+      Lady {place} & Lord {place}
+      [Rehearsed]
+      Woman {place} & Man {place}
+
+      """)
+  }
+
+  file + """
+    {also_rehearsed}
+    [Dancers]
+    Spare woman: {ladies}
+    Spare man: {lords}
+    [Costume changes]
+    5m: {ladies}, {lords}
+    [Running order]
+    Waltz (8m): {ladies}, {lords}
+    """
+}

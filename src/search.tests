@@ -80,7 +80,7 @@ test "the search agrees with backtracking where several crowds overlap" {
   expect lengths.has(none) and lengths.has(10)
 }
 
-// Returns the outlook after this many branches, with the first swan of a corps out.
+// Returns the outlook after this many branches, with the first dancer of a corps out.
 fn corps_outlook(ballet: Str, branches: Int) -> Outlook {
   start = Chain.new(ballet_file.parse(ballet), [DancerId(0)])
   var search = Search.new(start, Frozen.of(Links.new(start.cast.ballet)))
@@ -104,4 +104,10 @@ test "so is a scene with more roles than the company has dancers" {
 test "a long chain through a corps is found, without trying every order" {
   outlook = corps_outlook(samples.corps(32, reach: 3, spare_knows: "Swan 31"), 500)
   expect outlook is :shortest(found) and found.steps.size == 12
+}
+
+// In the second, each spare dancer has a partner, but only by taking someone else's.
+test "a waltz that's a couple short is a dead end, without trying every order" {
+  file = samples.waltz(12, also_rehearsed: each("", "Spare woman & Man 1\nSpare man & Woman 2"))
+  expect corps_outlook(file, 500) is :dead_end
 }
