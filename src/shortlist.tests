@@ -1,4 +1,5 @@
 import ./ballet_file
+import ./evenings
 import ./model
 import ./samples { ada, bea, dot, gia, odette, swan }
 
@@ -72,4 +73,26 @@ test "in a crowded ballet, each understudy is listed once, with the length of th
     expect shortlist.candidates.map(candidate => (candidate.dancer, candidate.length()))
       == expected.sorted_by(((_, length)) => length else Int.max_value())
   }
+}
+
+test "a full company's list is soon final, whether or not the evening can be saved" {
+  set_time_limit(120s)
+  var lengths = Set<Int?>(), unfinished = List<Int>()
+  for seed in 0..30 {
+    chain = evenings.random_chain(u64(seed))
+    var shortlist = opened(chain, chain.cast.empty_roles()[0])
+    for _ in 0..50 { shortlist.search_more() }
+    if shortlist.is_searching() { unfinished.push(seed) }
+
+    for candidate in shortlist.candidates {
+      lengths.add(candidate.length())
+      if candidate.prospect is :open(search) and search.outlook is :shortest(found) {
+        dancers = found.cast.dancers.filter_map(dancer => dancer)
+        expect model.can_perform(chain.cast.ballet, chain.out, dancers)
+      }
+    }
+  }
+
+  expect unfinished == []
+  expect lengths.has(none) and lengths.any(length => (length else 0) >= 15)
 }
