@@ -48,15 +48,23 @@ pub fn Links.new(take ballet: Frozen<Ballet>) -> Links {
     if not scene.roles.is_empty() { _ = crowds.push_unique(crowd_around(scene.roles, clashing)) }
   }
 
+  // Quick changes make crowds that are in no one scene, and the bound only sees what's in a crowd.
+  for a, others in clashing {
+    for b in others {
+      if crowds.any(crowd => crowd.has(a) and crowd.has(b)) { continue }
+      crowds.push(crowd_around([a, b], clashing))
+    }
+  }
+
   Links { ballet, clashing, partners, crowds: crowds.sorted_by(crowd => -crowd.size) }
 }
 
-// Returns a scene's roles, together with any others that clash with all of them and each other.
-fn crowd_around(on_stage: [RoleId], clashing: [List<RoleId>]) -> List<RoleId> {
+// Returns roles that clash, together with any others that clash with all of them and each other.
+fn crowd_around(core: [RoleId], clashing: [List<RoleId>]) -> List<RoleId> {
   claim is_crowd(result, clashing)
 
   var crowd = List<RoleId>()
-  for role in on_stage + List.filled_by(clashing.size, role => RoleId(role)) {
+  for role in core + List.filled_by(clashing.size, role => RoleId(role)) {
     others = clashing[role]
     if not crowd.has(role) and crowd.all(member => others.has(member)) { crowd.push(role) }
   }
