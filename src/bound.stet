@@ -2,20 +2,27 @@
 //
 // Counting the roles that must change isn't enough for a corps de ballet. If 24 swans know each
 // other's places and one is out, the search would try every order of the other 23 before it saw
-// that it's a dancer short. So each crowd of roles is also solved by itself, as an assignment.
+// that it's a dancer short. The same goes for a waltz that's a couple short.
 //
-// The library's assignment isn't taken on trust. It only suggests a price for each dancer, and the
-// bound is worked out from those prices in a way that's proved for any prices at all.
-import graph
-import ./ballet { RoleId }
+// So each crowd puts a price on each dancer. Every role or couple takes its best bargain, paying
+// for its changes and its dancers' prices, and then every price is refunded once. A real cast pays
+// each price once at most, so it can't do better. That's proved for any prices at all.
+import ./ballet { DancerId, RoleId }
 import ./cast { Cast }
 import ./choices { Choices }
-import ./links { Links, is_crowd }
+import ./links { Links, is_crowd, is_listed }
+import ./prices { Prices, points_per_change }
 
 part proofs/bound
 
-// Returns none if some crowd can't be filled at all.
-pub fn fewest_changes(choices: Choices, cast: Cast, links: Links) -> Size? {
+// For each role, the points that it pays for each dancer.
+type Charges = List<List<Int>>
+
+// The charge for a dancer who can't have the role, which no bargain makes up for.
+const out_of_reach = 1 << 40
+
+// Returns none if the roles can't all be filled.
+pub fn fewest_changes(choices: Choices, cast: Cast, links: Links, prices: Prices) -> Size? {
   proved require choices.possible.size == cast.dancers.size and identical(links.ballet, cast.ballet)
 
   // No complete cast within `choices` differs from `cast` in fewer roles than this.
@@ -28,150 +35,183 @@ pub fn fewest_changes(choices: Choices, cast: Cast, links: Links) -> Size? {
   claim if result is some(least) { least >= choices.forced_changes(cast) }
 
   must_change = List.filled_by(cast.dancers.size, role => choices.must_change(role, cast))
-  var fewest = must_change.count(must => must), is_counted = List.filled(cast.dancers.size, false)
-
-  for crowd in links.crowds {
-    invariant every tonight: Cast {
-      if is_option(tonight, choices, cast) {
-        fewest <= counted_changes(tonight, cast, must_change, is_counted)
-      }
-    }
-
-    if not crowd.any(role => must_change[role] and choices.dancers_for(role).size > 1) { continue }
-    prove every tonight: Cast {
-      if is_option(tonight, choices, cast) { has_own_dancers(tonight, crowd) }
-    } by {
-      crowd_has_own_dancers(tonight, crowd, links)
-    }
-
-    least = cheapest_filling(crowd, choices, cast, prices_for(crowd, choices, cast))
-    if least > crowd.size { return none }
-    knock_on = least - crowd.count(role => must_change[role])
-
-    // Two crowds that share a role might be counting the same change.
-    if knock_on > 0 and not crowd.any(role => is_counted[role] and not must_change[role]) {
-      spec was_counted = is_counted
-      fewest += knock_on
-      for done, role in crowd {
-        invariant every each in 0..is_counted.size {
-          is_counted[each] == (was_counted[each] or crowd[..done].has(each))
-        }
-
-        is_counted[role] = true
-      }
-
-      prove every tonight: Cast {
-        if is_option(tonight, choices, cast) {
-          fewest <= counted_changes(tonight, cast, must_change, is_counted)
-        }
-      } by {
-        counting_a_crowd(tonight, cast, must_change, was_counted, is_counted, crowd)
-      }
-    }
-  }
-
-  prove every tonight: Cast {
-    if is_option(tonight, choices, cast) { fewest <= tonight.changes_from(cast) }
-  } by {
-    counted_are_changes(tonight, cast, must_change, is_counted)
-  }
-
-  fewest
+  points = best_bargains(choices, cast, links, prices)
+  least = max(must_change.count(must => must), points.ceil_div(points_per_change))
+  if least > cast.dancers.size { none } else { least }
 }
 
 pub spec fn is_option(tonight: Cast, choices: Choices, cast: Cast) -> Bool {
   identical(tonight.ballet, cast.ballet) and choices.admits(tonight)
 }
 
-// Returns a number of changes that it takes to give each of these roles a dancer of its own.
-//
-// Each role takes its best bargain, paying one for a change and the dancer's price on top. Then
-// every price is refunded once. A real cast pays each price once at most, so it can't do better.
-fn cheapest_filling(crowd: [RoleId], choices: Choices, cast: Cast, prices: [u32]) -> Int {
+// Returns what the best bargains come to, after the refunds.
+fn best_bargains(choices: Choices, cast: Cast, links: Links, prices: Prices) -> Int {
+  proved require choices.possible.size == cast.dancers.size and identical(links.ballet, cast.ballet)
   claim every tonight: Cast {
-    if is_option(tonight, choices, cast) and has_own_dancers(tonight, crowd) {
-      result <= crowd.count(role => tonight.has_new_dancer(cast, role))
+    if is_option(tonight, choices, cast) {
+      result <= points_per_change * tonight.changes_from(cast)
     }
+  }
+
+  var charges = List.filled_by(cast.dancers.size, role => charges_for_change(role, choices, cast))
+  var refund = 0
+  prove every tonight: Cast {
+    if is_option(tonight, choices, cast) {
+      bill(tonight, charges) <= points_per_change * tonight.changes_from(cast)
+    }
+  } by {
+    bill_for_changes(tonight, cast, charges, charges.size)
+  }
+
+  for at, crowd in links.crowds {
+    invariant charges.size == cast.dancers.size
+    invariant every tonight: Cast {
+      if is_option(tonight, choices, cast) {
+        bill(tonight, charges) - refund <= points_per_change * tonight.changes_from(cast)
+      }
+    }
+
+    asked = prices[at].sum(price => Int(price))
+    if asked == 0 { continue }
+    prove every tonight: Cast {
+      if is_option(tonight, choices, cast) {
+        crowd.sum(role => price_in(tonight, role, prices[at])) <= asked
+      }
+    } by {
+      crowd_has_own_dancers(tonight, crowd, links)
+      prices_are_paid_once(tonight, crowd, prices[at])
+    }
+
+    add_prices(edit charges, crowd, prices[at])
+    refund += asked
+  }
+
+  for (lead, follower) in links.couples {
+    invariant charges.size == cast.dancers.size
+    invariant every tonight: Cast {
+      if is_option(tonight, choices, cast) {
+        bill(tonight, charges) - refund <= points_per_change * tonight.changes_from(cast)
+      }
+    }
+
+    pay_for_follower(edit charges, lead, follower, choices, links)
   }
 
   var paid = 0
-  for done, role in crowd {
+  for role, row in charges {
     invariant every tonight: Cast {
-      if is_option(tonight, choices, cast) {
-        paid
-          <= crowd[..done].count(each => tonight.has_new_dancer(cast, each))
-            + crowd[..done].sum(each => price_in(tonight, each, prices))
-      }
+      if is_option(tonight, choices, cast) { paid <= bill_up_to(tonight, charges, role) }
     }
 
-    paid += best_bargain(role, choices, cast, prices)
+    paid += row[Int(cheapest(choices.dancers_for(role), row) else panic("a role has a choice"))]
   }
+
+  paid - refund
+}
+
+fn charges_for_change(role: RoleId, choices: Choices, cast: Cast) -> List<Int> {
+  claim every dancer in choices.possible[role] {
+    result.get(Int(dancer)) == if cast.dancers[role] == dancer { 0 } else { points_per_change }
+  }
+
+  var row = List.filled(cast.ballet.dancers.size, out_of_reach)
+  for dancer in choices.dancers_for(role) {
+    row[Int(dancer)] = if cast.dancers[role] == dancer { 0 } else { points_per_change }
+  }
+
+  row
+}
+
+fn add_prices(edit charges: Charges, crowd: [RoleId], prices: [u32]) {
+  claim charges.size == old charges.size
+  claim every tonight: Cast {
+    bill(tonight, charges)
+      <= bill(tonight, old charges) + crowd.sum(role => price_in(tonight, role, prices))
+  }
+
+  for done, role in crowd {
+    invariant charges.size == old charges.size
+    invariant every tonight: Cast {
+      bill(tonight, charges)
+        <= bill(tonight, old charges) + crowd[..done].sum(each => price_in(tonight, each, prices))
+    }
+
+    spec before = charges
+    add_each(edit charges[role], prices)
+    prove every tonight: Cast {
+      bill(tonight, charges) <= bill(tonight, before) + price_in(tonight, role, prices)
+    } by {
+      bills_differ_at(tonight, before, charges, role, charges.size)
+    }
+  }
+}
+
+fn add_each(edit row: List<Int>, prices: [u32]) {
+  claim row.size == old row.size and row.size <= prices.size
+  claim every dancer, charge in row { charge == (old row)[dancer] + prices[dancer] }
+
+  for dancer in 0..row.size { row[dancer] += Int(prices[dancer]) }
+}
+
+// Each dancer who might lead also pays for the cheapest partner that they've rehearsed with, and
+// the follower then pays nothing.
+fn pay_for_follower(
+  edit charges: Charges,
+  lead: RoleId,
+  follower: RoleId,
+  choices: Choices,
+  links: Links,
+) {
+  proved require lead != follower and links.ballet.are_partnered(lead, follower)
+  proved require choices.possible.size == charges.size
+  claim charges.size == old charges.size
+  claim every tonight: Cast {
+    if identical(tonight.ballet, links.ballet) and choices.admits(tonight) {
+      bill(tonight, charges) <= bill(tonight, old charges)
+    }
+  }
+
+  following = replace(edit charges[follower], List.filled(links.ballet.dancers.size, 0))
+  spec between = charges
+  add_partners(edit charges[lead], following, links)
 
   prove every tonight: Cast {
-    if has_own_dancers(tonight, crowd) {
-      crowd.sum(each => price_in(tonight, each, prices)) <= prices.sum(price => Int(price))
+    if identical(tonight.ballet, links.ballet) and choices.admits(tonight) {
+      bill(tonight, charges) <= bill(tonight, old charges)
     }
   } by {
-    prices_are_paid_once(tonight, crowd, prices)
+    prove tonight.dancers[lead] is some(a)
+      and tonight.dancers[follower] is some(b)
+      and is_listed(a, b, links.rehearsed_with)
+    prove charge_in(tonight, follower, between) == 0
+    prove charge_in(tonight, lead, charges)
+      <= charge_in(tonight, lead, between) + charge_in(tonight, follower, old charges)
+    bills_differ_at(tonight, old charges, between, follower, charges.size)
+    bills_differ_at(tonight, between, charges, lead, charges.size)
   }
-
-  paid - prices.sum(price => Int(price))
 }
 
-fn best_bargain(role: RoleId, choices: Choices, cast: Cast, prices: [u32]) -> Int {
-  claim every tonight: Cast {
-    if is_option(tonight, choices, cast) {
-      result <= Int(tonight.has_new_dancer(cast, role)) + price_in(tonight, role, prices)
+fn add_partners(edit row: List<Int>, following: [Int], links: Links) {
+  claim row.size == old row.size and row.size >= links.rehearsed_with.size
+  claim every dancer, partners in links.rehearsed_with {
+    every partner in partners {
+      Int(partner) < following.size and row[dancer] <= (old row)[dancer] + following[Int(partner)]
     }
   }
 
-  var best = Int.max_value()
-  for done, dancer in choices.dancers_for(role) {
-    invariant every each in choices.possible[role][..done] {
-      Int(each) < prices.size and best <= Int(cast.dancers[role] != each) + prices[Int(each)]
-    }
-
-    best = min(best, Int(cast.dancers[role] != dancer) + Int(prices[Int(dancer)]))
+  for dancer, partners in links.rehearsed_with {
+    partner = cheapest(partners, following)
+    row[dancer] += if partner is some(id) { following[Int(id)] } else { out_of_reach }
   }
-
-  best
 }
 
-// Returns the prices that make `cheapest_filling` exact. At these, no role would rather have
-// another dancer than the one that the cheapest assignment gives it.
-fn prices_for(crowd: [RoleId], choices: Choices, cast: Cast) -> List<u32> {
-  // This costs more than changing every role, so it's only chosen where there's no other way.
-  impossible = u32(crowd.size + 1)
-  dancer_count = cast.ballet.dancers.size
-  if dancer_count < crowd.size { return List.filled(dancer_count, impossible) }
-
-  // The assignment is quicker if the roles that can keep their dancers come first.
-  roles = crowd.sorted_by(role => choices.must_change(role, cast))
-  var costs = List.filled(crowd.size * dancer_count, impossible)
-  for row, role in roles {
-    for dancer in choices.dancers_for(role) {
-      costs[row * dancer_count + Int(dancer)] = if cast.dancers[role] == dancer { 0 } else { 1 }
-    }
+fn cheapest(dancers: [DancerId], row: [Int]) -> DancerId? {
+  claim every dancer in dancers {
+    result is some(best)
+      and Int(best) < row.size
+      and Int(dancer) < row.size
+      and row[Int(best)] <= row[Int(dancer)]
   }
 
-  assigned = graph.min_cost_assignment(crowd.size, dancer_count, costs)
-    .map(column => Int(column else panic("there are enough dancers")))
-  var prices = List.filled(dancer_count, u32(0))
-
-  // The price of its own dancer when each role last looked at the others.
-  var last_paid = List<u32?>.filled(crowd.size, none), is_settled = false
-  while not is_settled {
-    is_settled = true
-    for row, own in assigned {
-      if last_paid[row] == prices[own] { continue }
-      (last_paid[row], is_settled) = (prices[own], false)
-      paid = costs[row * dancer_count + own] + prices[own]
-      for dancer in choices.dancers_for(roles[row]) {
-        cost = costs[row * dancer_count + Int(dancer)]
-        if cost + prices[Int(dancer)] < paid { prices[Int(dancer)] = paid - cost }
-      }
-    }
-  }
-
-  prices
+  dancers.min_by(dancer => row[Int(dancer)])
 }

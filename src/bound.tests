@@ -2,10 +2,13 @@ import ./ballet { DancerId, Scene }
 import ./ballet_file
 import ./chain { Chain }
 import ./model
+import ./prices { opening_prices }
+import ./samples
 
 fn bound_at_start(chain: Chain) -> Size? {
   links = Links.new(chain.cast.ballet)
-  fewest_changes(try Choices.new(chain, links), chain.cast, links)
+  choices = try Choices.new(chain, links)
+  fewest_changes(choices, chain.cast, links, opening_prices(choices, chain.cast, links))
 }
 
 // Ada is out of Dawn and Dusk, which are in different scenes. Only Bea and Cat know them, and they
@@ -54,7 +57,7 @@ test "the bound is never above the fewest changes, and its crowds often make it 
     fewest = model.fewest_changes_by_backtracking(chain) else continue
     links = Links.new(chain.cast.ballet)
     choices = Choices.new(chain, links) else panic("a false dead end")
-    least = fewest_changes(choices, chain.cast, links) else panic("a false dead end")
+    least = bound_at_start(chain) else panic("a false dead end")
     expect least <= fewest
 
     var forced = 0
@@ -77,4 +80,10 @@ test "the bound is exact for a ballet that's one crowd" (seed: u64) {
   for role in 0..5 { billed = billed.with_dancer(role, DancerId(role)) }
   start = Chain.new(billed, [DancerId(each(0..5)), DancerId(each(0, 5))])
   expect bound_at_start(start) == model.fewest_changes(start)
+}
+
+test "the bound counts the partner that a replacement has to bring" {
+  file = samples.waltz(4, also_rehearsed: "Spare woman & Spare man")
+  chain = Chain.new(ballet_file.parse(file), [DancerId(0)])
+  expect bound_at_start(chain) == 2 and model.fewest_changes_by_backtracking(chain) == 2
 }

@@ -1,6 +1,6 @@
 // Which roles bear on which. The search asks too often to work this out from the running order each
 // time.
-import ./ballet { Ballet, RoleId }
+import ./ballet { Ballet, DancerId, RoleId }
 
 pub type Links {
   pub readonly ballet: Frozen<Ballet>,
@@ -11,6 +11,11 @@ pub type Links {
   // Sets of roles that all clash with each other, and so need a different dancer each. The largest
   // come first.
   pub readonly crowds: List<List<RoleId>>,
+  // Partnered roles, as a lead and a follower. A role follows one lead at most, and only after its
+  // own followers.
+  pub readonly couples: List<(RoleId, RoleId)>,
+  // For each dancer, everyone that they've rehearsed with.
+  pub readonly rehearsed_with: List<List<DancerId>>,
 }
   claim @clashing.size == @ballet.roles.size and @partners.size == @ballet.roles.size
   claim every a, others in @clashing {
@@ -24,6 +29,12 @@ pub type Links {
     }
   }
   claim every crowd in @crowds { is_crowd(crowd, @clashing) }
+  claim every (lead, follower) in @couples {
+    follower < @partners.size and @partners[follower].has(lead)
+  }
+  claim every (a, b) in @ballet.rehearsed {
+    is_listed(a, b, @rehearsed_with) and is_listed(b, a, @rehearsed_with)
+  }
 
 // No role is in it twice, and every two of them clash.
 pub spec fn is_crowd(roles: [RoleId], clashing: [List<RoleId>]) -> Bool {
@@ -56,7 +67,46 @@ pub fn Links.new(take ballet: Frozen<Ballet>) -> Links {
     }
   }
 
-  Links { ballet, clashing, partners, crowds: crowds.sorted_by(crowd => -crowd.size) }
+  rehearsed_with = rehearsals(ballet)
+  crowds.sort_by(crowd => -crowd.size)
+  Links { ballet, clashing, partners, crowds, couples: couples_among(partners), rehearsed_with }
+}
+
+pub spec fn is_listed(a: DancerId, b: DancerId, lists: [List<DancerId>]) -> Bool {
+  lists.get(Int(a)) is some(others) and others.has(b)
+}
+
+fn rehearsals(ballet: Ballet) -> List<List<DancerId>> {
+  claim every (a, b) in ballet.rehearsed { is_listed(a, b, result) and is_listed(b, a, result) }
+
+  var lists = List.filled(ballet.dancers.size, List<DancerId>())
+  for (a, b) in ballet.rehearsed {
+    invariant every (first, second) in ballet.rehearsed {
+      _rest.has((first, second))
+        or (is_listed(first, second, lists) and is_listed(second, first, lists))
+    }
+
+    lists[Int(a)].push(b)
+    lists[Int(b)].push(a)
+  }
+
+  lists
+}
+
+// In a pas de trois, the two who have one partner each both follow the third.
+fn couples_among(partners: [List<RoleId>]) -> List<(RoleId, RoleId)> {
+  claim every (lead, follower) in result {
+    follower < partners.size and partners[follower].has(lead)
+  }
+
+  var couples = List<(RoleId, RoleId)>()
+  roles = List.filled_by(partners.size, role => RoleId(role))
+  for role in roles.sorted_by(role => partners[role].size) {
+    lead = partners[role].first_where(other => couples.all(((_, follower)) => follower != other))
+    couples.push((lead else continue, role))
+  }
+
+  couples
 }
 
 // Returns roles that clash, together with any others that clash with all of them and each other.

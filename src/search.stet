@@ -9,6 +9,7 @@ import ./cast { Cast }
 import ./chain { Chain }
 import ./choices { Choices }
 import ./links { Links }
+import ./prices { opening_prices }
 
 // `at_least` counts the whole chain's steps, including those that were taken before the search.
 pub type Outlook = shortest(Chain) | at_least(Size) | dead_end
@@ -115,7 +116,8 @@ fn Round.explore(edit self, take reached: Choices?, start: Chain, links: Links) 
   }
 
   choices = Frozen.of(try reached)
-  needed = try bound.fewest_changes(choices, start.cast, links)
+  prices = opening_prices(choices, start.cast, links)
+  needed = try bound.fewest_changes(choices, start.cast, links, prices)
   if needed > @limit {
     @next_limit = min(needed, @next_limit else needed)
   } else if choices.hardest_open_role(start.cast) is some(role) {

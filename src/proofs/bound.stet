@@ -1,7 +1,7 @@
 // The counting arguments behind the bound.
 part of bound
 
-spec fn dancer_in(tonight: Cast, role: RoleId) -> Int {
+spec fn dancer_in(tonight: Cast, role: Int) -> Int {
   if tonight.dancers.get(role) is some(some(dancer)) { Int(dancer) } else { -1 }
 }
 
@@ -11,13 +11,6 @@ spec fn price_in(tonight: Cast, role: RoleId, prices: [u32]) -> Int {
 
 spec fn has_own_dancers(tonight: Cast, crowd: [RoleId]) -> Bool {
   crowd.all_distinct(role => dancer_in(tonight, role))
-}
-
-// The changes in the roles that the bound has accounted for so far.
-spec fn counted_changes(tonight: Cast, cast: Cast, must_change: [Bool], is_counted: [Bool]) -> Int {
-  range_list(0, must_change.size).count(role => {
-    must_change[role] or (is_counted.get(role) == true and tonight.has_new_dancer(cast, role))
-  })
 }
 
 proof fn crowd_has_own_dancers(tonight: Cast, crowd: [RoleId], links: Links) {
@@ -39,43 +32,49 @@ proof fn prices_are_paid_once(tonight: Cast, crowd: [RoleId], prices: [u32]) {
   }
 }
 
-proof fn counted_are_changes(tonight: Cast, cast: Cast, must_change: [Bool], is_counted: [Bool]) {
-  require must_change.size == tonight.dancers.size
-  require every role, must in must_change { not must or tonight.has_new_dancer(cast, role) }
-  claim counted_changes(tonight, cast, must_change, is_counted) <= tonight.changes_from(cast)
+spec fn charge_in(tonight: Cast, role: Int, charges: [List<Int>]) -> Int {
+  row = charges.get(role) else return 0
+  row.get(dancer_in(tonight, role)) else 0
 }
 
-// A crowd that shares no counted role adds all of its changes that weren't forced.
-proof fn counting_a_crowd(
+// What this cast pays for its first `count` roles.
+spec fn bill_up_to(tonight: Cast, charges: [List<Int>], count: Int) -> Int {
+  range_list(0, count).sum(role => charge_in(tonight, role, charges))
+}
+
+spec fn bill(tonight: Cast, charges: [List<Int>]) -> Int {
+  bill_up_to(tonight, charges, charges.size)
+}
+
+proof fn bill_for_changes(tonight: Cast, cast: Cast, charges: [List<Int>], count: Size) {
+  require every role in 0..count {
+    charge_in(tonight, role, charges)
+      <= if tonight.has_new_dancer(cast, role) { points_per_change } else { 0 }
+  }
+
+  claim bill_up_to(tonight, charges, count)
+    <= points_per_change * range_list(0, count).count(role => tonight.has_new_dancer(cast, role))
+  decreases count
+
+  if count > 0 { bill_for_changes(tonight, cast, charges, count - 1) }
+}
+
+proof fn bills_differ_at(
   tonight: Cast,
-  cast: Cast,
-  must_change: [Bool],
-  before: [Bool],
-  after: [Bool],
-  crowd: [RoleId],
+  before: [List<Int>],
+  after: [List<Int>],
+  role: RoleId,
+  count: Size,
 ) {
-  require before.size == must_change.size, after.size == must_change.size
-  require crowd.all_distinct(role => role)
-  require every role in crowd {
-    role < before.size and after[role] and (must_change[role] or not before[role])
-  }
+  require every other in 0..count { other == role or before.get(other) == after.get(other) }
+  claim bill_up_to(tonight, after, count) - bill_up_to(tonight, before, count)
+    == if role < count {
+      charge_in(tonight, role, after) - charge_in(tonight, role, before)
+    } else {
+      0
+    }
 
-  require every role in 0..before.size { after[role] or not before[role] }
-  claim counted_changes(tonight, cast, must_change, before)
-      + crowd.count(role => tonight.has_new_dancer(cast, role))
-      - crowd.count(role => must_change[role])
-    <= counted_changes(tonight, cast, must_change, after)
-  decreases crowd.size
+  decreases count
 
-  if crowd.last() is some(last) {
-    next = before.with_item_at(last, true)
-    counting_a_crowd(tonight, cast, must_change, next, after, crowd[..crowd.size - 1])
-    count_differs_at(
-      range_list(0, must_change.size),
-      last,
-      role => must_change[role]
-        or (before.get(role) == true and tonight.has_new_dancer(cast, role)),
-      role => must_change[role] or (next.get(role) == true and tonight.has_new_dancer(cast, role)),
-    )
-  }
+  if count > 0 { bills_differ_at(tonight, before, after, role, count - 1) }
 }
