@@ -11,7 +11,7 @@ import ./ballet { DancerId, RoleId }
 import ./cast { Cast }
 import ./choices { Choices }
 import ./links { Links, is_crowd, is_listed }
-import ./prices { Prices, points_per_change }
+import ./prices { Haggle, Prices, points_per_change }
 
 part proofs/bound
 
@@ -21,8 +21,19 @@ type Charges = List<List<Int>>
 // The charge for a dancer who can't have the role, which no bargain makes up for.
 const out_of_reach = 1 << 40
 
-// Returns none if the roles can't all be filled.
-pub fn fewest_changes(choices: Choices, cast: Cast, links: Links, prices: Prices) -> Size? {
+// `points` is after the refunds. `dancers` has each role's pick, and may give one dancer too many.
+data Bargains { points: Int, dancers: List<DancerId> }
+
+// Returns none if the roles can't all be filled. It tries up to `tries` sets of prices, starting
+// from `prices` and leaving the best there, and stops at one that shows `limit` to be too few.
+pub fn fewest_changes(
+  choices: Choices,
+  cast: Cast,
+  links: Links,
+  edit prices: Frozen<Prices>,
+  limit: Size,
+  tries: Size,
+) -> Size? {
   proved require choices.possible.size == cast.dancers.size and identical(links.ballet, cast.ballet)
 
   // No complete cast within `choices` differs from `cast` in fewer roles than this.
@@ -35,7 +46,22 @@ pub fn fewest_changes(choices: Choices, cast: Cast, links: Links, prices: Prices
   claim if result is some(least) { least >= choices.forced_changes(cast) }
 
   must_change = List.filled_by(cast.dancers.size, role => choices.must_change(role, cast))
-  points = best_bargains(choices, cast, links, prices)
+  var bargains = best_bargains(choices, cast, links, prices)
+  var points = bargains.points, haggle = Haggle.new(prices)
+  for _ in 1..tries {
+    invariant every tonight: Cast {
+      if is_option(tonight, choices, cast) {
+        points <= points_per_change * tonight.changes_from(cast)
+      }
+    }
+
+    if points > limit * points_per_change { break }
+    shortfall = (limit + 1) * points_per_change - bargains.points
+    if not haggle.adjust(bargains.dancers, shortfall, links) { break }
+    bargains = best_bargains(choices, cast, links, haggle.prices)
+    if bargains.points > points { (points, prices) = (bargains.points, copy haggle.prices) }
+  }
+
   least = max(must_change.count(must => must), points.ceil_div(points_per_change))
   if least > cast.dancers.size { none } else { least }
 }
@@ -44,12 +70,11 @@ pub spec fn is_option(tonight: Cast, choices: Choices, cast: Cast) -> Bool {
   identical(tonight.ballet, cast.ballet) and choices.admits(tonight)
 }
 
-// Returns what the best bargains come to, after the refunds.
-fn best_bargains(choices: Choices, cast: Cast, links: Links, prices: Prices) -> Int {
+fn best_bargains(choices: Choices, cast: Cast, links: Links, prices: Prices) -> Bargains {
   proved require choices.possible.size == cast.dancers.size and identical(links.ballet, cast.ballet)
   claim every tonight: Cast {
     if is_option(tonight, choices, cast) {
-      result <= points_per_change * tonight.changes_from(cast)
+      result.points <= points_per_change * tonight.changes_from(cast)
     }
   }
 
@@ -86,6 +111,7 @@ fn best_bargains(choices: Choices, cast: Cast, links: Links, prices: Prices) -> 
     refund += asked
   }
 
+  var following = Charges()
   for (lead, follower) in links.couples {
     invariant charges.size == cast.dancers.size
     invariant every tonight: Cast {
@@ -94,19 +120,27 @@ fn best_bargains(choices: Choices, cast: Cast, links: Links, prices: Prices) -> 
       }
     }
 
-    pay_for_follower(edit charges, lead, follower, choices, links)
+    following.push(pay_for_follower(edit charges, lead, follower, choices, links))
   }
 
-  var paid = 0
+  var paid = 0, dancers = List<DancerId>()
   for role, row in charges {
     invariant every tonight: Cast {
       if is_option(tonight, choices, cast) { paid <= bill_up_to(tonight, charges, role) }
     }
 
-    paid += row[Int(cheapest(choices.dancers_for(role), row) else panic("a role has a choice"))]
+    dancer = cheapest(choices.dancers_for(role), row) else panic("a role has a choice")
+    paid += row[Int(dancer)]
+    dancers.push(dancer)
   }
 
-  paid - refund
+  // A follower's pick is the partner that its lead paid for.
+  for at, (lead, follower) in reverse links.couples {
+    partners = links.rehearsed_with[Int(dancers[lead])]
+    if cheapest(partners, following[at]) is some(partner) { dancers[follower] = partner }
+  }
+
+  Bargains { points: paid - refund, dancers }
 }
 
 fn charges_for_change(role: RoleId, choices: Choices, cast: Cast) -> List<Int> {
@@ -154,14 +188,14 @@ fn add_each(edit row: List<Int>, prices: [u32]) {
 }
 
 // Each dancer who might lead also pays for the cheapest partner that they've rehearsed with, and
-// the follower then pays nothing.
+// the follower then pays nothing. Returns the charges that the follower had.
 fn pay_for_follower(
   edit charges: Charges,
   lead: RoleId,
   follower: RoleId,
   choices: Choices,
   links: Links,
-) {
+) -> List<Int> {
   proved require lead != follower and links.ballet.are_partnered(lead, follower)
   proved require choices.possible.size == charges.size
   claim charges.size == old charges.size
@@ -189,6 +223,8 @@ fn pay_for_follower(
     bills_differ_at(tonight, old charges, between, follower, charges.size)
     bills_differ_at(tonight, between, charges, lead, charges.size)
   }
+
+  following
 }
 
 fn add_partners(edit row: List<Int>, following: [Int], links: Links) {

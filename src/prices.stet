@@ -1,7 +1,7 @@
 // Suggests prices for the bound. Any prices give a true bound, so nothing here needs a proof, but
 // poor ones leave the search slow.
 import graph
-import ./ballet { RoleId }
+import ./ballet { DancerId, RoleId }
 import ./cast { Cast }
 import ./choices { Choices }
 import ./links { Links }
@@ -11,7 +11,49 @@ pub type Prices = List<List<u32>>
 
 pub const points_per_change = 1024
 
-// Solves crowds by themselves, as assignments.
+// How much of each move is carried into the next, so that prices don't just swing to and fro.
+const momentum = 0.9
+
+// Moves prices towards those that give the highest bound. This is the subgradient method.
+pub type Haggle {
+  pub readonly prices: Frozen<Prices>,
+  // The way that each price last moved. It's empty until the first move.
+  trends: List<List<F64>> = [],
+}
+
+pub fn Haggle.new(take prices: Frozen<Prices>) -> Haggle { Haggle { prices } }
+
+// Raises the price of a dancer whom several roles in a crowd have picked, and lowers that of one
+// whom none has, by about enough to gain `shortfall` points. Returns false if no price would move.
+pub fn Haggle.adjust(edit self, picks: [DancerId], shortfall: Int, links: Links) -> Bool {
+  if @trends.is_empty() { @trends = @prices.map(row => List.filled(row.size, 0.0)) }
+  var steepness = 0.0
+  for at, edit trends in @trends {
+    for edit trend in trends { trend = momentum * trend - 1.0 }
+    for role in links.crowds[at] { trends[Int(picks[role])] += 1.0 }
+    prices = @prices[at]
+    for dancer, edit trend in trends {
+      if prices[dancer] == 0 and trend < 0.0 { trend = 0.0 }
+      steepness += trend * trend
+    }
+  }
+
+  if steepness == 0.0 { return false }
+  stride = F64(shortfall) / steepness
+  @prices.edit_value(prices => {
+    for at, trends in @trends {
+      for dancer, trend in trends {
+        if trend == 0.0 { continue }
+        moved = F64(prices[at][dancer]) + stride * trend
+        prices[at][dancer] = u32(moved.round().to_int_clamped(0, u32.max_value()))
+      }
+    }
+  })
+
+  true
+}
+
+// Returns prices to start haggling from, which come from solving crowds by themselves.
 pub fn opening_prices(choices: Choices, cast: Cast, links: Links) -> Prices {
   var prices = List.filled(links.crowds.size, List.filled(cast.ballet.dancers.size, u32(0)))
   var is_priced = List.filled(cast.dancers.size, false)

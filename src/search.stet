@@ -9,12 +9,17 @@ import ./cast { Cast }
 import ./chain { Chain }
 import ./choices { Choices }
 import ./links { Links }
-import ./prices { opening_prices }
+import ./prices { Prices, opening_prices }
 
 // `at_least` counts the whole chain's steps, including those that were taken before the search.
 pub type Outlook = shortest(Chain) | at_least(Size) | dead_end
 
-type Branch { choices: Frozen<Choices>, role: RoleId, dancer: DancerId }
+// How many sets of prices the bound may try. A round's first bound can save it from branching at
+// all, and a branch starts from prices that are already good.
+const tries_per_round = 400
+const tries_per_branch = 40
+
+type Branch { choices: Frozen<Choices>, prices: Frozen<Prices>, role: RoleId, dancer: DancerId }
 
 type Round {
   limit: Size,
@@ -28,6 +33,8 @@ pub type Search {
   pub readonly outlook: Outlook,
   links: Frozen<Links>,
   round: Round,
+  // The best that have been found for the start.
+  prices: Frozen<Prices>,
 }
   // A dead end can't be finished in any way.
   claim if @outlook is :dead_end {
@@ -54,13 +61,15 @@ pub fn Search.new(take start: Chain, take links: Frozen<Links>) -> Search {
   proved require identical(links.ballet, start.cast.ballet)
   claim identical(result.start, start)
 
+  reached = Choices.new(start, links)
+  var prices = Frozen.of(reached.map(choices => opening_prices(choices, start.cast, links)) else [])
   var round = Round { limit: 0 }
-  outlook: Outlook = match round.explore(Choices.new(start, links), start, links) {
+  outlook: Outlook = match round.explore(reached, edit prices, tries_per_round, start, links) {
     some(found) => :shortest(found)
     none => :at_least(start.steps.size)
   }
 
-  Search { start, outlook, links, round }
+  Search { start, outlook, links, round, prices }
 }
 
 pub fn Search.is_finished(self) -> Bool { @outlook is not :at_least(_) }
@@ -70,9 +79,11 @@ pub fn Search.advance(edit self) {
   claim identical(@start, old @start)
 
   if @is_finished() { return }
-  var reached: Choices? = none
+  var finished: Chain? = none
   if @round.untried.pop() is some(branch) {
     reached = branch.choices.choose(branch.role, branch.dancer, @start, @links)
+    var prices = copy branch.prices
+    finished = @round.explore(reached, edit prices, tries_per_branch, @start, @links)
   } else if @round.next_limit is some(limit) {
     prove every tonight: Cast {
       if @start.can_end_with(tonight) {
@@ -85,12 +96,13 @@ pub fn Search.advance(edit self) {
     @round = Round { limit }
     @outlook = :at_least(@start.steps.size + limit)
     reached = Choices.new(@start, @links)
+    finished = @round.explore(reached, edit @prices, tries_per_round, @start, @links)
   } else {
     @outlook = :dead_end
     return
   }
 
-  if @round.explore(reached, @start, @links) is some(found) {
+  if finished is some(found) {
     @outlook = :shortest(found)
     @round.untried.clear()
   }
@@ -98,7 +110,14 @@ pub fn Search.advance(edit self) {
 
 // Returns a finished chain if `reached` is one that's within the limit. Otherwise it's split into
 // branches, put off to a later round, or dropped if nothing can come of it.
-fn Round.explore(edit self, take reached: Choices?, start: Chain, links: Links) -> Chain? {
+fn Round.explore(
+  edit self,
+  take reached: Choices?,
+  edit prices: Frozen<Prices>,
+  tries: Size,
+  start: Chain,
+  links: Links,
+) -> Chain? {
   proved require identical(links.ballet, start.cast.ballet) and @fits(start)
   proved require if reached is some(choices) { choices.fits(start) }
   claim @limit == old @limit and @fits(start)
@@ -116,8 +135,7 @@ fn Round.explore(edit self, take reached: Choices?, start: Chain, links: Links) 
   }
 
   choices = Frozen.of(try reached)
-  prices = opening_prices(choices, start.cast, links)
-  needed = try bound.fewest_changes(choices, start.cast, links, prices)
+  needed = try bound.fewest_changes(choices, start.cast, links, edit prices, @limit, tries)
   if needed > @limit {
     @next_limit = min(needed, @next_limit else needed)
   } else if choices.hardest_open_role(start.cast) is some(role) {
@@ -130,7 +148,7 @@ fn Round.explore(edit self, take reached: Choices?, start: Chain, links: Links) 
         if is_listed or (old self).will_reach(tonight, start) { @will_reach(tonight, start) }
       }
 
-      @untried.push(Branch { choices, role, dancer })
+      @untried.push(Branch { choices, prices, role, dancer })
     }
   } else {
     return finish(start, choices)
