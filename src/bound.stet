@@ -4,13 +4,13 @@
 // other's places and one is out, the search would try every order of the other 23 before it saw
 // that it's a dancer short. The same goes for a waltz that's a couple short.
 //
-// So each crowd puts a price on each dancer. Every role or couple takes its best bargain, paying
-// for its changes and its dancers' prices, and then every price is refunded once. A real cast pays
-// each price once at most, so it can't do better. That's proved for any prices at all.
+// So each crowd puts a price on each dancer. Every role, couple or trio takes its best bargain,
+// paying for its changes and its dancers' prices, and then every price is refunded once. A real
+// cast pays each price once at most, so it can't do better. That's proved for any prices at all.
 import ./ballet { DancerId, RoleId }
 import ./cast { Cast }
 import ./choices { Choices }
-import ./links { Links, is_crowd, is_listed }
+import ./links { Links, Trio, is_crowd, is_listed }
 import ./prices { Haggle, Prices, points_per_change }
 
 part proofs/bound
@@ -111,6 +111,18 @@ fn best_bargains(choices: Choices, cast: Cast, links: Links, prices: Prices) -> 
     refund += asked
   }
 
+  var trio_charges = List<(List<Int>, List<Int>)>()
+  for trio in links.trios {
+    invariant charges.size == cast.dancers.size
+    invariant every tonight: Cast {
+      if is_option(tonight, choices, cast) {
+        bill(tonight, charges) - refund <= points_per_change * tonight.changes_from(cast)
+      }
+    }
+
+    trio_charges.push(pay_for_trio(edit charges, trio, choices, links))
+  }
+
   var following = Charges()
   for (lead, follower) in links.couples {
     invariant charges.size == cast.dancers.size
@@ -138,6 +150,14 @@ fn best_bargains(choices: Choices, cast: Cast, links: Links, prices: Prices) -> 
   for at, (lead, follower) in reverse links.couples {
     partners = links.rehearsed_with[Int(dancers[lead])]
     if cheapest(partners, following[at]) is some(partner) { dancers[follower] = partner }
+  }
+
+  for at, trio in links.trios {
+    partners = links.rehearsed_with[Int(dancers[trio.lead])]
+    (_, some((first, second))) =
+      cheapest_two(partners, trio_charges[at].0, trio_charges[at].1) else continue
+    dancers[trio.first] = first
+    dancers[trio.second] = second
   }
 
   Bargains { points: paid - refund, dancers }
@@ -239,6 +259,83 @@ fn add_partners(edit row: List<Int>, following: [Int], links: Links) {
     partner = cheapest(partners, following)
     row[dancer] += if partner is some(id) { following[Int(id)] } else { out_of_reach }
   }
+}
+
+// The same for both of a trio's followers at once, so that one dancer isn't picked as both.
+fn pay_for_trio(
+  edit charges: Charges,
+  trio: Trio,
+  choices: Choices,
+  links: Links,
+) -> (List<Int>, List<Int>) {
+  proved require trio.is_in(links.ballet) and choices.possible.size == charges.size
+  claim charges.size == old charges.size
+  claim every tonight: Cast {
+    if identical(tonight.ballet, links.ballet) and choices.admits(tonight) {
+      bill(tonight, charges) <= bill(tonight, old charges)
+    }
+  }
+
+  first = replace(edit charges[trio.first], List.filled(links.ballet.dancers.size, 0))
+  spec without_one = charges
+  second = replace(edit charges[trio.second], List.filled(links.ballet.dancers.size, 0))
+  spec without_both = charges
+  add_two_partners(edit charges[trio.lead], first, second, links)
+
+  prove every tonight: Cast {
+    if identical(tonight.ballet, links.ballet) and choices.admits(tonight) {
+      bill(tonight, charges) <= bill(tonight, old charges)
+    }
+  } by {
+    prove tonight.dancers[trio.lead] is some(a)
+      and tonight.dancers[trio.first] is some(b)
+      and tonight.dancers[trio.second] is some(c)
+      and b != c
+      and is_listed(a, b, links.rehearsed_with)
+      and is_listed(a, c, links.rehearsed_with)
+    prove charge_in(tonight, trio.first, without_one) == 0
+      and charge_in(tonight, trio.second, without_both) == 0
+    prove charge_in(tonight, trio.lead, charges)
+      <= charge_in(tonight, trio.lead, without_both)
+        + charge_in(tonight, trio.first, old charges)
+        + charge_in(tonight, trio.second, without_one)
+    bills_differ_at(tonight, old charges, without_one, trio.first, charges.size)
+    bills_differ_at(tonight, without_one, without_both, trio.second, charges.size)
+    bills_differ_at(tonight, without_both, charges, trio.lead, charges.size)
+  }
+
+  (first, second)
+}
+
+fn add_two_partners(edit row: List<Int>, first: [Int], second: [Int], links: Links) {
+  claim row.size == old row.size and row.size >= links.rehearsed_with.size
+  claim every dancer, partners in links.rehearsed_with {
+    no_two_cost_less(row[dancer] - (old row)[dancer], partners, partners, first, second)
+  }
+
+  for dancer, partners in links.rehearsed_with {
+    row[dancer] += cheapest_two(partners, first, second).0
+  }
+}
+
+// Returns the least that two different dancers cost, and who they are.
+fn cheapest_two(dancers: [DancerId], first: [Int], second: [Int]) -> (Int, (DancerId, DancerId)?) {
+  claim no_two_cost_less(result.0, dancers, dancers, first, second)
+
+  var least = out_of_reach, pair: (DancerId, DancerId)? = none
+  for done, a in dancers {
+    invariant no_two_cost_less(least, dancers[..done], dancers, first, second)
+
+    for tried, b in dancers {
+      invariant no_two_cost_less(least, dancers[..done], dancers, first, second)
+      invariant no_two_cost_less(least, [a], dancers[..tried], first, second)
+
+      cost = first[Int(a)] + second[Int(b)]
+      if a != b and cost < least { (least, pair) = (cost, (a, b)) }
+    }
+  }
+
+  (least, pair)
 }
 
 fn cheapest(dancers: [DancerId], row: [Int]) -> DancerId? {

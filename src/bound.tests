@@ -88,3 +88,33 @@ test "the bound counts the partner that a replacement has to bring" {
   chain = Chain.new(ballet_file.parse(file), [DancerId(0)])
   expect bound_at_start(chain) == 2 and model.fewest_changes_by_backtracking(chain) == 2
 }
+
+test "a pas de trois needs two partners who have rehearsed with its lead" {
+  file = """
+    Pas de trois
+    [Casting]
+    Benno: Carl
+    Left: Ada
+    Right: Bea
+    [Dancers]
+    Carl: Benno
+    Finn: Benno
+    Ada: Left, Right
+    Bea: Left, Right
+    Hal: Benno
+    [Partnered roles]
+    Benno & Left
+    Benno & Right
+    [Rehearsed]
+    Carl & Ada
+    Carl & Bea
+    Finn & Ada
+    Hal & Bea
+    [Costume changes]
+    5m: Benno, Left, Right
+    [Running order]
+    Park (5m): Benno, Left, Right
+    """
+  chain = Chain.new(ballet_file.parse(file), [DancerId(0)])
+  expect bound_at_start(chain) is none and model.fewest_changes(chain) is none
+}

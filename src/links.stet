@@ -2,6 +2,9 @@
 // time.
 import ./ballet { Ballet, DancerId, RoleId }
 
+// A role with two partners, who need a different dancer each and have no other partner.
+pub data Trio { lead: RoleId, first: RoleId, second: RoleId }
+
 pub type Links {
   pub readonly ballet: Frozen<Ballet>,
   // For each role, the others that its dancer can't take.
@@ -14,6 +17,7 @@ pub type Links {
   // Partnered roles, as a lead and a follower. A role follows one lead at most, and only after its
   // own followers.
   pub readonly couples: List<(RoleId, RoleId)>,
+  pub readonly trios: List<Trio>,
   // For each dancer, everyone that they've rehearsed with.
   pub readonly rehearsed_with: List<List<DancerId>>,
 }
@@ -32,6 +36,7 @@ pub type Links {
   claim every (lead, follower) in @couples {
     follower < @partners.size and @partners[follower].has(lead)
   }
+  claim every trio in @trios { trio.is_in(@ballet) }
   claim every (a, b) in @ballet.rehearsed {
     is_listed(a, b, @rehearsed_with) and is_listed(b, a, @rehearsed_with)
   }
@@ -45,6 +50,18 @@ pub spec fn is_crowd(roles: [RoleId], clashing: [List<RoleId>]) -> Bool {
     }
 }
 
+pub spec fn Trio.is_in(self, ballet: Ballet) -> Bool {
+  @lead < ballet.roles.size
+    and @first < ballet.roles.size
+    and @second < ballet.roles.size
+    and @lead != @first
+    and @lead != @second
+    and @first != @second
+    and ballet.are_partnered(@lead, @first)
+    and ballet.are_partnered(@lead, @second)
+    and not ballet.can_double(@first, @second)
+}
+
 pub fn Links.new(take ballet: Frozen<Ballet>) -> Links {
   claim identical(result.ballet, ballet)
 
@@ -54,22 +71,18 @@ pub fn Links.new(take ballet: Frozen<Ballet>) -> Links {
   partners =
     List.filled_by(count, a => other_roles(count, a).filter(b => ballet.are_partnered(a, b)))
 
-  var crowds = List<List<RoleId>>()
-  for scene in ballet.scenes {
-    if not scene.roles.is_empty() { _ = crowds.push_unique(crowd_around(scene.roles, clashing)) }
-  }
-
-  // Quick changes make crowds that are in no one scene, and the bound only sees what's in a crowd.
-  for a, others in clashing {
-    for b in others {
-      if crowds.any(crowd => crowd.has(a) and crowd.has(b)) { continue }
-      crowds.push(crowd_around([a, b], clashing))
+  var trios = List<Trio>()
+  for lead, others in partners {
+    for pair in others.filter(other => partners[other].size == 1).chunks(2) {
+      [first, second] = pair else continue
+      if clashing[first].has(second) { trios.push(Trio { lead, first, second }) }
     }
   }
 
+  crowds = find_crowds(ballet, clashing)
+  couples = couples_among(partners)
   rehearsed_with = rehearsals(ballet)
-  crowds.sort_by(crowd => -crowd.size)
-  Links { ballet, clashing, partners, crowds, couples: couples_among(partners), rehearsed_with }
+  Links { ballet, clashing, partners, crowds, couples, trios, rehearsed_with }
 }
 
 pub spec fn is_listed(a: DancerId, b: DancerId, lists: [List<DancerId>]) -> Bool {
@@ -93,7 +106,7 @@ fn rehearsals(ballet: Ballet) -> List<List<DancerId>> {
   lists
 }
 
-// In a pas de trois, the two who have one partner each both follow the third.
+// A role with few partners follows one with more.
 fn couples_among(partners: [List<RoleId>]) -> List<(RoleId, RoleId)> {
   claim every (lead, follower) in result {
     follower < partners.size and partners[follower].has(lead)
@@ -107,6 +120,25 @@ fn couples_among(partners: [List<RoleId>]) -> List<(RoleId, RoleId)> {
   }
 
   couples
+}
+
+fn find_crowds(ballet: Ballet, clashing: [List<RoleId>]) -> List<List<RoleId>> {
+  claim every crowd in result { is_crowd(crowd, clashing) }
+
+  var crowds = List<List<RoleId>>()
+  for scene in ballet.scenes {
+    if not scene.roles.is_empty() { _ = crowds.push_unique(crowd_around(scene.roles, clashing)) }
+  }
+
+  // Quick changes make crowds that are in no one scene, and the bound only sees what's in a crowd.
+  for a, others in clashing {
+    for b in others {
+      if crowds.any(crowd => crowd.has(a) and crowd.has(b)) { continue }
+      crowds.push(crowd_around([a, b], clashing))
+    }
+  }
+
+  crowds.sorted_by(crowd => -crowd.size)
 }
 
 // Returns roles that clash, together with any others that clash with all of them and each other.

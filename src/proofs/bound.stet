@@ -78,3 +78,20 @@ proof fn bills_differ_at(
 
   if count > 0 { bills_differ_at(tonight, before, after, role, count - 1) }
 }
+
+spec fn no_two_cost_less(
+  least: Int,
+  firsts: [DancerId],
+  seconds: [DancerId],
+  first: [Int],
+  second: [Int],
+) -> Bool {
+  every a in firsts {
+    every b in seconds {
+      a == b
+        or (first.get(Int(a)) is some(one)
+          and second.get(Int(b)) is some(other)
+          and least <= one + other)
+    }
+  }
+}
