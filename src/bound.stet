@@ -21,7 +21,7 @@ type Charges = List<List<Int>>
 // The charge for a dancer who can't have the role, which no bargain makes up for.
 const out_of_reach = 1 << 40
 
-// `points` is after the refunds. `dancers` has each role's pick, and may give one dancer too many.
+// `points` is after the refunds. `dancers` has each role's pick, and two roles may pick one dancer.
 data Bargains { points: Int, dancers: List<DancerId> }
 
 // Returns none if the roles can't all be filled. It tries up to `tries` sets of prices, starting
@@ -89,12 +89,7 @@ fn best_bargains(choices: Choices, cast: Cast, links: Links, prices: Prices) -> 
   }
 
   for at, crowd in links.crowds {
-    invariant charges.size == cast.dancers.size
-    invariant every tonight: Cast {
-      if is_option(tonight, choices, cast) {
-        bill(tonight, charges) - refund <= points_per_change * tonight.changes_from(cast)
-      }
-    }
+    invariant is_fair(charges, refund, choices, cast)
 
     asked = prices[at].sum(price => Int(price))
     if asked == 0 { continue }
@@ -113,24 +108,14 @@ fn best_bargains(choices: Choices, cast: Cast, links: Links, prices: Prices) -> 
 
   var trio_charges = List<(List<Int>, List<Int>)>()
   for trio in links.trios {
-    invariant charges.size == cast.dancers.size
-    invariant every tonight: Cast {
-      if is_option(tonight, choices, cast) {
-        bill(tonight, charges) - refund <= points_per_change * tonight.changes_from(cast)
-      }
-    }
+    invariant is_fair(charges, refund, choices, cast)
 
     trio_charges.push(pay_for_trio(edit charges, trio, choices, links))
   }
 
   var following = Charges()
   for (lead, follower) in links.couples {
-    invariant charges.size == cast.dancers.size
-    invariant every tonight: Cast {
-      if is_option(tonight, choices, cast) {
-        bill(tonight, charges) - refund <= points_per_change * tonight.changes_from(cast)
-      }
-    }
+    invariant is_fair(charges, refund, choices, cast)
 
     following.push(pay_for_follower(edit charges, lead, follower, choices, links))
   }

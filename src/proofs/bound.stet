@@ -46,6 +46,15 @@ spec fn bill(tonight: Cast, charges: [List<Int>]) -> Int {
   bill_up_to(tonight, charges, charges.size)
 }
 
+// After the refund, no cast pays for more than its changes.
+spec fn is_fair(charges: [List<Int>], refund: Int, choices: Choices, cast: Cast) -> Bool {
+  charges.size == cast.dancers.size and every tonight: Cast {
+    if is_option(tonight, choices, cast) {
+      bill(tonight, charges) - refund <= points_per_change * tonight.changes_from(cast)
+    }
+  }
+}
+
 proof fn bill_for_changes(tonight: Cast, cast: Cast, charges: [List<Int>], count: Size) {
   require every role in 0..count {
     charge_in(tonight, role, charges)
