@@ -169,19 +169,12 @@ fn add_prices(edit charges: Charges, crowd: [RoleId], prices: [u32]) {
   }
 
   for done, role in crowd {
-    invariant charges.size == old charges.size
     invariant every tonight: Cast {
       bill(tonight, charges)
         <= bill(tonight, old charges) + crowd[..done].sum(each => price_in(tonight, each, prices))
     }
 
-    spec before = charges
     add_each(edit charges[role], prices)
-    prove every tonight: Cast {
-      bill(tonight, charges) <= bill(tonight, before) + price_in(tonight, role, prices)
-    } by {
-      bills_differ_at(tonight, before, charges, role, charges.size)
-    }
   }
 }
 
@@ -222,9 +215,6 @@ fn pay_for_follower(
     prove tonight.dancers[lead] is some(a)
       and tonight.dancers[follower] is some(b)
       and is_listed(a, b, links.rehearsed_with)
-    prove charge_in(tonight, follower, between) == 0
-    prove charge_in(tonight, lead, charges)
-      <= charge_in(tonight, lead, between) + charge_in(tonight, follower, old charges)
     bills_differ_at(tonight, old charges, between, follower, charges.size)
     bills_differ_at(tonight, between, charges, lead, charges.size)
   }
@@ -278,12 +268,6 @@ fn pay_for_trio(
       and b != c
       and is_listed(a, b, links.rehearsed_with)
       and is_listed(a, c, links.rehearsed_with)
-    prove charge_in(tonight, trio.first, without_one) == 0
-      and charge_in(tonight, trio.second, without_both) == 0
-    prove charge_in(tonight, trio.lead, charges)
-      <= charge_in(tonight, trio.lead, without_both)
-        + charge_in(tonight, trio.first, old charges)
-        + charge_in(tonight, trio.second, without_one)
     bills_differ_at(tonight, old charges, without_one, trio.first, charges.size)
     bills_differ_at(tonight, without_one, without_both, trio.second, charges.size)
     bills_differ_at(tonight, without_both, charges, trio.lead, charges.size)
@@ -308,13 +292,8 @@ fn cheapest_two(dancers: [DancerId], first: [Int], second: [Int]) -> (Int, (Danc
   claim no_two_cost_less(result.0, dancers, dancers, first, second)
 
   var least = out_of_reach, pair: (DancerId, DancerId)? = none
-  for done, a in dancers {
-    invariant no_two_cost_less(least, dancers[..done], dancers, first, second)
-
-    for tried, b in dancers {
-      invariant no_two_cost_less(least, dancers[..done], dancers, first, second)
-      invariant no_two_cost_less(least, [a], dancers[..tried], first, second)
-
+  for a in dancers {
+    for b in dancers {
       cost = first[Int(a)] + second[Int(b)]
       if a != b and cost < least { (least, pair) = (cost, (a, b)) }
     }

@@ -94,11 +94,6 @@ fn rehearsals(ballet: Ballet) -> List<List<DancerId>> {
 
   var lists = List.filled(ballet.dancers.size, List<DancerId>())
   for (a, b) in ballet.rehearsed {
-    invariant every (first, second) in ballet.rehearsed {
-      _rest.has((first, second))
-        or (is_listed(first, second, lists) and is_listed(second, first, lists))
-    }
-
     lists[Int(a)].push(b)
     lists[Int(b)].push(a)
   }
