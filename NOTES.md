@@ -7,6 +7,14 @@
   partner gives up that role too, and it has to be covered like any other.
 - How long does a costume change take? Here each role has one time, for getting into its costume
   from any other. A dancer is on stage for the whole of a scene.
+- Should the file have to show that its running order is whole? Three slips are accepted today, and
+  each can hide a clash: a file that's cut short, a scene numbered like `#6 The mad scene`, which
+  is a comment, and `Odette, Prince (5m)`, which is an interval. They're only noticed if a role is
+  then in no scene, or partners never meet. A closing line and a word for intervals would catch
+  the first and the last.
+- Should a selection that hasn't been moved stay on the first name while a list is being sorted?
+  Here it stays with its dancer, so that Enter can't open someone else. But after a long search it
+  may be on a longer chain or a dead end, with the short chains scrolled out of sight above it.
 
 ## Rules that must always hold
 1. Nobody is cast in two roles that share the stage.

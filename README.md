@@ -38,7 +38,7 @@ and then press p.
 
 ## The ballet's file
 It's UTF-8 text, and begins with the title. The sections can come in any order, case doesn't matter,
-and a line that starts with # is a comment.
+and a line that starts with # is a comment. A comment needs a line of its own.
 
     Swan Lake
 
@@ -113,7 +113,9 @@ never panics.
 
 ## What's only tested
 - That searches end, and how soon. They're compared with trying every cast on 1,500 small random
-  ballets, and with backtracking on 400 of 10 to 16 roles whose crowded scenes overlap.
+  ballets, and with backtracking on 400 of 10 to 16 roles whose crowded scenes overlap. Lists
+  for 30 random ballets of 100 roles, with couples and trios, have to be final within a set amount
+  of searching.
 - Cutting the file into lines, sections, names and times, matching names, and which files are
   refused. Random ballets are written down untidily and have to read back the same, and a random
   casting has to be accepted just when it can be performed.
@@ -123,5 +125,6 @@ never panics.
 - The screen and its keys: that each result has the right label, the tree, the explanations, and
   that p chooses the plan on the screen for printing.
 
-With 92 roles and about 60 dancers, most lists that we timed were final within a second. Chains of
-ten or more changes took several seconds, and could take much longer. The keys work meanwhile.
+On 400 random ballets of 100 roles, with one to three dancers out, 19 lists in 20 were final within
+a second, and the slowest took about three. An unlucky ballet could still take much longer. The keys
+work meanwhile, though in a hard search one can wait most of a second.

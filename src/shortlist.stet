@@ -69,7 +69,7 @@ pub proof fn first_is_best(list: Shortlist, tonight: Cast) {
   }
 }
 
-// About as much searching as fits between two keys, for a full company.
+// How much searching is done between two keys. It's under a second for a full company.
 const branches_per_slice = 400
 
 // Most lists are in their final order after this one call. `search_more` finishes the others.
