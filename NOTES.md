@@ -1,12 +1,6 @@
 # Notes
 
 ## Open questions
-- Is a rehearsal good for any pas de deux? Here it is: two dancers who have rehearsed together may
-  take any partnered roles that they know.
-- What happens when a replacement hasn't rehearsed with the partner who is already cast? Here the
-  partner gives up that role too, and it has to be covered like any other.
-- How long does a costume change take? Here each role has one time, for getting into its costume
-  from any other. A dancer is on stage for the whole of a scene.
 - Should the file have to show that its running order is whole? Three slips are accepted today, and
   each can hide a clash: a file that's cut short, a scene numbered like `#6 The mad scene`, which
   is a comment, and `Odette, Prince (5m)`, which is an interval. They're only noticed if a role is
@@ -26,6 +20,11 @@
 7. Short chains are listed first, and no chain is called a dead end if it could be finished.
 
 ## Other rules
+- A rehearsal counts for any partnered roles that the pair know.
+- A partner who hasn't rehearsed with the replacement gives up that role, which has to be covered
+  like any other.
+- Each role has one dressing time, for getting into its costume from any other, and is on for the
+  whole of a scene.
 - A replacement keeps every role of theirs that doesn't clash with the new one.
 - A costume change that has exactly its time is allowed.
 - A chain's length is the number of roles that change dancer. Equal chains are in the order of
