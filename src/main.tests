@@ -51,6 +51,21 @@ test "a mistake in the file is reported with its line" {
   expect main() == 1 and Log.lines == ["understudy: line 6: Bee isn't listed under [Dancers]"]
 }
 
+fn end_small_ballet_with(line: Str) {
+  Fs.files["ballet.txt"] = concat([samples.small_ballet, "\n{line}\n"])
+}
+
+test "a scene that's numbered with # is refused" {
+  run_as_written()
+  end_small_ballet_with("#3 Lakeside (25m): Odette, Prince, Swan")
+  Stdin.after(1s, "q")
+  expect main() == 1 and Stdout.out == ""
+  expect Log.lines == [
+    "understudy: line 17: this could be a scene or a comment. "
+      + "Number a scene as No. 3, or put a space after the # of a comment",
+  ]
+}
+
 test "a missing file is reported" {
   run_as_written()
   Fs.files.clear()

@@ -59,6 +59,26 @@ pub const finn = DancerId(6)
 
 pub fn swan_lake_without(out: [DancerId]) -> Chain { Chain.new(ballet_file.parse(swan_lake), out) }
 
+// If Ada is out, Bea can dance Odette and keep the Swan, unless a 17th line puts both on stage.
+pub const small_ballet = """
+  Swan Lake
+  [Casting]
+  Odette: Ada
+  Prince: Carl
+  Swan: Bea
+  [Dancers]
+  Ada: Odette
+  Bea: Swan, Odette
+  Carl: Prince
+  Eve: Swan
+  [Costume changes]
+  5m: Odette, Prince, Swan
+  [Running order]
+  Flight (4m): Swan
+  Interval (20m)
+  Meeting (6m): Odette, Prince
+  """
+
 // One scene of swans, numbered from 0. Each dancer knows the places up to `reach` away from her
 // own, and one more dancer has no role.
 pub fn corps(size: Size, reach: Size, spare_knows: Str) -> Text {

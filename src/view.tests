@@ -48,6 +48,33 @@ test "opening a role lists its replacements, shortest chain first" {
   expect selection_after("\r\r{down}{down}") == "Gia dead end"
 }
 
+// The rows of the list of replacements, from the top of the screen.
+fn names_on(frame: tui.Frame) -> List<Text> {
+  var rows = List<Text>()
+  for line in frame.text().lines()[2..] {
+    row = line.strip_prefix("│") else break
+    if not row.cut_text("│").0.is_blank() {
+      rows.push(row.cut_text("│").0.words().list().join(" "))
+    }
+  }
+
+  rows
+}
+
+test "a scene that's numbered as No. 3 counts" {
+  file = "{samples.small_ballet}\nNo. 3 Lakeside (25m): Odette, Prince, Swan"
+  expect names_on(frame_after("\r\r", file)) == ["Bea 2 changes"]
+}
+
+test "any other line that starts with # is a comment" {
+  file = each(
+    "{samples.small_ballet}\n# 3 minutes were cut here",
+    "{samples.small_ballet}\n#Lakeside (25m): Odette, Swan",
+    samples.small_ballet.replace("[Casting]", "[Casting]\n#1 cast"),
+  )
+  expect names_on(frame_after("\r\r", file)) == ["Bea 1 change"]
+}
+
 test "a replacement comes with the reasons for the roles it leaves empty" {
   expect screen_after("\r\r").contains("Bea can't keep Swan: Odette and Swan share the stage in")
   expect screen_after("\r\r{down}")
