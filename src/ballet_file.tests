@@ -167,3 +167,41 @@ test "a full casting is accepted just when it can be performed" {
 
   expect accepted >= 100 and refused >= 100
 }
+
+fn line_with(file: Str, text: Str) -> Size {
+  (file.lines().find_where(line => line.contains(text)) else panic("no line has {text}")) + 1
+}
+
+// Scribe's comments repeat the line after them, and `line_with` mustn't find those.
+fn uncommented(file: Str) -> Text {
+  file.lines().filter(line => not line.contains("# Was:")).join("\n")
+}
+
+test "however a scene is numbered, it's read, or else refused at its line" (seed: u64) {
+  var rng = random.new(seed)
+  var ballet = scribe.embellished(model.crowded_chain(seed).billed.ballet.value, edit rng)
+  billing = random_billing(ballet, edit rng)
+  sign = each("#", "", "No. ", "№", "Act II #")
+  digits = each("{rng.below(10)}", "{rng.below(1000)}", "３")
+  number = "{sign}{digits}{["", " ", ". ", "a ", " - "][rng.below(5)]}"
+  ballet.scenes[rng.below(ballet.scenes.size)].name = "{number}Coda"
+
+  file = uncommented(scribe.file_for(ballet, billing, edit rng))
+  if sign == "#" {
+    expect parse(file) fails Mistake { line_number, .. } and line_number == line_with(file, "Coda")
+  } else {
+    expect parse(file).ballet.value == ballet
+  }
+}
+
+test "a comment changes nothing, unless it's in the running order and begins with a number" {
+  lines = swan_lake.lines()
+  at = each(0..=lines.size)
+  comment = each("#", "# 3", "#\t3", "#\u{a0}3", "##3", "#No. 3", "#Coda (5m): Swan", "#3", " #0 x")
+  file = (lines[..at] + [comment] + lines[at..]).join("\n")
+  if comment is "#3" | " #0 x" and lines[..at].has("[Running order]") {
+    expect parse(file) fails Mistake { line_number, .. } and line_number == at + 1
+  } else {
+    expect parse(file).ballet.value == parse(swan_lake).ballet.value
+  }
+}
