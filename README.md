@@ -76,6 +76,9 @@ and a line that starts with # is a comment. A comment needs a line of its own.
 
 A mistake is reported with its line, and so is a casting that already breaks a rule.
 
+Under [Running order], a line that starts with # and then a digit is a mistake, since it could be a
+scene or a comment. Number a scene as `No. 3`, and put a space after the # of a comment.
+
 ## What's proved
 For the ballet as it was read, in every cast that the program holds:
 - Nobody has two roles that share a scene, or that leave too little time to change costume.

@@ -9,6 +9,9 @@ import ./wording
 
 const expected_scene = "expected a scene, such as Lakeside (4m30s): Odette, Siegfried"
 
+const scene_or_comment = "this could be a scene or a comment. "
+  + "Number a scene as No. 3, or put a space after the # of a comment"
+
 pub data Mistake { line_number: Size, message: Text }
 
 table Section   | heading: Str {
@@ -92,6 +95,10 @@ fn split_lines(text: Str) -> (Text, List<Line>) {
     line_number = index + 1
     spaced = raw.replace("\t", " ")
     content = unicode.trim(spaced)
+    if current is some(:running_order) and starts_with_score_number(content) {
+      fail Mistake { line_number, message: scene_or_comment }
+    }
+
     if content.is_empty() or is_comment(content) { continue }
     if content.char_list().any(char => char.is_unsafe_to_print()) {
       fail Mistake { line_number, message: "there's a control character in this line" }
@@ -110,6 +117,11 @@ fn split_lines(text: Str) -> (Text, List<Line>) {
 
   found = title else fail Mistake { line_number: 1, message: "expected the ballet's title" }
   (found, lines)
+}
+
+// Scores often number their scenes as #3.
+fn starts_with_score_number(line: Str) -> Bool {
+  line.char_list() is ['#', next, ..] and unicode.is_digit(next)
 }
 
 // A line with a break in it isn't one, since an editor may show the rest as a line of its own.
