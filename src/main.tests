@@ -66,6 +66,24 @@ test "a scene that's numbered with # is refused" {
   ]
 }
 
+test "a scene that's named by its roles, and lists none, is refused" {
+  run_as_written()
+  (line, role) = each(
+    ("Odette, Prince, Swan (25m)", "Odette"),
+    ("odette & swan (25m)", "Odette"),
+    ("Odette and the hunters (25m)", "Odette"),
+    ("Swan (25m)", "Swan"),
+    ("Swan (25m):", "Swan"),
+  )
+  end_small_ballet_with(line)
+  Stdin.after(1s, "q")
+  expect main() == 1 and Stdout.out == ""
+  expect Log.lines == [
+    "understudy: line 17: {role} is a role, but this line lists no roles. "
+      + "Put a scene's roles after its time, as in Lakeside (25m): {role}",
+  ]
+}
+
 test "a missing file is reported" {
   run_as_written()
   Fs.files.clear()

@@ -75,6 +75,16 @@ test "any other line that starts with # is a comment" {
   expect names_on(frame_after("\r\r", file)) == ["Bea 1 change"]
 }
 
+test "a scene that lists its roles may be named after one" {
+  file = "{samples.small_ballet}\nOdette (25m): Odette, Prince, Swan"
+  expect names_on(frame_after("\r\r", file)) == ["Bea 2 changes"]
+}
+
+test "an interval's name may mention a role" {
+  name = each("Swan costumes are fetched", "Odette's variation")
+  expect names_on(frame_after("\r\r", "{samples.small_ballet}\n{name} (2m)")) == ["Bea 1 change"]
+}
+
 test "a replacement comes with the reasons for the roles it leaves empty" {
   expect screen_after("\r\r").contains("Bea can't keep Swan: Odette and Swan share the stage in")
   expect screen_after("\r\r{down}")
