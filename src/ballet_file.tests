@@ -205,3 +205,56 @@ test "a comment changes nothing, unless it's in the running order and begins wit
     expect parse(file).ballet.value == parse(swan_lake).ballet.value
   }
 }
+
+// Returns a ballet with one scene of these roles, and then `line`, which is line 7.
+fn ending_with(line: Str, roles: [Str]) -> Text {
+  listed = roles.join(", ")
+  casting = roles.map(role => "{role}:").join("\n")
+  "Gala\n[Costume changes]\n1m: {listed}\n\n[Running order]\nAll (5m): {listed}\n{line}\n"
+    + "[Casting]\n{casting}"
+}
+
+test "a line with no roles is refused just when a whole part of its name is a role" (seed: u64) {
+  roles = ["Swan", "Swan (big)", "Fée", "白鳥", "Sandman", "Lord and Lady", "Punch & Judy"]
+  others = ["hunters", "Swans", "Swan's solo", "big Swan", "Fee", "Lady", "Swan andante", "Swanand"]
+  cuts = [",", ", ", "&", " & ", " and ", " AND ", "\u{a0}And\t", ", and "]
+  var rng = random.new(seed)
+  for _ in 0..20 {
+    parts = List.filled_by(1 + rng.below(4), _ => {
+      if rng.below(4) == 0 { roles[rng.below(roles.size)] } else { others[rng.below(others.size)] }
+    })
+
+    var name = ""
+    for at, part in parts {
+      if at > 0 { name.add(cuts[rng.below(cuts.size)]) }
+      name.add(
+        scribe.mention(if rng.below(2) == 0 { unicode.nfd(part) } else { copy part }, edit rng)
+      )
+    }
+
+    file = ending_with("{name}(25m){["", ":", ": "][rng.below(3)]}", roles)
+    if parts.first_where(part => roles.has(part)) is some(role) {
+      expect parse(file) fails Mistake { line_number: 7, message }
+        and message.starts_with("{role} is a role")
+    } else {
+      expect parse(file).ballet.scenes[1].roles == []
+    }
+
+    expect parse(ending_with("{name}(25m): Swan", roles)).ballet.scenes[1].roles == [0]
+  }
+}
+
+test "a scene that's written as its roles and its time never passes for an interval" (seed: u64) {
+  var rng = random.new(seed)
+  var ballet = scribe.embellished(model.crowded_chain(seed).billed.ballet.value, edit rng)
+  billing = random_billing(ballet, edit rng)
+  at = rng.below(ballet.scenes.size)
+  if ballet.scenes[at].roles.is_empty() { return }
+  names = ballet.scenes[at].roles.map(role => scribe.mention(ballet.roles[role].name, edit rng))
+  ballet.scenes[at].name = (names + ["the rest"]).join(each(",", "&", " and "))
+  ballet.scenes[at].roles.clear()
+
+  file = uncommented(scribe.file_for(ballet, billing, edit rng))
+  expect parse(file) fails Mistake { line_number, .. }
+    and line_number == line_with(file, "the rest")
+}

@@ -112,7 +112,7 @@ fn shuffled_together(
 
 fn gap(edit rng: random.Rng) -> Text { ["", "", " ", "  ", "\t", "\u{a0}"][rng.below(6)] }
 
-fn mention(name: Str, edit rng: random.Rng) -> Text {
+pub fn mention(name: Str, edit rng: random.Rng) -> Text {
   spelling = match rng.below(3) {
     0 => unicode.upper(name)
     1 => unicode.lower(name)
