@@ -1,11 +1,9 @@
 # Notes
 
 ## Open questions
-- Should the file have to show that its running order is whole? Three slips are accepted today, and
-  each can hide a clash: a file that's cut short, a scene numbered like `#6 The mad scene`, which
-  is a comment, and `Odette, Prince (5m)`, which is an interval. They're only noticed if a role is
-  then in no scene, or partners never meet. A closing line and a word for intervals would catch
-  the first and the last.
+- Does a role such as Lord and Lady count as one part of a scene's name? Cut at every "and", the
+  line `Lord and Lady, hunters (5m)` has no part that's a role, and would be an interval that hides
+  a clash. Here it's refused.
 - Should a selection that hasn't been moved stay on the first name while a list is being sorted?
   Here it stays with its dancer, so that Enter can't open someone else. But after a long search it
   may be on a longer chain or a dead end, with the short chains scrolled out of sight above it.
@@ -18,6 +16,8 @@
 5. A plan is complete, and can be printed, only when every role has exactly one dancer.
 6. The sheet for the stage door has every change, and nothing that hasn't changed.
 7. Short chains are listed first, and no chain is called a dead end if it could be finished.
+8. A scene that's numbered as `#3`, or named by its roles without listing any, is never read as a
+   ballet with fewer clashes.
 
 ## Other rules
 - A rehearsal counts for any partnered roles that the pair know.
@@ -39,6 +39,9 @@
   where it could hide the line after it.
 - Times need units and are whole seconds, so that 19:30 is never taken for a length.
 - A scene's line has one time in brackets. A second is refused, since either could be meant.
+- A digit after a # in the running order may be in any script.
+- In a line with no roles, "and" is a word wherever it has no letter or digit beside it, as in
+  `Odette and/or Swan (5m)`. The message names the first role that's found.
 - A scene's name can't have `):`. If an interval's name has a colon, its line has to end with one.
 - A role's or a dancer's name can't have a colon, and a role's can't have a comma. A name with &
   can't come first in a pair.

@@ -76,8 +76,17 @@ and a line that starts with # is a comment. A comment needs a line of its own.
 
 A mistake is reported with its line, and so is a casting that already breaks a rule.
 
-Under [Running order], a line that starts with # and then a digit is a mistake, since it could be a
-scene or a comment. Number a scene as `No. 3`, and put a space after the # of a comment.
+Under [Running order], these two are mistakes, since each could lose a scene:
+- A line that starts with # and then a digit. Number a scene as `No. 3`, and put a space after the #
+  of a comment.
+- A line that lists no roles, but is named by one, such as `Odette and the hunters (25m)`. That's
+  when the role is the whole name, or a whole part of it between commas, & or the word "and". List
+  the roles after the time, as in `Swan (25m): Swan`.
+
+**The program can't notice every lost scene.** A file that's cut short, a scene that's commented
+out, and any other line with a time and no roles, such as `Odette's variation (4m)`, are taken as
+written. That last is an interval, with nobody on stage. Each can hide a clash, so check that the
+running order is whole.
 
 ## What's proved
 For the ballet as it was read, in every cast that the program holds:

@@ -163,11 +163,19 @@ fn Line.scene(self, role_names: Names) -> Scene {
   (name, some(length)) = head.cut_last('(') else fail @mistake(expected_scene)
   if name.is_blank() { fail @mistake("a name is missing") }
   if has_length(name) { fail @mistake("this scene has two times") }
-  Scene {
+  scene = Scene {
     name: unicode.trim(name),
     length: @seconds(length),
     roles: role_names.find_all(self, listed),
   }
+
+  if scene.roles.is_empty() and role_names.find_part_of(name) is some(position) {
+    role = role_names.spellings[position]
+    advice = "Put a scene's roles after its time, as in Lakeside (25m): {role}"
+    fail @mistake("{role} is a role, but this line lists no roles. {advice}")
+  }
+
+  scene
 }
 
 // Whether some brackets hold what could be a scene's length. In a score, 13d is just a number.
@@ -436,6 +444,38 @@ fn Names.find(self, line: Line, name: Str) -> Size {
   if name.is_blank() { fail line.mistake("a name is missing") }
   @positions.get(unicode.name_key(name))
     else fail line.mistake("{unicode.trim(name)} isn't listed under {@section.heading}")
+}
+
+// Finds the first name that's a whole part of the text, with a cut or an end on each side. A name
+// such as Lord and Lady has a cut of its own, so a part may run across one.
+fn Names.find_part_of(self, text: Str) -> Size? {
+  key = unicode.name_key(text)
+  longest = try @positions.map((name, _) => name.size).max()
+  edges = [(0, 0)] + cuts_in(key) + [(key.size, key.size)]
+  for at, (_, start) in edges {
+    for (end, _) in edges[at + 1..] {
+      part = unicode.trim(key[start..end])
+      if part.size > longest { break }
+      if @positions.get(part) is some(position) { return position }
+    }
+  }
+
+  none
+}
+
+// Returns where each comma, & and word "and" starts and ends, in a text that's in lower case.
+fn cuts_in(text: Str) -> List<(Size, Size)> {
+  var cuts = List<(Size, Size)>(), at: Size = 0
+  while at < text.size {
+    rest = text[at..]
+    (word, _) =
+      unicode.split_prefix_where(rest, char => unicode.is_letter(char) or unicode.is_digit(char))
+    token = if word.is_empty() { rest.first_chars(1) } else { word }
+    if token is "," | "&" | "and" { cuts.push((at, at + token.size)) }
+    at += token.size
+  }
+
+  cuts
 }
 
 fn Names.find_all(self, line: Line, listed: Str) -> List<Size> {

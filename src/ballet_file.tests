@@ -214,6 +214,17 @@ fn ending_with(line: Str, roles: [Str]) -> Text {
     + "[Casting]\n{casting}"
 }
 
+test "a role's name may have a cut in it, or be one" {
+  (name, role) = each(
+    ("Lord and Lady, hunters", "Lord and Lady"),
+    ("hunters & Punch & Judy", "Punch & Judy"),
+    ("Swan and/or hunters", "Swan"),
+    ("and", "And"),
+  )
+  expect parse(ending_with("{name} (5m)", [role])) fails Mistake { line_number: 7, message }
+    and message.starts_with("{role} is a role")
+}
+
 test "a line with no roles is refused just when a whole part of its name is a role" (seed: u64) {
   roles = ["Swan", "Swan (big)", "Fée", "白鳥", "Sandman", "Lord and Lady", "Punch & Judy"]
   others = ["hunters", "Swans", "Swan's solo", "big Swan", "Fee", "Lady", "Swan andante", "Swanand"]
