@@ -3,6 +3,7 @@ import ./ballet_file
 import ./model
 import ./samples
 
+const up = "\x1b[A"
 const down = "\x1b[B"
 const left = "\x1b[D"
 
@@ -18,9 +19,9 @@ fn words_on(frame: tui.Frame) -> Text { frame.text().words().list().join(" ") }
 
 fn screen_after(keys: Str) -> Text { words_on(frame_after(keys)) }
 
-fn selection_after(keys: Str) -> Text {
-  ui.highlighted_text(frame_after(keys)).words().list().join(" ")
-}
+fn selection_on(frame: tui.Frame) -> Text { ui.highlighted_text(frame).words().list().join(" ") }
+
+fn selection_after(keys: Str) -> Text { selection_on(frame_after(keys)) }
 
 test "the company is listed with their roles" {
   screen = screen_after("")
@@ -48,14 +49,12 @@ test "opening a role lists its replacements, shortest chain first" {
   expect selection_after("\r\r{down}{down}") == "Gia dead end"
 }
 
-// The rows of the list of replacements, from the top of the screen.
+// The rows of the list of replacements that are in view, without the scroll bar.
 fn names_on(frame: tui.Frame) -> List<Text> {
   var rows = List<Text>()
-  for line in frame.text().lines()[2..] {
-    row = line.strip_prefix("│") else break
-    if not row.cut_text("│").0.is_blank() {
-      rows.push(row.cut_text("│").0.words().list().join(" "))
-    }
+  for line in frame.text().replace("┃", "│").lines()[2..] {
+    (row, _) = (line.strip_prefix("│") else break).cut_text("│")
+    if not row.is_blank() { rows.push(row.words().list().join(" ")) }
   }
 
   rows
@@ -162,11 +161,63 @@ test "a long search goes on while the list is showing" {
   expect frame.text().contains("7 changes") and not frame.text().contains("or more?")
 }
 
+// The program while it runs, for tests in which time passes between the keys.
+type Running { app: App, session: ui.Session = ui.Session.new((80, 24)) }
+
+fn Running.press(edit self, keys: Str) -> tui.Frame {
+  @session.send_keys(keys)
+  @session.render((edit provider) => with ui.View = edit provider { show(edit @app) })
+}
+
+// Lets one slice of a search go by.
+fn Running.wait(edit self) -> tui.Frame {
+  @session.advance(search_pause)
+  @press("")
+}
+
+fn Running.finish_search(edit self) -> tui.Frame {
+  while @app.is_searching() { _ = @wait() }
+  @press("")
+}
+
+// The selected dancer, in a ballet whose dancers all have names like Woman 19.
+fn dancer_on(frame: tui.Frame) -> Text { selection_on(frame).words().list()[..2].join(" ") }
+
+const long_evening: [u8] = embed "../examples/long-evening.txt"
+
+// Marks Woman 19 as out, and opens Swan 19.
+fn opened_swan_19() -> Running {
+  var running = Running { app: App.new(ballet_file.parse(long_evening.utf8_lossy())) }
+  screen = words_on(running.press("{down.repeat(18)} \r\r"))
+  expect screen.contains("Out: Woman 19") and screen.contains("Who could dance Swan 19?")
+  expect screen.contains("or more?")
+  running
+}
+
+test "a selection that hasn't been touched ends on the shortest chain" {
+  set_time_limit(120s)
+  var running = opened_swan_19()
+  frame = running.finish_search()
+  expect selection_on(frame) == "Woman 1 4 changes" and names_on(frame)[0] == selection_on(frame)
+  expect words_on(frame).contains("Woman 1 as Swan 19")
+  expect words_on(frame).contains("Swan 19: Woman 1?")
+  expect words_on(running.press("\r")).contains("Swan 19: Woman 1 │")
+}
+
+test "a selection that was moved back to the first row, or opened, stays with its dancer" {
+  set_time_limit(120s)
+  var running = opened_swan_19()
+  before = running.press(each("{down}{up}", "\r{left}"))
+  expect running.app.is_searching() and names_on(before)[0] == selection_on(before)
+  after = running.finish_search()
+  expect dancer_on(after) == dancer_on(before) and dancer_on(after) != "Woman 1"
+}
+
 test "whatever keys are pressed, only a cast that can perform is printed" (
   seed: u64,
   presses: List<u8>,
 ) {
-  keys = ["\r", "\r", "\r", "\x1b[C", down, down, "\x1b[A", left, " ", "\t", "p"]
+  keys = ["\r", "\r", "\r", "\x1b[C", down, down, up, left, " ", "\t", "p"]
   var app = App.new(each(model.random_chain(seed), model.crowded_chain(seed)).billed)
   var session = ui.Session.new(each((80, 24), (12, 5)))
   for press in presses.first_items(60) + [0, 0, 0, 0, 0, 0, 0, 10] {
