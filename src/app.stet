@@ -62,15 +62,24 @@ pub fn App.open(edit self) {
     }
   }
 
+  // The list that it was opened from keeps that dancer selected, for when the user comes back.
+  claim if (old @levels).last()?.shortlist is some(was) and @levels.size > old @levels.size {
+    @levels[@levels.size - 2].shortlist is some(now)
+      and now.is_touched
+      and now.selected_candidate()?.dancer == was.selected_candidate()?.dancer
+  }
+
   if @levels.is_empty() {
     if @is_as_billed() { @toggle_out() }
     return @levels.push(Level { chain: Chain.new(@billed, @out) })
   }
 
   edit level = @levels[@levels.size - 1]
-  if level.shortlist is some(opened) {
+  if edit level.shortlist is some(opened) {
     :open(search) = (opened.selected_candidate() else return).prospect else return
-    @levels.push(Level { chain: search.start })
+    next = Level { chain: search.start }
+    opened.touch()
+    @levels.push(next)
   } else if level.chain.cast.empty_roles().get(level.selected_role) is some(role) {
     level.shortlist = Shortlist.new(level.chain, role, @links)
   }
@@ -86,7 +95,7 @@ pub fn App.go_back(edit self) {
 pub fn App.select(edit self, row: Size) {
   edit level = @levels.last() else return
   if edit level.shortlist is some(opened) {
-    opened.selected = row
+    opened.select(row)
   } else {
     level.selected_role = row
   }

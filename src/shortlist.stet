@@ -14,8 +14,12 @@ pub type Shortlist {
   pub readonly chain: ProofOnly<Chain>,
   pub readonly role: RoleId,
   pub readonly candidates: List<Candidate>,
-  pub selected: Size = 0,
+  pub readonly selected: Size = 0,
+  // Whether the user has moved the selection or opened a name.
+  pub readonly is_touched: Bool = false,
 }
+  // Until she has, the first name is selected.
+  claim @is_touched or @selected == 0
   // Everyone who could step in is listed.
   claim every dancer: DancerId {
     if @chain.allows(@role, dancer) {
@@ -75,7 +79,7 @@ const branches_per_slice = 400
 // Most lists are in their final order after this one call. `search_more` finishes the others.
 pub fn Shortlist.new(chain: Chain, role: RoleId, links: Frozen<Links>) -> Shortlist {
   proved require identical(links.ballet, chain.cast.ballet)
-  claim identical(result.chain, chain) and result.role == role
+  claim identical(result.chain, chain) and result.role == role and not result.is_touched
 
   var candidates = chain.understudies(role).map(dancer => candidate_for(chain, role, dancer, links))
   search_and_sort(edit candidates)
@@ -96,13 +100,30 @@ fn candidate_for(chain: Chain, role: RoleId, dancer: DancerId, links: Frozen<Lin
 
 pub fn Shortlist.selected_candidate(self) -> read Candidate? { @candidates.get(@selected) }
 
+// Selecting the row that's already selected doesn't count as touching it.
+pub fn Shortlist.select(edit self, row: Size) {
+  claim identical(
+    self,
+    Shortlist { ..old self, selected: row, is_touched: old @is_touched or row != old @selected },
+  )
+
+  if row != @selected { @touch() }
+  @selected = row
+}
+
+pub fn Shortlist.touch(edit self) {
+  claim identical(self, Shortlist { ..old self, is_touched: true })
+
+  @is_touched = true
+}
+
 pub fn Shortlist.is_searching(self) -> Bool {
   @candidates.any(candidate => candidate.is_searching())
 }
 
 // The selection stays with its dancer, so a key that's on its way can't choose someone else.
 pub fn Shortlist.search_more(edit self) {
-  claim identical(@chain, old @chain) and @role == old @role
+  claim identical(@chain, old @chain) and @role == old @role and @is_touched == old @is_touched
   claim if (old self).selected_candidate() is some(was) {
     @selected_candidate()?.dancer == was.dancer
   }

@@ -29,7 +29,7 @@ test "someone who would undo an earlier step is listed at the end" {
 test "a list that's still searching keeps its selection as the order changes" {
   corps = ballet_file.parse(samples.corps(48, reach: 8, spare_knows: "Swan 47"))
   var shortlist = opened(Chain.new(corps, [DancerId(20)]), 20)
-  shortlist.selected = 1
+  shortlist.select(1)
   dancer = shortlist.candidates[1].dancer
 
   // The searches finish at different times, so the dancer moves about on the way.

@@ -213,6 +213,42 @@ test "a selection that was moved back to the first row, or opened, stays with it
   expect dancer_on(after) == dancer_on(before) and dancer_on(after) != "Woman 1"
 }
 
+type Move = wait | wait_longer | up | down | home | end | scroll_tree | open_name | open_afresh
+type Moves = List<Move> where it.size <= 8
+
+test "the selection is on the first name until it's touched, and then keeps its dancer" (
+  moves: Moves,
+) {
+  set_time_limit(120s)
+  var running = opened_swan_19(), kept: Text? = none
+  var frame = running.press("")
+  for move in moves + [Move.wait_longer] {
+    before = dancer_on(frame)
+    frame = match move {
+      :wait => running.wait()
+      :wait_longer => running.finish_search()
+      :up => running.press(up)
+      :down => running.press(down)
+      :home => running.press("\x1b[H")
+      :end => running.press("\x1b[F")
+      :scroll_tree => running.press("\t{down}\t")
+      :open_name => running.press("\r{left}")
+      :open_afresh => running.press("{left}\r")
+    }
+
+    if move is :up | :down | :home | :end and dancer_on(frame) != before { kept = dancer_on(frame) }
+    if move is :open_name { kept = before }
+    if move is :open_afresh { kept = none }
+
+    listed = running.app.levels[0].shortlist else panic("the list is on the screen")
+    first = running.app.billed.ballet.dancers[listed.candidates[0].dancer]
+    expect dancer_on(frame) == (kept else first)
+    if kept is none { expect names_on(frame)[0] == selection_on(frame) }
+    expect words_on(frame).contains("{dancer_on(frame)} as Swan 19")
+    expect words_on(frame).contains("Swan 19: {dancer_on(frame)}?")
+  }
+}
+
 test "whatever keys are pressed, only a cast that can perform is printed" (
   seed: u64,
   presses: List<u8>,
