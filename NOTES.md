@@ -4,9 +4,6 @@
 - Does a role such as Lord and Lady count as one part of a scene's name? Cut at every "and", the
   line `Lord and Lady, hunters (5m)` has no part that's a role, and would be an interval that hides
   a clash. Here it's refused.
-- Should a selection that hasn't been moved stay on the first name while a list is being sorted?
-  Here it stays with its dancer, so that Enter can't open someone else. But after a long search it
-  may be on a longer chain or a dead end, with the short chains scrolled out of sight above it.
 
 ## Rules that must always hold
 1. Nobody is cast in two roles that share the stage.
@@ -18,6 +15,8 @@
 7. Short chains are listed first, and no chain is called a dead end if it could be finished.
 8. A scene that's numbered as `#3`, or named by its roles without listing any, is never read as a
    ballet with fewer clashes.
+9. A selection that hasn't been touched is on the first name, and one that has been moved never
+   changes dancer by itself.
 
 ## Other rules
 - A rehearsal counts for any partnered roles that the pair know.
@@ -29,7 +28,8 @@
 - A costume change that has exactly its time is allowed.
 - A chain's length is the number of roles that change dancer. Equal chains are in the order of
   [Dancers]. After them come those still being searched, then dead ends, then those ruled out.
-- When a list is sorted again during a search, the selection stays with its dancer.
+- A key that leaves the selection where it is, such as Up on the first row, doesn't count as moving
+  it. Nor does scrolling the tree.
 - A role's list leaves out the dancer who has just had to give it up.
 - Changing who is out means going back to the list of dancers, which drops the chain.
 - The sheet is in order of first entrance. If whoever is out had no role, it says nothing changes.

@@ -36,6 +36,10 @@ and then press p.
 | dead end | No complete plan has this choice. You can still open it to see why |
 | ruled out | It would undo a choice that you made further up the chain |
 
+While a list is being sorted, the selection stays on the first row, whoever is there. Once you move
+it or open a name, it stays with its dancer, even if you bring it back to the first row. A list
+that's opened afresh starts on the first row again.
+
 ## The ballet's file
 It's UTF-8 text, and begins with the title. The sections can come in any order, case doesn't matter,
 and a line that starts with # is a comment. A comment needs a line of its own.
@@ -108,6 +112,8 @@ For a role's list, where a way to finish is any full cast that keeps the rules a
   that dancer has fewer changes. Nor has any fewer than the count during a search.
 - Shorter chains come first, then those still being searched, then dead ends, then those ruled out.
   So if there's a way to finish, then once the searches end, none is shorter than the first name's.
+- A selection that's untouched is on the first name, and sorting the list never takes a touched one
+  off its dancer. Moving it or opening a name touches it. That no other key does is only tested.
 
 For the sheet:
 - A chain becomes a plan exactly when every role has a dancer, and a role can't have two.

@@ -94,11 +94,7 @@ pub fn App.go_back(edit self) {
 // Moves the selection in whichever list of roles or replacements is on the screen.
 pub fn App.select(edit self, row: Size) {
   edit level = @levels.last() else return
-  if edit level.shortlist is some(opened) {
-    opened.select(row)
-  } else {
-    level.selected_role = row
-  }
+  if edit level.shortlist is some(opened) { opened.select(row) } else { level.selected_role = row }
 }
 
 pub fn App.search_more(edit self) {

@@ -18,7 +18,7 @@ pub type Shortlist {
   // Whether the user has moved the selection or opened a name.
   pub readonly is_touched: Bool = false,
 }
-  // Until she has, the first name is selected.
+  // A selection that hasn't been touched is on the first name.
   claim @is_touched or @selected == 0
   // Everyone who could step in is listed.
   claim every dancer: DancerId {
@@ -102,10 +102,11 @@ pub fn Shortlist.selected_candidate(self) -> read Candidate? { @candidates.get(@
 
 // Selecting the row that's already selected doesn't count as touching it.
 pub fn Shortlist.select(edit self, row: Size) {
-  claim identical(
-    self,
-    Shortlist { ..old self, selected: row, is_touched: old @is_touched or row != old @selected },
-  )
+  claim identical(self, Shortlist {
+    ..old self,
+    selected: row,
+    is_touched: old @is_touched or row != old @selected,
+  })
 
   if row != @selected { @touch() }
   @selected = row
@@ -121,16 +122,19 @@ pub fn Shortlist.is_searching(self) -> Bool {
   @candidates.any(candidate => candidate.is_searching())
 }
 
-// The selection stays with its dancer, so a key that's on its way can't choose someone else.
+// A selection that the user has touched stays with its dancer, so a key that's on its way can't
+// choose someone else. Any other stays on the first row, where the shortest chain will be.
 pub fn Shortlist.search_more(edit self) {
   claim identical(@chain, old @chain) and @role == old @role and @is_touched == old @is_touched
-  claim if (old self).selected_candidate() is some(was) {
+  claim if @is_touched and (old self).selected_candidate() is some(was) {
     @selected_candidate()?.dancer == was.dancer
   }
 
   dancer = @selected_candidate()?.dancer
   search_and_sort(edit @candidates)
-  @selected = @candidates.find_where(candidate => candidate.dancer == dancer) else 0
+  if @is_touched {
+    @selected = @candidates.find_where(candidate => candidate.dancer == dancer) else 0
+  }
 }
 
 // Shares a slice of work among the searches that haven't finished, and sorts the list again.

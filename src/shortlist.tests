@@ -26,7 +26,7 @@ test "someone who would undo an earlier step is listed at the end" {
   expect first.length() == 4 and last.dancer == dot and last.prospect is :blocked(0)
 }
 
-test "a list that's still searching keeps its selection as the order changes" {
+test "a selection that's been moved keeps its dancer as the order changes" {
   corps = ballet_file.parse(samples.corps(48, reach: 8, spare_knows: "Swan 47"))
   var shortlist = opened(Chain.new(corps, [DancerId(20)]), 20)
   shortlist.select(1)
