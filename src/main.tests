@@ -110,6 +110,22 @@ test "p prints the sheet, once the screen has closed" {
     """)
 }
 
+test "rows that are too wide for the screen are printed whole" {
+  run_as_written()
+  Fs.files["ballet.txt"] = samples.giselle_with_long_names().into_bytes()
+  Stdin.after(1s, "\r".repeat(10) + "p")
+  expect main() == 0
+  expect Stdout.out.ends_with("""
+    Giselle  Marianela Nunez Tanaka  Alexandra Ansanelli-Moreau  Village morning
+    Myrtha   Clara Voss              Marianela Nunez Tanaka      Entrance of Myrtha and the Wilis
+    Moyna    Noor Haddad             Clara Voss                  Entrance of Myrtha and the Wilis
+    Wili 1   Elif Demir              Noor Haddad                 Entrance of Myrtha and the Wilis
+
+    Every other role is danced as billed.
+
+    """)
+}
+
 test "nothing is printed while a role is empty, or after q" {
   run_as_written()
   Stdin.after(1s, each("p\rp\rp\rp\rp", "\r\r\r\r\r"))

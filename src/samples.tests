@@ -79,6 +79,16 @@ pub const small_ballet = """
   Meeting (6m): Odette, Prince
   """
 
+const giselle: [u8] = embed "../examples/giselle.txt"
+
+// If Alexandra is out, the sheet is more than 80 columns wide.
+pub fn giselle_with_long_names() -> Text {
+  giselle.utf8_lossy()
+    .replace("Alina Moreau", "Alexandra Ansanelli-Moreau")
+    .replace("Yuki Tanaka", "Marianela Nunez Tanaka")
+    .replace("The Wilis rise", "Entrance of Myrtha and the Wilis")
+}
+
 // One scene of swans, numbered from 0. Each dancer knows the places up to `reach` away from her
 // own, and one more dancer has no role.
 pub fn corps(size: Size, reach: Size, spare_knows: Str) -> Text {

@@ -103,6 +103,33 @@ test "the sheet is shown before it's printed, and the last step can still be und
   expect selection_after("\r\r\r\r\r\r{left}") == "Eve 2 changes"
 }
 
+// The lines inside the sheet's panel, down to the last that isn't blank.
+fn sheet_on(frame: tui.Frame) -> List<Text> {
+  var inside = ""
+  for line in frame.text().lines()[2..] {
+    inside.add((line.strip_prefix("│ ") else break).trim_suffix("│").trim_end() + "\n")
+  }
+
+  inside.trim_end().lines().map(line => copy line)
+}
+
+test "a row of the sheet that's too wide for the screen is cut" {
+  expect sheet_on(frame_after("\r".repeat(10), samples.giselle_with_long_names())) == [
+    "Giselle, Friday evening",
+    "CAST CHANGES",
+    "",
+    "Not dancing: Alexandra Ansanelli-Moreau",
+    "",
+    "ROLE     DANCED BY               IN PLACE OF                 FIRST ON IN",
+    "Giselle  Marianela Nunez Tanaka  Alexandra Ansanelli-Moreau  Village morning",
+    "Myrtha   Clara Voss              Marianela Nunez Tanaka      Entrance of My…",
+    "Moyna    Noor Haddad             Clara Voss                  Entrance of My…",
+    "Wili 1   Elif Demir              Noor Haddad                 Entrance of My…",
+    "",
+    "Every other role is danced as billed.",
+  ]
+}
+
 test "the tree suggests the shortest way on from the selected replacement" {
   screen = screen_after("\r\r{down}")
   expect screen.contains("Odette: Dot?") and screen.contains("└ Prince: Finn?")
