@@ -1,4 +1,5 @@
 // A Session runs the view with no terminal.
+import unicode
 import ./ballet_file
 import ./model
 import ./samples
@@ -273,6 +274,33 @@ test "the selection is on the first name until it's touched, and then keeps its 
     if kept is none { expect names_on(frame)[0] == selection_on(frame) }
     expect words_on(frame).contains("{dancer_on(frame)} as Swan 19")
     expect words_on(frame).contains("Swan 19: {dancer_on(frame)}?")
+  }
+}
+
+test "at any width, each row of the table has one line, and the other lines lose no word" {
+  file = samples.giselle_with_long_names().replace("Clara Voss", each("Clara Voss", "吉田 都 Zoë"))
+  var running = Running { app: App.new(ballet_file.parse(file)) }
+  _ = running.press("\r".repeat(10))
+  printed = running.app.complete_plan()?.sheet() else panic("everything is covered")
+  [title, out, table, last] = printed.split_text("\n\n") else panic("a sheet has four paragraphs")
+
+  for columns in 24..=100 {
+    running.session.resize((columns, 40))
+    shown = sheet_on(running.press("")).join("\n").split_text("\n\n").map(text => copy text)
+    expect shown.size == 4 and shown[2].lines().size == table.lines().size
+    expect [shown[0], shown[1], shown[3]].map(text => text.words().list().join(""))
+      == [title, out, last].map(text => text.words().list().join(""))
+
+    room = columns - 4  // inside the border and the padding
+    for at, row in table.lines() {
+      line = shown[2].lines()[at]
+      if unicode.display_width(row) <= room {
+        expect line == row
+      } else {
+        expect line.strip_suffix("…") is some(start) and row.starts_with(start.trim_end())
+        expect unicode.display_width(line) >= room - 1
+      }
+    }
   }
 }
 
