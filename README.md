@@ -10,7 +10,8 @@ When everything is covered, it prints the changes for the stage door.
 
 The changes go to standard output, so they can be saved or piped to a printer. The ballet's file is
 never changed. To try it, keep pressing Enter, which takes Alina out and follows the shortest chain,
-and then press p.
+and then press p. On the screen, a row of the sheet's table that's too wide is cut, and ends with …,
+but it's printed whole.
 
     ╭ Who could dance Giselle? ──────────╮╭ The chain (? is a suggestion) ─────────╮
     │ Yuki Tanaka             4 changes  ││ Giselle: Yuki Tanaka?                  │

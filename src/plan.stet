@@ -15,6 +15,10 @@ pub type Plan { billed: Cast, out: List<DancerId>, tonight: Cast }
 // `replaces` is none if the role was billed with no dancer.
 data Change { role: RoleId, dancer: DancerId, replaces: DancerId? }
 
+// The sheet's text, with its table apart from the sentences around it. The table is empty if
+// nothing changes.
+pub data SheetParts { heading: Text, table: Text, closing: Text }
+
 // Returns none while any role is empty.
 pub fn Plan.of(chain: Chain) -> Plan? {
   claim (result is none) == chain.cast.dancers.any(dancer => dancer is none)
@@ -109,7 +113,16 @@ pub fn Plan.sheet(self) -> Text {
     result == @heading() + laid_out + "\nEvery other role is danced as billed.\n"
   }
 
-  rows = @table_rows()
-  if rows.size == 1 { return @heading() + "Every role is danced as billed.\n" }
-  @heading() + unicode.format_table(rows, []) + "\nEvery other role is danced as billed.\n"
+  parts = @sheet_parts()
+  parts.heading + parts.table + parts.closing
+}
+
+pub fn Plan.sheet_parts(self) -> SheetParts {
+  (heading, rows) = (@heading(), @table_rows())
+  if rows.size == 1 {
+    return SheetParts { heading, table: "", closing: "Every role is danced as billed.\n" }
+  }
+
+  table = unicode.format_table(rows, [])
+  SheetParts { heading, table, closing: "\nEvery other role is danced as billed.\n" }
 }

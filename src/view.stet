@@ -5,6 +5,7 @@ import ./app { App, Level }
 import ./ballet { DancerId, RoleId }
 import ./chain { Chain }
 import ./outline
+import ./plan { SheetParts }
 import ./shortlist { Candidate, Shortlist }
 import ./wording
 
@@ -28,7 +29,7 @@ pub fn show(edit app: App) {
   })
 
   if app.complete_plan() is some(plan) {
-    show_sheet(plan.sheet())
+    show_sheet(plan.sheet_parts())
     if ui.is_pressed(:char('p'), help: "print and quit") {
       app.choose_plan()
       ui.quit()
@@ -88,9 +89,16 @@ fn show_company(edit app: App) {
   if ui.is_pressed(:char(' '), help: "out or in") { app.toggle_out() }
 }
 
-fn show_sheet(sheet: Str) {
-  ui.panel("Everything is covered", padding: (1, 0), border_style: good, () => {
-    ui.scroll("sheet", () => ui.text(sheet))
+// The panel has no padding, so that the table can reach as far as the scroll bar's column.
+fn show_sheet(sheet: SheetParts) {
+  ui.panel("Everything is covered", border_style: good, () => {
+    ui.scroll("sheet", () => {
+      ui.column(padding: (1, 0), () => ui.text(sheet.heading))
+
+      // A row that's too wide is cut, since on a line of its own its end could pass for a change.
+      for row in sheet.table.lines() { ui.label(" {row}") }
+      ui.column(padding: (1, 0), () => ui.text(sheet.closing))
+    })
   })
 }
 

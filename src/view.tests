@@ -131,6 +131,26 @@ test "a row of the sheet that's too wide for the screen is cut" {
   ]
 }
 
+test "a sheet with no changes has no table on the screen" {
+  expect sheet_on(frame_after("{down}{down}\r"))
+    == ["Swan Lake", "CAST CHANGES", "", "Not dancing: Dot", "", "Every role is danced as billed."]
+}
+
+test "the sheet's title wraps after 75 columns of 80" {
+  title = "Swan ".repeat(14) + "Lakes"
+  (end, rest) = each(("", "CAST CHANGES"), ("!", "Lakes!"))
+  frame = frame_after("\r".repeat(5), samples.swan_lake.replace("Swan Lake", title + end))
+  expect sheet_on(frame)[1] == rest
+}
+
+test "a long sheet scrolls, and its wide rows are still cut" {
+  corps = samples.corps(20, reach: 1, spare_knows: "Swan 19").replace("Lakeside", "Lake".repeat(20))
+  frame = frame_after("\r".repeat(41) + "\x1b[F", corps)
+  expect words_on(frame).contains("Swan 19 Spare Dancer 19 LakeLake")
+  expect words_on(frame).contains("Every other role") and not words_on(frame).contains("CAST")
+  expect frame.text().lines().all(line => line.contains("│ Swan") == line.contains("…"))
+}
+
 test "the tree suggests the shortest way on from the selected replacement" {
   screen = screen_after("\r\r{down}")
   expect screen.contains("Odette: Dot?") and screen.contains("└ Prince: Finn?")
