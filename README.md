@@ -137,12 +137,14 @@ never panics.
   of searching.
 - Cutting the file into lines, sections, names and times, matching names, and which files are
   refused. Random ballets are written down untidily and have to read back the same, and a random
-  casting has to be accepted just when it can be performed.
+  casting has to be accepted just when it can be performed. A random scene that's numbered with #,
+  or named by its roles, has to be refused at its line.
 - The order of equal chains, and that a name is listed only once.
 - The sheet's title, its line of who isn't dancing, and the library that lines up its columns.
   Printed sheets are read back and compared with the plan.
-- The screen and its keys: that each result has the right label, the tree, the explanations, and
-  that p chooses the plan on the screen for printing.
+- The screen and its keys: that each result has the right label, the tree, the explanations, that
+  an untouched list shows its top, that wide rows of the sheet are cut, and that p chooses the plan
+  on the screen for printing.
 
 On 400 random ballets of 100 roles, with one to three dancers out, 19 lists in 20 were final within
 a second, and the slowest took about three. An unlucky ballet could still take much longer. The keys

@@ -7,6 +7,7 @@ import tasks
 import extra/tui
 
 const giselle: [u8] = embed "../examples/giselle.txt"
+const long_evening: [u8] = embed "../examples/long-evening.txt"
 
 // Plays the program's output on `screen`, which is a terminal emulator, until that shows `text`.
 fn wait_for(terminal: net.Conn, edit screen: tui.Pane, text: Str) {
@@ -65,4 +66,9 @@ fn main() {
     ("p", "\nWili 1   Elif Demir   Noor Haddad   The Wilis rise"),
   ])
   play(huge_corps(), [("", "Who is out?"), ("\r\r", "13 changes"), ("q", "")])
+  play(long_evening, [
+    ("", "Who is out?"),
+    ("{"\x1b[B".repeat(18)} \r\r", "Woman 1 as Swan 19"),
+    ("q", ""),
+  ])
 }
