@@ -114,7 +114,7 @@ For a role's list, where a way to finish is any full cast that keeps the rules a
 - Shorter chains come first, then those still being searched, then dead ends, then those ruled out.
   So if there's a way to finish, then once the searches end, none is shorter than the first name's.
 - A selection that's untouched is on the first name, and sorting the list never takes a touched one
-  off its dancer. Moving it or opening a name touches it. That no other key does is only tested.
+  off its dancer. Opening a name touches it. Which other keys do is only tested.
 
 For the sheet:
 - A chain becomes a plan exactly when every role has a dancer, and a role can't have two.
