@@ -1,9 +1,7 @@
 # Notes
 
 ## Open questions
-- Does a role such as Lord and Lady count as one part of a scene's name? Cut at every "and", the
-  line `Lord and Lady, hunters (5m)` has no part that's a role, and would be an interval that hides
-  a clash. Here it's refused.
+None.
 
 ## Rules that must always hold
 1. Nobody is cast in two roles that share the stage.
@@ -17,6 +15,10 @@
    ballet with fewer clashes.
 9. A selection that hasn't been touched is on the first name, and one that has been moved never
    changes dancer by itself.
+10. With a line chosen, rules 1 to 7 hold for the scenes still to come. A role with no scene left is
+    over, and is never empty, changed, counted or printed.
+11. With a line chosen, nobody takes over a role without its whole dressing time before its next
+    scene, counting the hold. Exactly enough will do, and whoever keeps a billed role is ready.
 
 ## Other rules
 - A rehearsal counts for any partnered roles that the pair know.
@@ -32,7 +34,14 @@
   it. Nor does scrolling the tree.
 - A role's list leaves out the dancer who has just had to give it up.
 - Changing who is out means going back to the list of dancers, which drops the chain.
-- The sheet is in order of first entrance. If whoever is out had no role, it says nothing changes.
+- So does changing the line or the hold. That list shows the whole evening's casting, even the roles
+  that are over.
+- With a line chosen, partnered roles need a rehearsed pair only if they still share a scene.
+- Those who are too late are in the order of [Dancers], and aren't counted as understudies, so their
+  role has "nobody free". If the hold that they need would pass 60 minutes, the explanation says so.
+- The sheet is in order of first entrance, from the chosen line if there is one. If whoever is out
+  has no role left, it says nothing changes.
+- A file is accepted or refused on the whole evening, whichever line is chosen later.
 - The file is refused if a role is in no scene, partnered roles never share one, or a name is
   repeated in a list, since each of those could hide a clash.
 - A line ends with LF or CR LF. Any other line break inside a line is refused, even in a comment,
@@ -42,6 +51,8 @@
 - A digit after a # in the running order may be in any script.
 - In a line with no roles, "and" is a word wherever it has no letter or digit beside it, as in
   `Odette and/or Swan (5m)`. The message names the first role that's found.
+- A role such as Lord and Lady counts as one part of a scene's name, so `Lord and Lady, hunters (5m)`
+  is refused.
 - A scene's name can't have `):`. If an interval's name has a colon, its line has to end with one.
 - A role's or a dancer's name can't have a colon, and a role's can't have a comma. A name with &
   can't come first in a pair.
