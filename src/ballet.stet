@@ -117,3 +117,71 @@ pub fn Ballet.first_entrance(self, role: RoleId) -> Size {
 
   @scenes.find_where(scene => scene.roles.has(role)) else panic("a file's roles are all in a scene")
 }
+
+// Whether the role is on in this line of the running order or a later one. If not, it's over.
+pub spec fn Ballet.is_still_on(self, role: RoleId, line: Size) -> Bool {
+  any at in line..@scenes.size { @scenes[at].roles.has(role) }
+}
+
+// Returns the roles that aren't over when this line is about to start.
+pub fn Ballet.roles_left(self, line: Size) -> List<RoleId> {
+  require line <= @scenes.size
+  claim every role: RoleId {
+    result.has(role) == (role < @roles.size and @is_still_on(role, line))
+  }
+
+  claim result.all_distinct(role => role)
+
+  var left = List<RoleId>()
+  for role in 0..@roles.size {
+    if @scenes[line..].any(scene => scene.roles.has(role)) { left.push(role) }
+  }
+
+  left
+}
+
+// This is `whole` from `line` on, and its roles are those at the positions `left` in `whole`.
+pub spec fn Ballet.is_rest_of(self, whole: Ballet, line: Size, left: [RoleId]) -> Bool {
+  @title == whole.title
+    and @dancers == whole.dancers
+    and identical(@rehearsed, whole.rehearsed)
+    and @roles.size == left.size
+    and (every role in 0..left.size { whole.roles.get(left[role]) == @roles[role] })
+    and line + @scenes.size == whole.scenes.size
+    and (every at, scene in @scenes { scene.is_same_as(whole.scenes[line + at], left) })
+    and every a in 0..left.size {
+      every b in 0..left.size {
+        @partnered.has((a, b)) == (whole.partnered.has((left[a], left[b])) and @share_stage(a, b))
+      }
+    }
+}
+
+pub spec fn Scene.is_same_as(self, original: Scene, left: [RoleId]) -> Bool {
+  @name == original.name and @length == original.length and every role: RoleId {
+    @roles.has(role) == (role < left.size and original.roles.has(left[role]))
+  }
+}
+
+// Returns what's still to come as a ballet of its own, so that every rule applies to just that. The
+// roles that are over aren't in it, and so the others have new positions.
+pub fn Ballet.rest_from(self, line: Size) -> Ballet {
+  require line <= @scenes.size
+  claim result.is_rest_of(self, line, @roles_left(line))
+
+  left = @roles_left(line)
+  scenes = @scenes[line..].map(scene => scene.renumbered(left))
+  var partnered = Set<(RoleId, RoleId)>()
+  for (first, second) in @partnered {
+    (some(a), some(b)) = (left.find(first), left.find(second)) else continue
+    if scenes.any(scene => scene.roles.has(a) and scene.roles.has(b)) { partnered.add((a, b)) }
+  }
+
+  Ballet { ..self, roles: left.map(role => copy @roles[role]), scenes, partnered }
+}
+
+fn Scene.renumbered(self, left: [RoleId]) -> Scene {
+  claim result.is_same_as(self, left)
+
+  positions = List.filled_by(left.size, role => RoleId(role))
+  Scene { ..self, roles: positions.filter(role => @roles.has(left[role])) }
+}

@@ -40,3 +40,35 @@ test "changing back counts too" {
   ballet = running_order([(600, [queen]), (60, []), (600, [swan]), (60, []), (600, [queen])])
   expect ballet.clash(swan, queen) == :rushed(CostumeChange { exit: 2, entrance: 4, into: queen })
 }
+
+test "a role with no scene left is over" {
+  ballet = running_order([(600, [swan]), (60, []), (300, [queen]), (90, [])])
+  expect [0, 1, 2, 3].map(line => ballet.roles_left(line)) == [[swan, queen], [queen], [queen], []]
+
+  rest = ballet.rest_from(1)
+  expect rest.roles.map(role => copy role.name) == ["Queen"]
+  expect rest.scenes.map(scene => (scene.length, copy scene.roles))
+    == [(60, []), (300, [0]), (90, [])]
+}
+
+test "only the scenes still to come make a clash" {
+  ballet = running_order([
+    (600, [queen, swan]),
+    (600, [swan]),
+    (60, []),
+    (600, [queen]),
+    (60, []),
+    (600, [swan]),
+  ])
+  expect ballet.rest_from(0).clash(swan, queen) == :same_scene(0)
+  expect ballet.rest_from(1).clash(swan, queen)
+    == :rushed(CostumeChange { exit: 0, entrance: 2, into: queen })
+  expect ballet.rest_from(2).clash(swan, queen) is none
+}
+
+test "roles are partnered only while they still share a scene" {
+  var ballet = running_order([(600, [queen, swan]), (600, [swan]), (600, [queen])])
+  ballet.partnered.add((queen, swan))
+  expect ballet.rest_from(0).are_partnered(swan, queen)
+  expect ballet.rest_from(each(1, 2)).partnered.is_empty()
+}

@@ -134,3 +134,21 @@ pub fn Cast.without(self, out: [DancerId]) -> Cast {
     @dancers.map(holder => if holder is some(dancer) and out.has(dancer) { none } else { holder })
   Cast { ballet: @ballet, dancers }
 }
+
+// This is the casting of `whole`, for just the scenes from `line` on and the roles that are in
+// them.
+pub spec fn Cast.is_rest_of(self, whole: Cast, line: Size) -> Bool {
+  if line > whole.ballet.scenes.size { return false }
+  left = whole.ballet.roles_left(line)
+  @ballet.is_rest_of(whole.ballet, line, left)
+    and every role in 0..left.size { whole.dancers.get(left[role]) == some(@dancers[role]) }
+}
+
+// Returns the cast for what's still to come, when this line is about to start.
+pub fn Cast.rest_from(self, line: Size) -> Cast {
+  require line <= @ballet.scenes.size
+  claim result.is_rest_of(self, line)
+
+  dancers = @ballet.roles_left(line).map(role => @dancers[role])
+  Cast { ballet: Frozen.of(@ballet.rest_from(line)), dancers }
+}

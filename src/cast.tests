@@ -51,3 +51,9 @@ test "a partner who hasn't rehearsed with the replacement leaves the role" {
   expect cast.conflict(prince, odette, dot) == :unrehearsed
   expect cast.with_dancer(odette, dot).dancers == [dot, none, bea, bea]
 }
+
+test "the roles that are left keep their dancers, and the others can't be empty" {
+  rest = full_cast().rest_from(1)
+  expect rest.ballet.roles.map(role => copy role.name) == ["Prince", "Bride"]
+  expect rest.dancers == [carl, bea] and rest.without([ada]).empty_roles() == []
+}
