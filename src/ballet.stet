@@ -27,6 +27,14 @@ pub data Ballet {
   rehearsed: Set<(DancerId, DancerId)>,
 }
 
+// A pause before the next line, in minutes.
+pub const longest_hold = 60
+pub type Hold = Int where 0 <= it <= longest_hold
+
+// The line that's about to start, once the curtain has gone up. `line` is its position in the whole
+// evening. A cue goes with the ballet from `rest_from(line)`, in which that line is the first.
+pub data Cue { line: Size, hold: Hold = 0 }
+
 // Why one dancer can't take two roles. The numbers are positions in `Ballet.scenes`.
 pub type Clash = same_scene(Size) | rushed(CostumeChange)
 
@@ -116,6 +124,30 @@ pub fn Ballet.first_entrance(self, role: RoleId) -> Size {
   claim every earlier in 0..result { not @scenes[earlier].roles.has(role) }
 
   @scenes.find_where(scene => scene.roles.has(role)) else panic("a file's roles are all in a scene")
+}
+
+// Someone who starts dressing now, this many minutes before the first line, is ready for each of
+// the role's scenes.
+pub spec fn Ballet.has_time_to_dress(self, role: RoleId, hold: Int) -> Bool {
+  role < @roles.size and every entrance in 0..@scenes.size {
+    if @scenes[entrance].roles.has(role) {
+      60 * hold + @scenes[..entrance].sum(scene => Int(scene.length)) >= @roles[role].dressing_time
+    }
+  }
+}
+
+// The seconds from now until the role is on.
+pub fn Ballet.time_before(self, role: RoleId, hold: Hold) -> Int {
+  60 * hold + @scenes[..@first_entrance(role)].sum(scene => Int(scene.length))
+}
+
+// Returns how many more minutes of hold it would take for someone to dress for the role.
+pub fn Ballet.minutes_short(self, role: RoleId, hold: Hold) -> Int {
+  require role < @roles.size
+  claim result >= 0 and @has_time_to_dress(role, hold + result)
+  claim result == 0 or not @has_time_to_dress(role, hold + result - 1)
+
+  max(@roles[role].dressing_time - @time_before(role, hold), 0).ceil_div(60)
 }
 
 // Whether the role is on in this line of the running order or a later one. If not, it's over.

@@ -72,3 +72,10 @@ test "roles are partnered only while they still share a scene" {
   expect ballet.rest_from(0).are_partnered(swan, queen)
   expect ballet.rest_from(each(1, 2)).partnered.is_empty()
 }
+
+test "the hold and the lines before a role's next scene are the time to dress for it" {
+  (interval, hold, short) =
+    each((300, 0, 0), (299, 0, 1), (240, 1, 0), (239, 1, 1), (0, 0, 5), (0, 60, 0))
+  ballet = running_order([(600, [queen]), (u32(interval), [swan]), (600, [queen]), (600, [queen])])
+  expect ballet.rest_from(1).minutes_short(queen, hold) == short
+}

@@ -1,13 +1,15 @@
 // A chain of understudies, as far as it has been followed. Each step fills one empty role, and may
 // leave others empty. No step undoes an earlier one, so a chain can't go round in a circle.
-import ./ballet { DancerId, RoleId }
+import ./ballet { Cue, DancerId, RoleId }
 import ./cast { Cast }
 
 pub data Step { role: RoleId, dancer: DancerId, emptied: List<RoleId> }
 
+// If there's a cue, `billed` is the cast for just the rest of the evening.
 pub type Chain {
   pub readonly billed: Cast,
   pub readonly out: List<DancerId>,
+  pub readonly cue: Cue?,
   pub readonly steps: List<Step>,
   pub readonly cast: Cast,
 }
@@ -32,23 +34,40 @@ pub type Chain {
       any step in @steps { step.role == role }
     }
   }
+  // Nobody takes over a role without its whole dressing time.
+  claim @is_dressed_in_time(@cast)
   // A chain's length is the number of roles that have a new dancer.
   claim @steps.size == @cast.changes_from(@billed)
 
-// The role is empty, the dancer knows it and isn't out, and taking it undoes no earlier step.
+// Before the curtain, there's time to dress for anything.
+pub spec fn Chain.has_time_for(self, role: RoleId) -> Bool {
+  if @cue is some(cue) { @billed.ballet.has_time_to_dress(role, cue.hold) } else { true }
+}
+
+// Whoever keeps a billed role is ready for it, and anyone else has time to dress.
+pub spec fn Chain.is_dressed_in_time(self, tonight: Cast) -> Bool {
+  every role in 0..tonight.dancers.size {
+    if tonight.has_new_dancer(@billed, role) { @has_time_for(role) }
+  }
+}
+
+// The role is empty, the dancer knows it, isn't out and has time to dress, and taking it undoes no
+// earlier step.
 pub spec fn Chain.allows(self, role: RoleId, dancer: DancerId) -> Bool {
   role < @cast.dancers.size
     and @cast.dancers[role] is none
     and @cast.ballet.roles[role].known_by.has(dancer)
     and not @out.has(dancer)
+    and @has_time_for(role)
     and every step in @steps { not @cast.is_in_the_way(step.role, role, dancer) }
 }
 
-// `tonight` is one way to finish the chain: it has a dancer who isn't out in every role, and it has
-// the steps so far. Being a Cast, it keeps the other rules.
+// `tonight` is one way to finish the chain: it has a dancer who isn't out in every role, all of
+// them dressed in time, and it has the steps so far. Being a Cast, it keeps the other rules.
 pub spec fn Chain.can_end_with(self, tonight: Cast) -> Bool {
   identical(tonight.ballet, @cast.ballet)
     and (every holder in tonight.dancers { holder is some(dancer) and not @out.has(dancer) })
+    and @is_dressed_in_time(tonight)
     and every step in @steps { tonight.dancers[step.role] == step.dancer }
 }
 
@@ -60,7 +79,10 @@ pub spec fn Chain.needs_at_least(self, changes: Int) -> Bool {
 }
 
 pub spec fn Chain.goes_on_from(self, start: Chain) -> Bool {
-  identical(@billed, start.billed) and @out == start.out and start.steps.is_prefix_of(@steps)
+  identical(@billed, start.billed)
+    and @out == start.out
+    and @cue == start.cue
+    and start.steps.is_prefix_of(@steps)
 }
 
 pub spec fn Chain.is_one_step_on(self, start: Chain, role: RoleId, dancer: DancerId) -> Bool {
@@ -85,8 +107,9 @@ pub proof fn Chain.changes_add_up(self, tonight: Cast) {
   }
 }
 
-pub fn Chain.new(take billed: Cast, take out: List<DancerId>) -> Chain {
+pub fn Chain.new(take billed: Cast, take out: List<DancerId>, take cue: Cue? = none) -> Chain {
   claim identical(result.billed, billed) and result.out == out and result.steps.is_empty()
+  claim result.cue == cue
 
   // Only the roles of those who are out are emptied.
   claim every role in 0..billed.dancers.size {
@@ -95,7 +118,7 @@ pub fn Chain.new(take billed: Cast, take out: List<DancerId>) -> Chain {
   }
 
   cast = billed.without(out)
-  Chain { billed, out, steps: [], cast }
+  Chain { billed, out, cue, steps: [], cast }
 }
 
 // Returns everyone who knows this role and isn't out, apart from the dancer who has just left it.
@@ -117,6 +140,32 @@ pub fn Chain.understudies(self, role: RoleId) -> List<DancerId> {
   })
 }
 
+// Whether it's too late for anyone to take over this role.
+pub fn Chain.is_too_late(self, role: RoleId) -> Bool {
+  require role < @cast.dancers.size
+  claim result == not @has_time_for(role)
+
+  @cue is some(cue) and @billed.ballet.minutes_short(role, cue.hold) > 0
+}
+
+// The dancer knows the role and isn't out, and is either billed for it or has time to dress.
+pub spec fn Chain.is_available(self, role: RoleId, dancer: DancerId) -> Bool {
+  @cast.ballet.knows(dancer, role)
+    and not @out.has(dancer)
+    and (@billed.dancers[role] == dancer or @has_time_for(role))
+}
+
+// Returns everyone who could end up in this role, if the other roles didn't matter.
+pub fn Chain.available(self, role: RoleId) -> List<DancerId> {
+  require role < @cast.dancers.size
+  claim every dancer: DancerId { result.has(dancer) == @is_available(role, dancer) }
+
+  is_too_late = @is_too_late(role)
+  @cast.ballet.roles[role].known_by.filter(dancer => {
+    not @out.has(dancer) and (@billed.dancers[role] == dancer or not is_too_late)
+  })
+}
+
 // Returns a role that an earlier step filled, and that `dancer` would empty again by taking `role`.
 pub fn Chain.obstacle(self, role: RoleId, dancer: DancerId) -> RoleId? {
   require role < @cast.dancers.size
@@ -131,7 +180,10 @@ pub fn Chain.step_in(self, role: RoleId, dancer: DancerId) -> Chain? {
   require role < @cast.dancers.size
   claim (result is not none) == @allows(role, dancer)
   claim if result is some(next) {
-    identical(next.billed, @billed) and next.out == @out and next.cast.dancers[role] == dancer
+    identical(next.billed, @billed)
+      and next.out == @out
+      and next.cue == @cue
+      and next.cast.dancers[role] == dancer
   }
 
   // The roles that are in the way are left empty, and nobody else moves.
@@ -165,7 +217,7 @@ pub fn Chain.step_in(self, role: RoleId, dancer: DancerId) -> Chain? {
   }
 
   if @cast.dancers[role] is not none or not @cast.ballet.knows(dancer, role) { return none }
-  if @out.has(dancer) or @obstacle(role, dancer) is not none { return none }
+  if @out.has(dancer) or @is_too_late(role) or @obstacle(role, dancer) is not none { return none }
 
   cast = @cast.with_dancer(role, dancer)
   emptied = cast.empty_roles().filter(other => @cast.dancers[other] is not none)
@@ -182,5 +234,5 @@ pub fn Chain.step_in(self, role: RoleId, dancer: DancerId) -> Chain? {
   )
   var steps = copy @steps
   steps.push(Step { role, dancer, emptied })
-  Chain { billed: copy @billed, out: copy @out, steps, cast }
+  Chain { billed: copy @billed, out: copy @out, cue: @cue, steps, cast }
 }

@@ -35,3 +35,10 @@ test "nobody steps in who is out or doesn't know the role, or where the role is 
   expect chain.step_in(odette, each(ada, bea, eve)) is none
   expect chain.step_in(jester, carl) is none
 }
+
+test "nobody steps in without time to dress, but a billed dancer is ready" {
+  rushed = samples.swan_lake_from_palace([finn], hold: 1)
+  expect rushed.is_too_late(jester) and rushed.step_in(jester, carl) is none
+  expect rushed.available(jester) == [] and rushed.available(prince) == [carl]
+  expect samples.swan_lake_from_palace([finn], hold: 2).step_in(jester, carl) is not none
+}

@@ -29,16 +29,12 @@ pub fn Choices.new(chain: Chain, links: Links) -> Choices? {
     if chain.can_end_with(tonight) { result is some(choices) and choices.admits(tonight) }
   }
 
-  var possible = chain.cast.ballet.roles.map(role => {
-    role.known_by.filter(dancer => not chain.out.has(dancer))
-  })
+  var possible = List.filled_by(chain.cast.dancers.size, role => chain.available(role))
 
   for at, step in chain.steps {
     invariant possible.size == chain.cast.dancers.size
     invariant every role in 0..possible.size {
-      every dancer in possible[role] {
-        chain.cast.ballet.knows(dancer, role) and not chain.out.has(dancer)
-      }
+      every dancer in possible[role] { chain.is_available(role, dancer) }
     }
 
     invariant every earlier in chain.steps[..at] { possible[earlier.role] == [earlier.dancer] }

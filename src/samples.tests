@@ -1,5 +1,5 @@
 // Ballets that several modules' tests share.
-import ./ballet { DancerId }
+import ./ballet { Cue, DancerId, Hold }
 import ./ballet_file
 import ./chain { Chain }
 
@@ -58,6 +58,11 @@ pub const eve = DancerId(5)
 pub const finn = DancerId(6)
 
 pub fn swan_lake_without(out: [DancerId]) -> Chain { Chain.new(ballet_file.parse(swan_lake), out) }
+
+// The same, when the Palace is about to start. Only Odette and the Swan have time to dress unaided.
+pub fn swan_lake_from_palace(out: [DancerId], hold: Hold, file: Str = swan_lake) -> Chain {
+  Chain.new(ballet_file.parse(file).rest_from(0), out, Cue { line: 0, hold })
+}
 
 // If Ada is out, Bea can dance Odette and keep the Swan, unless a 17th line puts both on stage.
 pub const small_ballet = """

@@ -5,8 +5,9 @@ import ./chain { Chain }
 import ./links { Links }
 import ./search { Search }
 
-// A dancer is `blocked` if stepping in would empty a role that the chain has already filled.
-pub type Prospect = open(Search) | blocked(RoleId)
+// A dancer is `blocked` if stepping in would empty a role that the chain has already filled, and
+// `too_late` if there's no time to dress, whether or not they're blocked as well.
+pub type Prospect = open(Search) | blocked(RoleId) | too_late
 
 pub data Candidate { dancer: DancerId, prospect: Prospect }
 
@@ -32,11 +33,12 @@ pub type Shortlist {
   }
 
 // A dancer is only ruled out if they can't step in, and otherwise the search starts from their
-// step.
+// step. They're too late exactly when there's no time to dress.
 spec fn Candidate.is_for(self, chain: Chain, role: RoleId) -> Bool {
   match @prospect {
-    :open(search) => search.start.is_one_step_on(chain, role, @dancer)
-    :blocked(_) => not chain.allows(role, @dancer)
+    :open(search) => chain.has_time_for(role) and search.start.is_one_step_on(chain, role, @dancer)
+    :blocked(_) => chain.has_time_for(role) and not chain.allows(role, @dancer)
+    :too_late => not chain.has_time_for(role)
   }
 }
 
@@ -90,6 +92,7 @@ fn candidate_for(chain: Chain, role: RoleId, dancer: DancerId, links: Frozen<Lin
   proved require identical(links.ballet, chain.cast.ballet)
   claim result.dancer == dancer and result.is_for(chain, role)
 
+  if chain.is_too_late(role) { return Candidate { dancer, prospect: :too_late } }
   if chain.obstacle(role, dancer) is some(filled) {
     return Candidate { dancer, prospect: :blocked(filled) }
   }
@@ -174,6 +177,7 @@ spec fn Candidate.is_later_state_of(self, was: Candidate) -> Bool {
   @dancer == was.dancer and match @prospect {
     :open(search) => was.prospect is :open(earlier) and identical(search.start, earlier.start)
     :blocked(_) => was.prospect is :blocked(_)
+    :too_late => was.prospect is :too_late
   }
 }
 

@@ -1,7 +1,7 @@
 import ./ballet_file
 import ./evenings
 import ./model
-import ./samples { ada, bea, dot, gia, odette, swan }
+import ./samples { ada, bea, dot, finn, gia, odette, prince, swan }
 
 fn opened(chain: Chain, role: RoleId) -> Shortlist {
   Shortlist.new(chain, role, Frozen.of(Links.new(chain.cast.ballet)))
@@ -95,4 +95,20 @@ test "a full company's list is soon final, whether or not the evening can be sav
 
   expect unfinished == []
   expect lengths.has(none) and lengths.any(length => (length else 0) >= 15)
+}
+
+test "a chain that needs someone who would be too late is a dead end" {
+  (hold, length) = each((1, none), (2, some(3)))
+  expect opened(samples.swan_lake_from_palace([ada], hold), odette).candidates
+    .map(candidate => (candidate.dancer, candidate.length()))
+    .has((dot, length))
+}
+
+test "someone who would undo an earlier step, and is too late as well, is listed as too late" {
+  file = samples.swan_lake.replace("Dot: Odette", "Dot: Odette, Prince")
+  chain = samples.swan_lake_from_palace([ada], hold: 1, file).step_in(odette, dot)
+    else panic("Dot has time")
+  candidates = opened(chain, prince).candidates
+  expect candidates.map(candidate => candidate.dancer) == [dot, finn]
+  expect candidates.all(candidate => candidate.prospect is :too_late)
 }

@@ -131,7 +131,7 @@ fn show_empty_roles(chain: Chain, was_selected: Size) -> Size {
 fn empty_role_row(chain: Chain, role: RoleId) {
   name = chain.cast.ballet.roles[role].name
   count = chain.understudies(role).count(dancer => chain.obstacle(role, dancer) is none)
-  if count == 0 { return list_row(name, "nobody free", alarm) }
+  if count == 0 or chain.is_too_late(role) { return list_row(name, "nobody free", alarm) }
   list_row(name, count.with_noun("understudy", "understudies"), Style {})
 }
 
@@ -195,16 +195,20 @@ fn show_tree(chain: Chain, taken: Size, current: RoleId) {
 }
 
 fn summarize(candidate: Candidate) -> (Text, Style) {
-  :open(search) = candidate.prospect else return ("ruled out", muted)
-  match search.outlook {
-    :shortest(chain) => (chain.steps.size.with_noun("change", "changes"), good)
-    :at_least(length) => ("{length} or more?", waiting)
-    :dead_end => ("dead end", alarm)
+  match candidate.prospect {
+    :too_late => ("too late", alarm)
+    :blocked(_) => ("ruled out", muted)
+    :open(search) => match search.outlook {
+      :shortest(chain) => (chain.steps.size.with_noun("change", "changes"), good)
+      :at_least(length) => ("{length} or more?", waiting)
+      :dead_end => ("dead end", alarm)
+    }
   }
 }
 
 fn consequences(chain: Chain, role: RoleId, candidate: Candidate) -> Text {
   match candidate.prospect {
+    :too_late => wording.why_too_late(chain, role)
     :blocked(filled) => wording.why_blocked(chain.cast, filled, role, candidate.dancer)
     :open(search) => {
       emptied = search.start.steps[chain.steps.size].emptied

@@ -1,5 +1,5 @@
 // Sentences that explain the rules to a ballet mistress.
-import ./ballet { Ballet, DancerId, RoleId }
+import ./ballet { Ballet, DancerId, RoleId, longest_hold }
 import ./cast { Cast, Conflict }
 import ./chain { Chain }
 
@@ -58,4 +58,22 @@ pub fn why_blocked(cast: Cast, filled: RoleId, role: RoleId, dancer: DancerId) -
   why = cast.conflict(filled, role, dancer) else panic("an obstacle has a conflict")
   reason = conflict(cast, filled, role, dancer, why)
   "This would undo the choice for {cast.ballet.roles[filled].name}: {reason}."
+}
+
+// Says why nobody can take over this role in time.
+pub fn why_too_late(chain: Chain, role: RoleId) -> Text {
+  ballet = chain.cast.ballet
+  hold = chain.cue?.hold else panic("it's never too late before the curtain")
+  costume = ballet.roles[role]
+  needed = "Dressing for {costume.name} takes {duration(costume.dressing_time)}"
+  scene = ballet.scenes[ballet.first_entrance(role)].name
+  minutes = ballet.minutes_short(role, hold)
+  limit = if hold + minutes > longest_hold {
+    ", but the longest hold is {longest_hold}m"
+  } else {
+    ""
+  }
+
+  "{needed}, and there's {duration(ballet.time_before(role, hold))} before {scene}.\n"
+    + "It would take {minutes.with_noun("more minute", "more minutes")} of hold{limit}."
 }

@@ -10,9 +10,7 @@ spec fn is_drawn_from(tonight: Cast, possible: [List<DancerId>]) -> Bool {
 spec fn is_allowed(possible: [List<DancerId>], chain: Chain) -> Bool {
   possible.size == chain.cast.dancers.size
     and (every role in 0..possible.size {
-      every dancer in possible[role] {
-        chain.cast.ballet.knows(dancer, role) and not chain.out.has(dancer)
-      }
+      every dancer in possible[role] { chain.is_available(role, dancer) }
     })
     and every step in chain.steps {
       every dancer in possible[step.role] { dancer == step.dancer }
