@@ -191,6 +191,87 @@ test "backtracking agrees with trying every cast" (seed: u64) {
   expect fewest_changes_by_backtracking(chain) == fewest_changes(chain)
 }
 
+// An evening in which `line` is about to start. The model keeps the whole ballet, and so its roles
+// have the file's positions, unlike the program's.
+pub data Evening { billed: Cast, out: List<DancerId>, line: Size, hold: Size }
+
+pub fn Evening.is_over(self, role: RoleId) -> Bool {
+  not @billed.ballet.scenes[@line..].any(scene => scene.roles.has(role))
+}
+
+pub fn Evening.role_named(self, name: Str) -> RoleId {
+  @billed.ballet.roles.find_where(role => role.name == name) else panic("no such role")
+}
+
+// Whether someone who starts dressing now would miss the role's next scene.
+pub fn Evening.is_too_late(self, role: RoleId) -> Bool {
+  var clock = 60 * @hold
+  for scene in @billed.ballet.scenes[@line..] {
+    if scene.roles.has(role) { return clock < @billed.ballet.roles[role].dressing_time }
+    clock += scene.length
+  }
+
+  false
+}
+
+// Walks these dancers through the scenes still to come, as if there were no other roles.
+pub fn Evening.can_go_on(self, dancers: Map<RoleId, DancerId>) -> Bool {
+  ballet = @billed.ballet
+  for role, dancer in dancers {
+    if @is_over(role) or @out.has(dancer) { return false }
+    if not ballet.roles[role].known_by.has(dancer) { return false }
+    if @billed.dancers[role] != dancer and @is_too_late(role) { return false }
+  }
+
+  var clock = 0, last_exit = Map<DancerId, (RoleId, Int)>()
+  for scene in ballet.scenes[@line..] {
+    roles = scene.roles.filter(role => dancers.has(role))
+    if Set.of(roles.map(role => dancers[role])).size < roles.size { return false }
+    for (a, b) in ballet.partnered {
+      if not roles.has(a) or not roles.has(b) { continue }
+      pairs = [(dancers[a], dancers[b]), (dancers[b], dancers[a])]
+      if not pairs.any(pair => ballet.rehearsed.has(pair)) { return false }
+    }
+
+    for role in roles {
+      if last_exit.get(dancers[role]) is some((costume, left_at)) and costume != role {
+        if clock - left_at < ballet.roles[role].dressing_time { return false }
+      }
+
+      last_exit[dancers[role]] = (role, clock + scene.length)
+    }
+
+    clock += scene.length
+  }
+
+  true
+}
+
+// Returns the fewest roles that change in any cast that keeps `chosen` and can finish the evening,
+// or none if there's no such cast. It casts one role after another.
+pub fn Evening.fewest_changes(self, chosen: Map<RoleId, DancerId>) -> Int? {
+  var fewest: Int? = none
+  @cast_the_rest(chosen, edit fewest)
+  fewest
+}
+
+fn Evening.cast_the_rest(self, dancers: Map<RoleId, DancerId>, edit fewest: Int?) {
+  changes = dancers.count((role, dancer) => @billed.dancers[role] != dancer)
+  if (fewest is some(best) and changes >= best) or not @can_go_on(dancers) { return }
+  roles = List.filled_by(@billed.dancers.size, role => RoleId(role))
+  role = roles.first_where(each => not dancers.has(each) and not @is_over(each)) else {
+    fewest = changes
+    return
+  }
+
+  billed = @billed.dancers[role]
+  for dancer in @billed.ballet.roles[role].known_by.sorted_by(dancer => dancer != billed) {
+    var more = copy dancers
+    more[role] = dancer
+    @cast_the_rest(more, edit fewest)
+  }
+}
+
 // Reads a printed sheet as the stage door would, and returns who it says dances each role. It
 // expects each row to change a different role, in order of first entrance. Names here have no two
 // spaces in a row, so that's where a cell ends.

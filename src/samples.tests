@@ -84,7 +84,7 @@ pub const small_ballet = """
   Meeting (6m): Odette, Prince
   """
 
-const giselle: [u8] = embed "../examples/giselle.txt"
+pub const giselle: [u8] = embed "../examples/giselle.txt"
 
 // If Alexandra is out, the sheet is more than 80 columns wide.
 pub fn giselle_with_long_names() -> Text {

@@ -1,3 +1,5 @@
+import random
+import ./ballet { Cue }
 import ./ballet_file
 import ./evenings
 import ./model
@@ -111,4 +113,97 @@ test "someone who would undo an earlier step, and is too late as well, is listed
   candidates = opened(chain, prince).candidates
   expect candidates.map(candidate => candidate.dancer) == [dot, finn]
   expect candidates.all(candidate => candidate.prospect is :too_late)
+}
+
+fn Candidate.label(self) -> Text {
+  match @prospect {
+    :too_late => "too late"
+    :blocked(_) => "ruled out"
+    :open(_) => if @length() is some(length) { "{length}" } else { "dead end" }
+  }
+}
+
+// Follows a random chain as far as it goes, and compares each list on the way with the model's.
+// Returns the labels that it saw.
+fn checked_labels(evening: model.Evening, edit rng: random.Rng) -> Set<Text> {
+  cue = Cue { line: evening.line, hold: evening.hold }
+  var chain = Chain.new(evening.billed.rest_from(cue.line), evening.out, cue)
+  var labels = Set<Text>(), chosen = Map<RoleId, DancerId>()
+  in_file = chain.cast.ballet.roles.map(role => evening.role_named(role.name))
+  while rng.choice(chain.cast.empty_roles()) is some(role) {
+    var shortlist = opened(chain, role)
+    while shortlist.is_searching() { shortlist.search_more() }
+    expected = list_by_model(evening, chosen, in_file[role])
+    expect shortlist.candidates.map(candidate => (candidate.dancer, candidate.label())) == expected
+    labels.extend(expected.map(((_, label)) => copy label))
+
+    free = shortlist.candidates.filter(candidate => candidate.prospect is :open(_))
+    dancer = rng.choice(free.map(candidate => candidate.dancer)) else return labels
+    chain = chain.step_in(role, dancer) else panic("the step was refused")
+    chosen[in_file[role]] = dancer
+  }
+
+  var dancers = Map<RoleId, DancerId>()
+  for role, dancer in chain.cast.dancers {
+    dancers[in_file[role]] = dancer else panic("it's empty")
+  }
+
+  expect evening.can_go_on(dancers)
+  for role in 0..evening.billed.dancers.size { expect dancers.has(role) != evening.is_over(role) }
+  labels
+}
+
+fn list_by_model(
+  evening: model.Evening,
+  chosen: Map<RoleId, DancerId>,
+  role: RoleId,
+) -> List<(DancerId, Text)> {
+  var rows = List<((Int, Int), DancerId, Text)>()
+  for dancer in evening.billed.ballet.roles[role].known_by.sorted() {
+    if evening.out.has(dancer) or evening.billed.dancers[role] == dancer { continue }
+    var more = copy chosen
+    more[role] = dancer
+    rows.push(
+      if evening.is_too_late(role) {
+        ((2, 0), dancer, "too late")
+      } else if not evening.can_go_on(more) {
+        ((2, 0), dancer, "ruled out")
+      } else if evening.fewest_changes(more) is some(length) {
+        ((0, length), dancer, "{length}")
+      } else {
+        ((1, 0), dancer, "dead end")
+      }
+    )
+  }
+
+  rows.sorted_by(row => row.0).map(((_, dancer, label)) => (dancer, copy label))
+}
+
+test "from any line, with any hold, each list is the one that the model gives" {
+  set_time_limit(120s)
+  (is_crowded, count) = each((false, 600), (true, 60))
+  var labels = Set<Text>()
+  for seed in 0..count {
+    var rng = random.new(u64(seed))
+    whole = if is_crowded { model.crowded_chain(u64(seed)) } else { model.random_chain(u64(seed)) }
+    for line in 0..whole.billed.ballet.scenes.size {
+      evening = model.Evening { billed: whole.billed, out: whole.out, line, hold: rng.below(3) }
+      labels.add_all(checked_labels(evening, edit rng))
+    }
+  }
+
+  expect ["1", "4", "dead end", "ruled out", "too late"].all(label => labels.has(label))
+}
+
+test "so it is in Giselle, whoever is hurt and whenever" {
+  set_time_limit(120s)
+  billed = ballet_file.parse(samples.giselle.utf8_lossy())
+  var rng = random.new(0)
+  for line in 0..billed.ballet.scenes.size {
+    for dancer in 0..billed.ballet.dancers.size {
+      for hold in [0, 2, 8, 60] {
+        _ = checked_labels(model.Evening { billed, out: [DancerId(dancer)], line, hold }, edit rng)
+      }
+    }
+  }
 }
