@@ -33,7 +33,13 @@ pub type Hold = Int where 0 <= it <= longest_hold
 
 // The line that's about to start, once the curtain has gone up. `line` is its position in the whole
 // evening. A cue goes with the ballet from `rest_from(line)`, in which that line is the first.
-pub data Cue { line: Size, hold: Hold = 0 }
+pub data Cue {
+  line: Size,
+  name: Text,
+  // The name of the line above it, since intervals often share a name.
+  after: Text?,
+  hold: Hold,
+}
 
 // Why one dancer can't take two roles. The numbers are positions in `Ballet.scenes`.
 pub type Clash = same_scene(Size) | rushed(CostumeChange)
@@ -124,6 +130,12 @@ pub fn Ballet.first_entrance(self, role: RoleId) -> Size {
   claim every earlier in 0..result { not @scenes[earlier].roles.has(role) }
 
   @scenes.find_where(scene => scene.roles.has(role)) else panic("a file's roles are all in a scene")
+}
+
+pub fn Ballet.cue(self, line: Size, hold: Hold = 0) -> Cue {
+  require line < @scenes.size
+
+  Cue { line, name: @scenes[line].name, after: @scenes.get(line - 1)?.name, hold }
 }
 
 // Someone who starts dressing now, this many minutes before the first line, is ready for each of

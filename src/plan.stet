@@ -1,15 +1,23 @@
 // A chain that has covered everything, and the sheet that announces it.
 import unicode
-import ./ballet { DancerId, RoleId }
+import ./ballet { Cue, DancerId, RoleId }
 import ./cast { Cast }
 import ./chain { Chain }
 import ./wording
 
-pub type Plan { billed: Cast, out: List<DancerId>, tonight: Cast }
+// If there's a cue, the casts are for just the rest of the evening, so a role's first scene is its
+// next one.
+pub type Plan { billed: Cast, out: List<DancerId>, cue: Cue?, tonight: Cast }
   claim identical(@tonight.ballet, @billed.ballet)
   // Every role has a dancer, who isn't out.
   claim every role in 0..@tonight.dancers.size {
     @tonight.dancers[role] is some(dancer) and not @out.has(dancer)
+  }
+  // Whoever takes over a role has time to dress for it.
+  claim every role in 0..@tonight.dancers.size {
+    if @cue is some(cue) and @tonight.dancers[role] != @billed.dancers[role] {
+      @tonight.ballet.has_time_to_dress(role, cue.hold)
+    }
   }
 
 // `replaces` is none if the role was billed with no dancer.
@@ -23,11 +31,16 @@ pub data SheetParts { heading: Text, table: Text, closing: Text }
 pub fn Plan.of(chain: Chain) -> Plan? {
   claim (result is none) == chain.cast.dancers.any(dancer => dancer is none)
   claim if result is some(plan) {
-    identical(plan, Plan { billed: chain.billed, out: chain.out, tonight: chain.cast })
+    identical(plan, Plan {
+      billed: chain.billed,
+      out: chain.out,
+      cue: chain.cue,
+      tonight: chain.cast,
+    })
   }
 
   if chain.cast.dancers.has(none) { return none }
-  Plan { billed: chain.billed, out: chain.out, tonight: chain.cast }
+  Plan { billed: chain.billed, out: chain.out, cue: chain.cue, tonight: chain.cast }
 }
 
 // Whoever has to be ready first is at the top.
@@ -99,8 +112,17 @@ fn Plan.table_rows(self) -> List<List<Text>> {
 fn Plan.heading(self) -> Text {
   ballet = @tonight.ballet
   title = "{ballet.title}\nCAST CHANGES\n\n"
-  if @out.is_empty() { return title }
-  "{title}Not dancing: {wording.dancer_names(ballet, @out)}\n\n"
+  var notices = List<Text>()
+  if @cue is some(cue) {
+    notices.push(wording.next_line(cue))
+    if wording.hold(cue) is some(held) { notices.push(held) }
+  }
+
+  if not @out.is_empty() {
+    notices.push("Not dancing: {wording.dancer_names(ballet, @out)}")
+  }
+
+  if notices.is_empty() { title } else { "{title}{notices.join("\n")}\n\n" }
 }
 
 // The changes for the stage door.

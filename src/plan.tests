@@ -48,6 +48,37 @@ test "a role that was billed with no dancer has to be covered too" {
   expect sheet.contains("Swan  Eve        (not cast)   Lakeside") and not sheet.contains("Not danc")
 }
 
+test "from a chosen line, the sheet says where it starts, and goes by each role's next scene" {
+  file = samples.swan_lake + "\nInterval (20m)\nFlight (4m): Odette\nDawn (2m): Prince, Odette"
+  start = samples.chain_from(ballet_file.parse(file), [ada], line: 3, hold: 2)
+  expect plan_after(start, [(odette, dot), (prince, finn)])?.sheet() == """
+    Swan Lake
+    CAST CHANGES
+
+    From: Interval (after Lakeside)
+    Curtain held: 2m
+    Not dancing: Ada
+
+    ROLE    DANCED BY  IN PLACE OF  FIRST ON IN
+    Odette  Dot        Ada          Flight
+    Prince  Finn       Carl         Dawn
+
+    Every other role is danced as billed.
+
+    """
+}
+
+test "the line is on the sheet even if nobody is out, and a hold only if there is one" {
+  (line, hold, notices) = each(
+    (0, 0, "From: Palace"),
+    (0, 60, "From: Palace\nCurtain held: 60m"),
+    (2, 0, "From: Lakeside (after Scene change)"),
+  )
+  start = samples.chain_from(ballet_file.parse(samples.swan_lake), [], line, hold)
+  expect plan_after(start, [])?.sheet()
+    == "Swan Lake\nCAST CHANGES\n\n{notices}\n\nEvery role is danced as billed.\n"
+}
+
 test "whoever follows the printed sheet gets the plan's cast" {
   var longest = 0
   for seed in 0..150 {

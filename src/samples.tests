@@ -1,6 +1,7 @@
 // Ballets that several modules' tests share.
-import ./ballet { Cue, DancerId, Hold }
+import ./ballet { DancerId, Hold }
 import ./ballet_file
+import ./cast { Cast }
 import ./chain { Chain }
 
 // If Ada is out, Bea can dance Odette and hand the Swan to Eve. Dot can too, but only with Finn,
@@ -61,7 +62,11 @@ pub fn swan_lake_without(out: [DancerId]) -> Chain { Chain.new(ballet_file.parse
 
 // The same, when the Palace is about to start. Only Odette and the Swan have time to dress unaided.
 pub fn swan_lake_from_palace(out: [DancerId], hold: Hold, file: Str = swan_lake) -> Chain {
-  Chain.new(ballet_file.parse(file).rest_from(0), out, Cue { line: 0, hold })
+  chain_from(ballet_file.parse(file), out, line: 0, hold)
+}
+
+pub fn chain_from(billed: Cast, out: [DancerId], line: Size, hold: Hold) -> Chain {
+  Chain.new(billed.rest_from(line), out, billed.ballet.cue(line, hold))
 }
 
 // If Ada is out, Bea can dance Odette and keep the Swan, unless a 17th line puts both on stage.

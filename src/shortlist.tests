@@ -1,5 +1,4 @@
 import random
-import ./ballet { Cue }
 import ./ballet_file
 import ./evenings
 import ./model
@@ -126,8 +125,7 @@ fn Candidate.label(self) -> Text {
 // Follows a random chain as far as it goes, and compares each list on the way with the model's.
 // Returns the labels that it saw.
 fn checked_labels(evening: model.Evening, edit rng: random.Rng) -> Set<Text> {
-  cue = Cue { line: evening.line, hold: evening.hold }
-  var chain = Chain.new(evening.billed.rest_from(cue.line), evening.out, cue)
+  var chain = samples.chain_from(evening.billed, evening.out, evening.line, evening.hold)
   var labels = Set<Text>(), chosen = Map<RoleId, DancerId>()
   in_file = chain.cast.ballet.roles.map(role => evening.role_named(role.name))
   while rng.choice(chain.cast.empty_roles()) is some(role) {

@@ -1,5 +1,5 @@
 // Sentences that explain the rules to a ballet mistress.
-import ./ballet { Ballet, DancerId, RoleId, longest_hold }
+import ./ballet { Ballet, Cue, DancerId, RoleId, longest_hold }
 import ./cast { Cast, Conflict }
 import ./chain { Chain }
 
@@ -18,6 +18,15 @@ pub fn duration(seconds: Int) -> Text {
 }
 
 expect [0, 45, 120, 270].map(seconds => duration(seconds)) == ["no time", "45s", "2m", "4m30s"]
+
+pub fn next_line(cue: Cue) -> Text {
+  if cue.after is some(last) { "From: {cue.name} (after {last})" } else { "From: {cue.name}" }
+}
+
+// Returns none unless the curtain is held.
+pub fn hold(cue: Cue) -> Text? {
+  if cue.hold == 0 { none } else { "Curtain held: {cue.hold}m" }
+}
 
 // Says why `other` can't keep its dancer if `dancer` takes `role`. It has no full stop.
 pub fn conflict(cast: Cast, other: RoleId, role: RoleId, dancer: DancerId, why: Conflict) -> Text {
@@ -63,17 +72,17 @@ pub fn why_blocked(cast: Cast, filled: RoleId, role: RoleId, dancer: DancerId) -
 // Says why nobody can take over this role in time.
 pub fn why_too_late(chain: Chain, role: RoleId) -> Text {
   ballet = chain.cast.ballet
-  hold = chain.cue?.hold else panic("it's never too late before the curtain")
+  held = chain.cue?.hold else panic("it's never too late before the curtain")
   costume = ballet.roles[role]
   needed = "Dressing for {costume.name} takes {duration(costume.dressing_time)}"
   scene = ballet.scenes[ballet.first_entrance(role)].name
-  minutes = ballet.minutes_short(role, hold)
-  limit = if hold + minutes > longest_hold {
+  minutes = ballet.minutes_short(role, held)
+  limit = if held + minutes > longest_hold {
     ", but the longest hold is {longest_hold}m"
   } else {
     ""
   }
 
-  "{needed}, and there's {duration(ballet.time_before(role, hold))} before {scene}.\n"
+  "{needed}, and there's {duration(ballet.time_before(role, held))} before {scene}.\n"
     + "It would take {minutes.with_noun("more minute", "more minutes")} of hold{limit}."
 }
