@@ -1,5 +1,5 @@
 // The state of the interface, and what the user can do to it.
-import ./ballet { DancerId }
+import ./ballet { Cue, DancerId }
 import ./cast { Cast }
 import ./chain { Chain }
 import ./links { Links }
@@ -12,17 +12,31 @@ pub data Level { chain: Chain, selected_role: Size = 0, shortlist: Shortlist? = 
 pub type App {
   pub readonly billed: Cast,
   pub readonly out: List<DancerId> = [],
+  // It's none before the curtain.
+  pub readonly cue: Cue? = none,
   pub selected_dancer: Size = 0,
-  // The last is on the screen. While there are none, the company is.
+  // The selected row of the running order, while that's open. Row 0 is before the curtain.
+  pub order_row: Size? = none,
+  // The last is on the screen. While there are none, the company or the running order is.
   pub readonly levels: List<Level> = [],
   // The plan that the user has chosen, to be printed once the screen has closed.
   pub readonly to_print: Plan? = none,
+  // The billing for the scenes that are still to come.
+  remaining: Cast,
   links: Frozen<Links>,
 }
-  claim identical(@links.ballet, @billed.ballet)
-  // Every chain starts from the file's billing, and leaves out just those who are marked as out.
+  claim if @cue is some(cue) {
+    @remaining.is_rest_of(@billed, cue.line)
+  } else {
+    identical(@remaining, @billed)
+  }
+  claim identical(@links.ballet, @remaining.ballet)
+  // Every chain starts from that billing, with the chosen line and hold, and leaves out just those
+  // who are marked as out.
   claim every level in @levels {
-    identical(level.chain.billed, @billed) and level.chain.out == @out
+    identical(level.chain.billed, @remaining)
+      and level.chain.out == @out
+      and level.chain.cue == @cue
   }
   // A list is never stale: it's for an empty role of the chain that it's shown with.
   claim every level in @levels {
@@ -34,9 +48,28 @@ pub type App {
 
 pub fn App.new(take billed: Cast) -> App {
   claim identical(result.billed, billed) and result.out.is_empty() and result.to_print is none
+  claim result.cue is none
 
   links = Frozen.of(Links.new(billed.ballet))
-  App { billed, links }
+  App { billed, remaining: billed, links }
+}
+
+pub fn App.open_running_order(edit self) {
+  @order_row = if @cue is some(cue) { cue.line + 1 } else { 0 }
+}
+
+// Chooses the selected row of the running order, with no hold, and goes back to the company.
+pub fn App.choose_row(edit self) {
+  require @levels.is_empty()
+
+  row = @order_row.take() else return
+  if row == 0 {
+    (@cue, @remaining) = (none, copy @billed)
+  } else {
+    (@cue, @remaining) = (@billed.ballet.cue(row - 1), @billed.rest_from(row - 1))
+  }
+
+  @links = Frozen.of(Links.new(@remaining.ballet))
 }
 
 // Marks the selected dancer as out, or as back in.
@@ -48,8 +81,8 @@ pub fn App.toggle_out(edit self) {
   if @out.find(dancer) is some(at) { _ = @out.remove(at) } else { @out.push(dancer) }
 }
 
-// Whether every role has its dancer, so that there would be nothing to open.
-pub fn App.is_as_billed(self) -> Bool { @out.is_empty() and @billed.empty_roles().is_empty() }
+// Whether every role that's left has its dancer, so that there would be nothing to open.
+pub fn App.is_as_billed(self) -> Bool { @out.is_empty() and @remaining.empty_roles().is_empty() }
 
 // Goes one step down, into whatever is selected. If nobody is out yet, the selected dancer is.
 pub fn App.open(edit self) {
@@ -71,7 +104,7 @@ pub fn App.open(edit self) {
 
   if @levels.is_empty() {
     if @is_as_billed() { @toggle_out() }
-    return @levels.push(Level { chain: Chain.new(@billed, @out) })
+    return @levels.push(Level { chain: Chain.new(@remaining, @out, @cue) })
   }
 
   edit level = @levels[@levels.size - 1]

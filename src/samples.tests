@@ -89,6 +89,31 @@ pub const small_ballet = """
   Meeting (6m): Odette, Prince
   """
 
+// If Ada is out after Lakeside, Bea has just the time to change from Odette to the Swan.
+pub const second_act = """
+  Swan Lake
+  [Casting]
+  Odette: Ada
+  Prince: Carl
+  Swan: Bea
+  [Dancers]
+  Ada: Odette
+  Bea: Swan, Odette
+  Carl: Prince
+  [Partnered roles]
+  Odette & Prince
+  [Rehearsed]
+  Ada & Carl
+  [Costume changes]
+  5m: Odette, Prince, Swan
+  [Running order]
+  Lakeside (10m): Odette, Prince, Swan
+  Interval (5m)
+  Lament (3m): Odette
+  Search (5m): Prince
+  Flight (4m): Swan
+  """
+
 pub const giselle: [u8] = embed "../examples/giselle.txt"
 
 // If Alexandra is out, the sheet is more than 80 columns wide.

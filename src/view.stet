@@ -2,7 +2,7 @@
 import extra/term_ui as ui
 import extra/tui { Run, Style }
 import ./app { App, Level }
-import ./ballet { DancerId, RoleId }
+import ./ballet { Cue, DancerId, RoleId }
 import ./chain { Chain }
 import ./outline
 import ./plan { SheetParts }
@@ -28,7 +28,10 @@ pub fn show(edit app: App) {
     ui.label(out, style: alarm, align: :right, width: :fill)
   })
 
-  if app.complete_plan() is some(plan) {
+  if app.cue is some(cue) { show_cue(cue) }
+  if app.order_row is some(row) {
+    show_running_order(edit app, row)
+  } else if app.complete_plan() is some(plan) {
     show_sheet(plan.sheet_parts())
     if ui.is_pressed(:char('p'), help: "print and quit") {
       app.choose_plan()
@@ -43,7 +46,7 @@ pub fn show(edit app: App) {
       show_company(edit app)
     }
 
-    if ui.is_pressed(:enter, help: open_help(app)) or ui.is_pressed(:right) { app.open() }
+    if is_open_pressed(open_help(app)) { app.open() }
   }
 
   if not app.levels.is_empty() and is_back_pressed() { app.go_back() }
@@ -56,8 +59,30 @@ fn open_help(app: App) -> Str {
   if app.is_as_billed() { "this dancer is out" } else { "find cover" }
 }
 
+fn is_open_pressed(help: Str) -> Bool { ui.is_pressed(:enter, help: help) or ui.is_pressed(:right) }
+
 fn is_back_pressed() -> Bool {
   ui.is_pressed(:left, help: "back") or ui.is_pressed(:escape) or ui.is_pressed(:backspace)
+}
+
+// A long name wraps, since its end may be all that tells two intervals apart.
+fn show_cue(cue: Cue) {
+  ui.row(height: :at_most(3), gap: 2, padding: (1, 0), () => {
+    ui.text(wording.next_line(cue), style: waiting, width: :fill)
+  })
+}
+
+fn show_running_order(edit app: App, selected: Size) {
+  scenes = app.billed.ballet.scenes
+  ui.panel("What is about to start?", padding: (1, 0), () => {
+    app.order_row = ui.list("running order", scenes.size + 1, selected, row => {
+      scene = scenes.get(row - 1) else return ui.label("Before the curtain")
+      list_row(scene.name, wording.duration(scene.length), Style {})
+    })
+  })
+
+  if is_open_pressed("choose") { app.choose_row() }
+  if is_back_pressed() { app.order_row = none }
 }
 
 fn show_company(edit app: App) {
@@ -87,6 +112,7 @@ fn show_company(edit app: App) {
   })
 
   if ui.is_pressed(:char(' '), help: "out or in") { app.toggle_out() }
+  if ui.is_pressed(:char('r'), help: "running order") { app.open_running_order() }
 }
 
 // The panel has no padding, so that the table can reach as far as the scroll bar's column.

@@ -7,6 +7,8 @@ import ./samples
 const up = "\x1b[A"
 const down = "\x1b[B"
 const left = "\x1b[D"
+const right = "\x1b[C"
+const home = "\x1b[H"
 
 // Returns the frame after these keys are typed.
 fn frame_after(keys: Str, file: Str = samples.swan_lake) -> tui.Frame {
@@ -50,10 +52,17 @@ test "opening a role lists its replacements, shortest chain first" {
   expect selection_after("\r\r{down}{down}") == "Gia dead end"
 }
 
+// The lines below the top border of the first panel.
+fn panel_lines(frame: tui.Frame) -> List<Text> {
+  lines = frame.text().lines().map(line => copy line)
+  top = lines.find_where(line => line.starts_with("╭")) else panic("there's no panel")
+  copy lines[top + 1..]
+}
+
 // The rows of the list of replacements that are in view, without the scroll bar.
 fn names_on(frame: tui.Frame) -> List<Text> {
   var rows = List<Text>()
-  for line in frame.text().replace("┃", "│").lines()[2..] {
+  for line in panel_lines(frame).map(each => each.replace("┃", "│")) {
     (row, _) = (line.strip_prefix("│") else break).cut_text("│")
     if not row.is_blank() { rows.push(row.words().list().join(" ")) }
   }
@@ -107,7 +116,7 @@ test "the sheet is shown before it's printed, and the last step can still be und
 // The lines inside the sheet's panel, down to the last that isn't blank.
 fn sheet_on(frame: tui.Frame) -> List<Text> {
   var inside = ""
-  for line in frame.text().lines()[2..] {
+  for line in panel_lines(frame) {
     inside.add((line.strip_prefix("│ ") else break).trim_suffix("│").trim_end() + "\n")
   }
 
@@ -372,4 +381,136 @@ test "holding Enter prints the fewest changes that any cast needs, unless there'
 test "a ballet with no dancers shows that nobody is free" {
   file = "Solo\n[Casting]\nSwan:\n[Costume changes]\n1m: Swan\n[Running order]\nLake (5m): Swan"
   expect words_on(frame_after(" \r", file)).contains("Swan nobody free")
+}
+
+// The keys that choose the line of this name.
+fn from(name: Str, file: Str) -> Text {
+  scenes = ballet_file.parse(file).ballet.scenes
+  line = scenes.find_where(scene => scene.name == name) else panic("no line is called {name}")
+  "r{home}{down.repeat(line + 1)}\r"
+}
+
+// The keys that mark this dancer as out.
+fn without(name: Str, file: Str) -> Text {
+  dancer = ballet_file.parse(file).ballet.dancers.find_where(each => each == name)
+  "{home}{down.repeat(dancer else panic("nobody is called {name}"))} "
+}
+
+fn giselle_from(line: Str, out: Str) -> Running {
+  file = samples.giselle.utf8_lossy()
+  var running = Running { app: App.new(ballet_file.parse(file)) }
+  _ = running.press(without(out, file) + from(line, file))
+  running
+}
+
+// Presses these keys and then p, and returns what would be printed.
+fn Running.print(edit self, keys: Str) -> Text {
+  _ = @press("{keys}p")
+  @app.to_print?.sheet() else panic("there's nothing to print")
+}
+
+test "r lists every line with its length, and the current choice is selected" {
+  expect names_on(frame_after("r"))
+    == ["Before the curtain", "Palace 10m", "Scene change 2m30s", "Lakeside 20m"]
+  expect selection_after("r") == "Before the curtain"
+  expect selection_after("r{down}{down}{each("\r", right)}r") == "Scene change 2m30s"
+}
+
+test "choosing a line or going back returns to the dancers, and whoever is out stays out" {
+  (key, line) = each(
+    ("\r", "From: Scene change (after Palace)"),
+    (right, "From: Scene change (after Palace)"),
+    (left, "From: Palace"),
+    ("\x7f", "From: Palace"),
+  )
+  frame = frame_after("{down} r{down}\rr{down} {key}")
+  expect words_on(frame).starts_with("Swan Lake Out: Gia {line} ╭ Who is out?")
+  expect selection_on(frame) == "OUT Gia Queen"
+}
+
+test "r works only in the list of dancers" {
+  keys = "\r".repeat(each(1..=5))
+  expect screen_after("{keys}r") == screen_after(keys)
+    and not screen_after(keys).contains("running")
+  expect screen_after("").contains("r running order")
+}
+
+test "after the mad scene, Ruth can finish Giselle with one change" {
+  var running = giselle_from("Interval", out: "Alina Moreau")
+  expect names_on(running.press("\r\r"))
+    == ["Ruth Adeyemi 1 change", "Clara Voss 4 changes", "Yuki Tanaka dead end"]
+  expect running.print("\r") == """
+    Giselle, Friday evening
+    CAST CHANGES
+
+    From: Interval (after The mad scene)
+    Not dancing: Alina Moreau
+
+    ROLE     DANCED BY     IN PLACE OF   FIRST ON IN
+    Giselle  Ruth Adeyemi  Alina Moreau  The Wilis rise
+
+    Every other role is danced as billed.
+
+    """
+}
+
+test "those who are too late can't be opened, and the explanation has the times" {
+  var running = giselle_from("Interval", out: "Alina Moreau")
+  expect selection_on(running.press("\r\r{down}{down}\r")) == "Myrtha nobody free"
+  frame = running.press("\r" + each("", down))
+  expect names_on(frame) == ["Clara Voss too late", "Ines Duarte too late"]
+  expect words_on(frame)
+    .contains("Dressing for Myrtha takes 25m, and there's 23m30s before The Wilis rise.")
+  expect words_on(frame).contains("It would take 2 more minutes of hold.")
+  expect running.press(each("\r", right)).text() == frame.text()
+}
+
+test "a role that's over needs no cover" {
+  var running = giselle_from("Interval", out: "Ruth Adeyemi")
+  expect running.print("\r") == """
+    Giselle, Friday evening
+    CAST CHANGES
+
+    From: Interval (after The mad scene)
+    Not dancing: Ruth Adeyemi
+
+    Every role is danced as billed.
+
+    """
+}
+
+test "only the scenes still to come decide who can double, and who needs a rehearsal" {
+  keys = from("Interval", samples.second_act) + "\r\r"
+  expect names_on(frame_after(keys, samples.second_act)) == ["Bea 1 change"]
+  expect sheet_on(frame_after("{keys}\r", samples.second_act))[6..9]
+    == ["ROLE    DANCED BY  IN PLACE OF  FIRST ON IN", "Odette  Bea        Ada          Lament", ""]
+}
+
+test "an explanation gives only the clash that's still to come" {
+  (file, reason) = each(
+    (
+      samples.second_act.replace("Search (5m)", "Search (4m59s)"),
+      "4m59s between Lament and Flight.",
+    ),
+    (
+      samples.second_act.replace("Prince\nFlight (4m): Swan", "Prince, Odette"),
+      "Bea hasn't rehearsed with Carl.",
+    ),
+  )
+  frame = frame_after(from("Interval", file) + "\r\r", file)
+  expect names_on(frame) == ["Bea dead end"]
+  explained = words_on(frame).cut_text("Bea as Odette").1 else panic("there's no explanation")
+  expect explained.replace("│ ", "").contains(reason) and not explained.contains("Lakeside")
+}
+
+// With nothing else to cover, the first Enter marks Ada as out.
+test "a role that was never cast needs no cover once it's over" {
+  file = samples.second_act.replace("Prince: Carl", "Prince:")
+  expect sheet_on(frame_after(from("Flight", file) + each("\r", " \r"), file))[3..]
+    == ["From: Flight (after Search)", "Not dancing: Ada", "", "Every role is danced as billed."]
+}
+
+test "once every role is over, everything is covered" {
+  file = "{samples.second_act}\nBows (0s)"
+  expect words_on(frame_after(from("Bows", file) + "\r", file)).contains("Every role is danced as")
 }
