@@ -1,5 +1,5 @@
 // The state of the interface, and what the user can do to it.
-import ./ballet { Cue, DancerId }
+import ./ballet { Cue, DancerId, Hold }
 import ./cast { Cast }
 import ./chain { Chain }
 import ./links { Links }
@@ -70,6 +70,14 @@ pub fn App.choose_row(edit self) {
   }
 
   @links = Frozen.of(Links.new(@remaining.ballet))
+}
+
+// Makes the hold longer or shorter, unless no line is chosen or that would be out of range.
+pub fn App.add_to_hold(edit self, minutes: Int) {
+  require @levels.is_empty()
+
+  edit cue = @cue else return
+  cue.hold = Hold.of(cue.hold + minutes) else return
 }
 
 // Marks the selected dancer as out, or as back in.

@@ -69,6 +69,7 @@ fn is_back_pressed() -> Bool {
 fn show_cue(cue: Cue) {
   ui.row(height: :at_most(3), gap: 2, padding: (1, 0), () => {
     ui.text(wording.next_line(cue), style: waiting, width: :fill)
+    if wording.hold(cue) is some(held) { ui.label(held, style: alarm) }
   })
 }
 
@@ -112,7 +113,10 @@ fn show_company(edit app: App) {
   })
 
   if ui.is_pressed(:char(' '), help: "out or in") { app.toggle_out() }
-  if ui.is_pressed(:char('r'), help: "running order") { app.open_running_order() }
+  if ui.is_pressed(:char('r'), help: "scenes") { app.open_running_order() }
+  if app.cue is none { return }
+  if ui.is_pressed(:char('+'), help: "hold") { app.add_to_hold(1) }
+  if ui.is_pressed(:char('-'), help: "less") { app.add_to_hold(-1) }
 }
 
 // The panel has no padding, so that the table can reach as far as the scroll bar's column.

@@ -396,10 +396,10 @@ fn without(name: Str, file: Str) -> Text {
   "{home}{down.repeat(dancer else panic("nobody is called {name}"))} "
 }
 
-fn giselle_from(line: Str, out: Str) -> Running {
+fn giselle_from(line: Str, out: Str, hold: Size = 0) -> Running {
   file = samples.giselle.utf8_lossy()
   var running = Running { app: App.new(ballet_file.parse(file)) }
-  _ = running.press(without(out, file) + from(line, file))
+  _ = running.press(without(out, file) + from(line, file) + "+".repeat(hold))
   running
 }
 
@@ -431,8 +431,8 @@ test "choosing a line or going back returns to the dancers, and whoever is out s
 test "r works only in the list of dancers" {
   keys = "\r".repeat(each(1..=5))
   expect screen_after("{keys}r") == screen_after(keys)
-    and not screen_after(keys).contains("running")
-  expect screen_after("").contains("r running order")
+    and not screen_after(keys).contains("r scenes")
+  expect screen_after("").contains("r scenes")
 }
 
 test "after the mad scene, Ruth can finish Giselle with one change" {
@@ -513,4 +513,124 @@ test "a role that was never cast needs no cover once it's over" {
 test "once every role is over, everything is covered" {
   file = "{samples.second_act}\nBows (0s)"
   expect words_on(frame_after(from("Bows", file) + "\r", file)).contains("Every role is danced as")
+}
+
+test "a hold of two minutes gives Myrtha's understudy the time to dress" {
+  (hold, third) = each((1, "Yuki Tanaka dead end"), (2, "Yuki Tanaka 4 changes"))
+  var running = giselle_from("Interval", out: "Alina Moreau", hold)
+  expect names_on(running.press("\r\r")) == ["Ruth Adeyemi 1 change", "Clara Voss 4 changes", third]
+}
+
+test "a role in the chosen line has only the hold, and exactly enough will do" {
+  var running = giselle_from("Hilarion's death", out: "Pavel Orlov", hold: 7)
+  frame = running.press("\r\r")
+  expect names_on(frame) == ["Tomas Reyes too late", "Sami Kader too late"]
+  expect words_on(frame).contains("takes 8m, and there's 7m before Hilarion's death.")
+  expect words_on(frame).contains("It would take 1 more minute of hold.")
+  expect names_on(running.press("{left}{left}+\r\r"))
+    == ["Sami Kader 1 change", "Tomas Reyes dead end"]
+  expect running.print("\r") == """
+    Giselle, Friday evening
+    CAST CHANGES
+
+    From: Hilarion's death (after Albrecht's lilies)
+    Curtain held: 8m
+    Not dancing: Pavel Orlov
+
+    ROLE      DANCED BY   IN PLACE OF  FIRST ON IN
+    Hilarion  Sami Kader  Pavel Orlov  Hilarion's death
+
+    Every other role is danced as billed.
+
+    """
+}
+
+test "a role that has been on still counts until its last scene" {
+  var running = giselle_from("At the grave", out: "Pavel Orlov", hold: 8)
+  expect names_on(running.press("\r\r"))[0] == "Sami Kader 2 changes"
+}
+
+test "the first line isn't the same as before the curtain" {
+  var running = giselle_from("Village morning", out: "Sami Kader")
+  expect names_on(running.press("\r\r")) == ["Luca Ferri too late", "Jonah Weiss too late"]
+  expect selection_on(running.press("{left}{left}{"+".repeat(8)}\r\r")) == "Jonah Weiss 1 change"
+  expect running.print("\r").contains("\n\nFrom: Village morning\nCurtain held: 8m\nNot dancing:")
+}
+
+test "the hold is from 0 to 60, and lasts until a row is chosen" {
+  var running = giselle_from("Interval", out: "Alina Moreau")
+  line = "Out: Alina Moreau From: Interval (after The mad scene)"
+  expect words_on(running.press("-")).contains("{line} ╭")
+  expect words_on(running.press("+".repeat(61))).contains("{line} Curtain held: 60m ╭")
+  expect words_on(running.press("-")).contains("{line} Curtain held: 59m ╭")
+  expect words_on(running.press("+r{down}{left}"))
+    .contains("{line} Curtain held: 60m ╭ Who is out?")
+  expect words_on(running.press("r\r")).contains("{line} ╭ Who is out?")
+  expect words_on(running.press("+r{home}\r+")).contains("Out: Alina Moreau ╭ Who is out?")
+
+  expect names_on(running.press("\r\r"))
+    == ["Yuki Tanaka 4 changes", "Clara Voss 8 changes", "Ruth Adeyemi dead end"]
+  expect running.print("\r".repeat(7)) == """
+    Giselle, Friday evening
+    CAST CHANGES
+
+    Not dancing: Alina Moreau
+
+    ROLE     DANCED BY    IN PLACE OF   FIRST ON IN
+    Giselle  Yuki Tanaka  Alina Moreau  Village morning
+    Myrtha   Clara Voss   Yuki Tanaka   The Wilis rise
+    Moyna    Noor Haddad  Clara Voss    The Wilis rise
+    Wili 1   Elif Demir   Noor Haddad   The Wilis rise
+
+    Every other role is danced as billed.
+
+    """
+}
+
+test "a role that was never cast needs its dressing time too" {
+  file = samples.second_act.replace("Prince: Carl", "Prince:")
+  var running = Running { app: App.new(ballet_file.parse(file)) }
+  expect selection_on(running.press(" {from("Search", file)}\r")) == "Prince nobody free"
+  for _ in 0..5 {
+    expect names_on(running.press("\r")) == ["Carl too late"]
+    _ = running.press("{left}{left}+\r")
+  }
+
+  expect running.print("\r\r").contains("\nPrince  Carl       (not cast)   Search\n")
+}
+
+test "the explanation says so if no hold is long enough" {
+  (time, end) = each(
+    ("65m", "60 more minutes of hold."),
+    ("65m1s", "61 more minutes of hold, but the longest hold is 60m."),
+  )
+  file = "Solo\n[Casting]\nSwan:\n[Dancers]\nAda: Swan\n[Costume changes]\n{time}: Swan\n"
+    + "[Running order]\nOverture (5m)\nLake (5m): Swan"
+  expect words_on(frame_after("r{down}\r\r\r", file)).contains("It would take {end}")
+}
+
+test "+ and - work, and are offered, only in the list of dancers with a line chosen" {
+  expect frame_after("r{down}\r").text().lines().last()?.trim()
+    == "space out or in  r scenes  + hold  - less  enter this dancer is out  q quit"
+
+  keys =
+    each("", "r", "r{down}\r++r", "r{down}\r++\r", "r{down}\r++\r\r", "r{down}\r++{"\r".repeat(5)}")
+  expect screen_after(keys + each("+", "-")) == screen_after(keys)
+  expect not screen_after(keys).contains("+ hold") and not screen_after(keys).contains("- less")
+}
+
+test "the line and the hold stay in view on every screen, however full it is" {
+  (last, next) = ("Entrance of the Queen and all of her court", "The long interval with the drinks")
+  file = samples.corps(30, reach: 1, spare_knows: "Swan 29")
+    .replace("Corps", "Corps ".repeat(20))
+    .replace("Lakeside", "{"Overture (1m)\n".repeat(30)}{last} (1m)\n{next} (5m)\nLakeside")
+  var running = Running { app: App.new(ballet_file.parse(file)) }
+  _ = running.press(from(next, file) + "+".repeat(12))
+  for key in ["", "r", left] + List.filled(61, "\r") {
+    (header, _) = words_on(running.press(key)).cut_text("╭")
+    expect header.contains(" Curtain held: 12m")
+    expect header.replace(" Curtain held: 12m", "").contains("From: {next} (after {last})")
+  }
+
+  expect running.app.complete_plan() is not none
 }
