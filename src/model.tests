@@ -276,6 +276,23 @@ fn Evening.cast_the_rest(self, dancers: Map<RoleId, DancerId>, edit fewest: Int?
 // expects each row to change a different role, in order of first entrance. Names here have no two
 // spaces in a row, so that's where a cell ends.
 pub fn cast_on_sheet(billed: Cast, sheet: Str) -> List<DancerId> {
+  read_sheet(billed, sheet, 0).map(dancer => dancer else panic("the sheet leaves a role empty"))
+}
+
+// The same for the roles that aren't over. It expects no row for one that is.
+pub fn Evening.cast_on_sheet(self, sheet: Str) -> Map<RoleId, DancerId> {
+  var dancers = Map<RoleId, DancerId>()
+  for role, dancer in read_sheet(@billed, sheet, @line) {
+    if not @is_over(role) {
+      dancers[role] = dancer else panic("the sheet leaves a role empty")
+    }
+  }
+
+  dancers
+}
+
+fn read_sheet(billed: Cast, sheet: Str, first_scene: Size) -> List<DancerId?> {
+  scenes = billed.ballet.scenes[first_scene..]
   ballet = billed.ballet
   var dancers = copy billed.dancers, entrances = List<Size>()
   for line in sheet.lines().filter(line => line.contains("  ") and not line.starts_with("ROLE ")) {
@@ -283,16 +300,16 @@ pub fn cast_on_sheet(billed: Cast, sheet: Str) -> List<DancerId> {
     [role_name, dancer_name, replaced, scene_name] = cells else panic("a row has four cells")
     role = ballet.roles.find_where(each => each.name == role_name) else panic("no such role")
     dancer = ballet.dancers.find_where(name => name == dancer_name) else panic("no such dancer")
-    entrance = ballet.scenes.find_where(scene => scene.roles.has(role)) else panic("it's never on")
+    entrance = scenes.find_where(scene => scene.roles.has(role)) else panic("it's not on again")
 
     expect dancers[role] == billed.dancers[role] and dancers[role] != DancerId(dancer)
     expect replaced == (dancers[role].map(id => copy ballet.dancers[id]) else "(not cast)")
-    expect scene_name == ballet.scenes[entrance].name
+    expect scene_name == scenes[entrance].name
     dancers[role] = DancerId(dancer)
     entrances.push(entrance)
   }
 
   expect entrances.is_sorted()
   expect sheet.contains("Every role is danced as billed.") == entrances.is_empty()
-  dancers.map(dancer => dancer else panic("the sheet leaves a role empty"))
+  dancers
 }

@@ -141,14 +141,20 @@ fn checked_labels(evening: model.Evening, edit rng: random.Rng) -> Set<Text> {
     chosen[in_file[role]] = dancer
   }
 
-  var dancers = Map<RoleId, DancerId>()
-  for role, dancer in chain.cast.dancers {
-    dancers[in_file[role]] = dancer else panic("it's empty")
-  }
-
+  dancers = dancers_in_file(evening, chain.cast)
   expect evening.can_go_on(dancers)
   for role in 0..evening.billed.dancers.size { expect dancers.has(role) != evening.is_over(role) }
   labels
+}
+
+// Returns a complete cast's dancers, by the positions that their roles have in the whole evening.
+fn dancers_in_file(evening: model.Evening, cast: Cast) -> Map<RoleId, DancerId> {
+  var dancers = Map<RoleId, DancerId>()
+  for role, dancer in cast.dancers {
+    dancers[evening.role_named(cast.ballet.roles[role].name)] = dancer else panic("a role is empty")
+  }
+
+  dancers
 }
 
 fn list_by_model(
@@ -204,4 +210,26 @@ test "so it is in Giselle, whoever is hurt and whenever" {
       }
     }
   }
+}
+
+test "a full company's list is soon final from partway through the evening too" {
+  set_time_limit(120s)
+  var labels = Set<Text>()
+  for seed in 0..30 {
+    whole = evenings.random_chain(u64(seed))
+    evening = model.Evening { billed: whole.billed, out: whole.out, line: seed % 20, hold: 0 }
+    chain = samples.chain_from(evening.billed, evening.out, evening.line, evening.hold)
+    var shortlist = opened(chain, chain.cast.empty_roles().last() else continue)
+    for _ in 0..50 { shortlist.search_more() }
+    expect not shortlist.is_searching()
+
+    for candidate in shortlist.candidates {
+      labels.add(candidate.label())
+      if candidate.prospect is :open(search) and search.outlook is :shortest(found) {
+        expect evening.can_go_on(dancers_in_file(evening, found.cast))
+      }
+    }
+  }
+
+  expect ["1", "8", "dead end", "too late"].all(label => labels.has(label))
 }

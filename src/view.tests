@@ -634,3 +634,48 @@ test "the line and the hold stay in view on every screen, however full it is" {
 
   expect running.app.complete_plan() is not none
 }
+
+type Choice = choose(u8) | look(u8) | longer | shorter | mark(u8) | descend(u8)
+type Choices = List<Choice> where it.size <= 12
+
+test "whatever was chosen before, holding Enter prints the best sheet for the last line and hold" (
+  seed: u64,
+  choices: Choices,
+) {
+  set_time_limit(120s)
+  billed = each(model.random_chain(seed), model.crowded_chain(seed)).billed
+  var running = Running { app: App.new(billed) }
+  var evening = model.Evening { billed, out: [], line: 0, hold: 0 }
+  rows = billed.ballet.scenes.size
+  _ = running.press("r{down}\r")
+  for choice in choices {
+    match choice {
+      :choose(row) => {
+        (evening.line, evening.hold) = (Int(row) % rows, 0)
+        _ = running.press("r{home}{down.repeat(evening.line + 1)}\r")
+      }
+      :look(row) => _ = running.press("r{home}{down.repeat(Int(row) % rows)}{left}")
+      :longer => {
+        evening.hold += 1
+        _ = running.press("+")
+      }
+      :shorter => {
+        evening.hold = max(evening.hold - 1, 0)
+        _ = running.press("-")
+      }
+      :mark(row) => _ = running.press("{home}{down.repeat(Int(row) % 8)} ")
+      :descend(depth) => _ = running.press("\r".repeat(Int(depth) % 8) + left.repeat(8))
+    }
+  }
+
+  _ = running.press("\r".repeat(2 * billed.dancers.size + 1) + "p")
+  evening.out = running.app.out
+  fewest = evening.fewest_changes(Map())
+  expect (running.app.to_print is none) == (fewest is none)
+  sheet = running.app.to_print?.sheet() else return
+  announced = evening.cast_on_sheet(sheet)
+  expect evening.can_go_on(announced)
+  expect announced.count((role, dancer) => billed.dancers[role] != dancer) == fewest
+  expect sheet.contains("\nFrom: {billed.ballet.scenes[evening.line].name}")
+  expect sheet.contains("\nCurtain held: {evening.hold}m\n") == (evening.hold > 0)
+}
