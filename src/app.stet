@@ -1,5 +1,5 @@
 // The state of the interface, and what the user can do to it.
-import ./ballet { Cue, DancerId, Hold }
+import ./ballet { Cue, DancerId, Hold, RoleId }
 import ./cast { Cast }
 import ./chain { Chain }
 import ./links { Links }
@@ -45,6 +45,37 @@ pub type App {
         and level.chain.cast.dancers.get(opened.role) == some(none)
     }
   }
+
+// This goes by the file's own roles and running order, and not by the ballet that's made from them.
+// A role that changes isn't over, and nobody is due on as it before they could have dressed.
+pub proof fn App.changes_can_be_made(self, depth: Size, changed: RoleId) {
+  require depth < @levels.size, @levels[depth].chain.cast.has_new_dancer(@remaining, changed)
+  claim if @cue is some(cue) {
+    whole = @billed.ballet
+    role = whole.roles_left(cue.line)[changed]
+    whole.is_still_on(role, cue.line) and every entrance in cue.line..whole.scenes.size {
+      if whole.scenes[entrance].roles.has(role) {
+        60 * cue.hold + whole.scenes[cue.line..entrance].sum(scene => Int(scene.length))
+          >= whole.roles[role].dressing_time
+      }
+    }
+  }
+
+  if @cue is some(cue) {
+    (whole, rest) = (@billed.ballet, @remaining.ballet)
+    left = whole.roles_left(cue.line)
+    prove rest.has_time_to_dress(changed, cue.hold)
+    prove every entrance in cue.line..whole.scenes.size {
+      if whole.scenes[entrance].roles.has(left[changed]) {
+        60 * cue.hold + whole.scenes[cue.line..entrance].sum(scene => Int(scene.length))
+          >= whole.roles[left[changed]].dressing_time
+      }
+    } by {
+      rest.keeps_lengths(whole, cue.line, left, 0, entrance - cue.line)
+      prove rest.scenes[entrance - cue.line].roles.has(changed)
+    }
+  }
+}
 
 pub fn App.new(take billed: Cast) -> App {
   claim identical(result.billed, billed) and result.out.is_empty() and result.to_print is none

@@ -1,6 +1,8 @@
 // What stays the same whoever is cast: the roles, the running order and what the dancers have
 // rehearsed.
 
+part proofs/ballet
+
 // A position in `Ballet.roles`.
 pub type RoleId = Size
 pub type DancerId = index of Ballet.dancers
@@ -214,13 +216,36 @@ pub fn Ballet.rest_from(self, line: Size) -> Ballet {
 
   left = @roles_left(line)
   scenes = @scenes[line..].map(scene => scene.renumbered(left))
+  partnered = @still_partnered(left, scenes)
+  Ballet { ..self, roles: left.map(role => copy @roles[role]), scenes, partnered }
+}
+
+// Returns the partnered roles that share one of `scenes`, by their positions in `left`.
+fn Ballet.still_partnered(self, left: [RoleId], scenes: [Scene]) -> Set<(RoleId, RoleId)> {
+  proved require left.all_distinct(role => role)
+  claim every a in 0..left.size {
+    every b in 0..left.size {
+      result.has((a, b))
+        == (@partnered.has((left[a], left[b]))
+          and scenes.any(scene => scene.roles.has(a) and scene.roles.has(b)))
+    }
+  }
+
   var partnered = Set<(RoleId, RoleId)>()
   for (first, second) in @partnered {
+    invariant every a in 0..left.size {
+      every b in 0..left.size {
+        is_done = @partnered.has((left[a], left[b])) and not _rest.has((left[a], left[b]))
+        partnered.has((a, b))
+          == (is_done and scenes.any(scene => scene.roles.has(a) and scene.roles.has(b)))
+      }
+    }
+
     (some(a), some(b)) = (left.find(first), left.find(second)) else continue
     if scenes.any(scene => scene.roles.has(a) and scene.roles.has(b)) { partnered.add((a, b)) }
   }
 
-  Ballet { ..self, roles: left.map(role => copy @roles[role]), scenes, partnered }
+  partnered
 }
 
 fn Scene.renumbered(self, left: [RoleId]) -> Scene {

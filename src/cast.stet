@@ -149,6 +149,14 @@ pub fn Cast.rest_from(self, line: Size) -> Cast {
   require line <= @ballet.scenes.size
   claim result.is_rest_of(self, line)
 
-  dancers = @ballet.roles_left(line).map(role => @dancers[role])
-  Cast { ballet: Frozen.of(@ballet.rest_from(line)), dancers }
+  (ballet, left) = (@ballet.rest_from(line), @ballet.roles_left(line))
+  prove every a in 0..left.size {
+    every b in 0..left.size {
+      if @ballet.has_time_to_change(left[a], left[b]) { ballet.has_time_to_change(a, b) }
+    }
+  } by {
+    ballet.keeps_time_to_change(@ballet, line, left, a, b)
+  }
+
+  Cast { ballet: Frozen.of(ballet), dancers: left.map(role => @dancers[role]) }
 }
