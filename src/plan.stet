@@ -92,6 +92,7 @@ spec fn Plan.is_row_for(self, row: [Text], role: RoleId) -> Bool {
 fn Plan.table_rows(self) -> List<List<Text>> {
   // Under the titles, there's one row for each change and no other.
   claim result.size == @changes().size + 1
+  claim (result.size == 1) == (@tonight.dancers == @billed.dancers)
   claim result[0] == ["ROLE", "DANCED BY", "IN PLACE OF", "FIRST ON IN"]
   claim every at, change in @changes() { @is_row_for(result[at + 1], change.role) }
 
