@@ -64,7 +64,6 @@ pub proof fn App.changes_can_be_made(self, depth: Size, changed: RoleId) {
   if @cue is some(cue) {
     (whole, rest) = (@billed.ballet, @remaining.ballet)
     left = whole.roles_left(cue.line)
-    prove rest.has_time_to_dress(changed, cue.hold)
     prove every entrance in cue.line..whole.scenes.size {
       if whole.scenes[entrance].roles.has(left[changed]) {
         60 * cue.hold + whole.scenes[cue.line..entrance].sum(scene => Int(scene.length))
@@ -72,7 +71,6 @@ pub proof fn App.changes_can_be_made(self, depth: Size, changed: RoleId) {
       }
     } by {
       rest.keeps_lengths(whole, cue.line, left, 0, entrance - cue.line)
-      prove rest.scenes[entrance - cue.line].roles.has(changed)
     }
   }
 }

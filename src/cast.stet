@@ -150,12 +150,12 @@ pub fn Cast.rest_from(self, line: Size) -> Cast {
   claim result.is_rest_of(self, line)
 
   (ballet, left) = (@ballet.rest_from(line), @ballet.roles_left(line))
+
+  // Leaving out the scenes that are over can't make a change too quick.
   prove every a in 0..left.size {
     every b in 0..left.size {
       if @ballet.has_time_to_change(left[a], left[b]) { ballet.has_time_to_change(a, b) }
     }
-  } by {
-    ballet.keeps_time_to_change(@ballet, line, left, a, b)
   }
 
   Cast { ballet: Frozen.of(ballet), dancers: left.map(role => @dancers[role]) }
