@@ -9,6 +9,8 @@ import extra/tui
 const giselle: [u8] = embed "../examples/giselle.txt"
 const long_evening: [u8] = embed "../examples/long-evening.txt"
 
+const down = "\x1b[B"
+
 // Plays the program's output on `screen`, which is a terminal emulator, until that shows `text`.
 fn wait_for(terminal: net.Conn, edit screen: tui.Pane, text: Str) {
   while not screen.frame(0).text().contains(text) {
@@ -68,7 +70,27 @@ fn main() {
   play(huge_corps(), [("", "Who is out?"), ("\r\r", "13 changes"), ("q", "")])
   play(long_evening, [
     ("", "Who is out?"),
-    ("{"\x1b[B".repeat(18)} \r\r", "Woman 1 as Swan 19"),
+    ("{down.repeat(18)} \r\r", "Woman 1 as Swan 19"),
+    ("q", ""),
+  ])
+  play(giselle, [
+    ("", "Who is out?"),
+    (" r{down.repeat(7)}\r++", "Curtain held: 2m"),
+    ("\r\r", "1 change"),
+    ("\r", "Everything is covered"),
+    ("p", "\nGiselle  Ruth Adeyemi  Alina Moreau  The Wilis rise"),
+  ])
+  play(huge_corps(), [
+    ("", "Who is out?"),
+    ("r{down}\r\r\r", "too late"),
+    ("\x7f\x7f{"+".repeat(61)}", "Curtain held: 60m"),
+    ("\r\r", "13 changes"),
+    ("q", ""),
+  ])
+  play(long_evening, [
+    ("", "Who is out?"),
+    ("{down.repeat(18)} r{down.repeat(8)}\r", "From: Scene 8 (after Scene 7)"),
+    ("\r\r", "Woman 1 as Swan 19"),
     ("q", ""),
   ])
 }
