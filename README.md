@@ -25,6 +25,8 @@ but it's printed whole.
 | Up, Down | Move through a list |
 | Space | In the list of dancers, mark one as out or back in. Several can be out |
 | Enter, Right | Open the selected role or replacement. In the list of dancers, go on to the empty roles, marking the selected dancer as out if there's nothing else to cover |
+| r | In the list of dancers, open the running order, to choose the line that's about to start |
+| +, - | In the list of dancers, with a line chosen, hold the curtain for a minute more or less |
 | Left, Esc, Backspace | Go back one step |
 | Tab | Move between the list and the tree, to scroll a long one |
 | p | Print the changes and quit, once everything is covered |
@@ -36,10 +38,47 @@ but it's printed whole.
 | 4 or more? | The search is still going on, and the list is sorted again as answers come in |
 | dead end | No complete plan has this choice. You can still open it to see why |
 | ruled out | It would undo a choice that you made further up the chain |
+| too late | With a line chosen, there isn't time to dress before the role's next scene |
 
 While a list is being sorted, the selection stays on the first row, whoever is there. Once you move
 it or open a name, it stays with its dancer, even if you bring it back to the first row. A list
 that's opened afresh starts on the first row again.
+
+## After the curtain has gone up
+Say that Alina is hurt in the mad scene. Mark her as out with Space, press r, move down to Interval
+and press Enter. That line is about to start, and every line above it has been danced as billed.
+Then go on as usual. Berthe is over by now, so Ruth can finish Giselle with one change:
+
+    Giselle, Friday evening
+    CAST CHANGES
+
+    From: Interval (after The mad scene)
+    Not dancing: Alina Moreau
+
+    ROLE     DANCED BY     IN PLACE OF   FIRST ON IN
+    Giselle  Ruth Adeyemi  Alina Moreau  The Wilis rise
+
+    Every other role is danced as billed.
+
+- A role with no scene left is over, and needs nobody. Every other role needs one dancer for all of
+  its remaining scenes. FIRST ON IN is its next one.
+- Only the remaining scenes can make a clash, and partnered roles need a rehearsed pair only if they
+  still share one.
+- Whoever takes over a role starts dressing now, and needs its whole dressing time before its next
+  scene. A dancer who keeps a billed role is ready for it.
+- To make more time, go back to the list of dancers, and press + to hold the curtain before the
+  chosen line, for up to 60 minutes. Yuki is a dead end above, since Myrtha's understudies are "too
+  late", and the explanation says that it would take 2 more minutes. The sheet has any hold.
+
+Choosing any row sets the hold back to 0, and "Before the curtain" plans the whole evening again.
+
+**Changes that were made earlier in the evening have to be in the file's casting.** The program
+doesn't remember a sheet that it has printed. So if a second dancer is hurt, first put the earlier
+changes under [Casting], and mark both dancers as out. The file is still checked on the whole
+evening, so it may refuse a change that only works from partway through, such as Ruth as both Berthe
+and Giselle. Then leave the role that's over uncast, as `Berthe:`. If both roles are still to come,
+take the scenes that are over out of a copy of the file, with any roles and partnerships that are
+only in those.
 
 ## The ballet's file
 It's UTF-8 text, and begins with the title. The sections can come in any order, case doesn't matter,
@@ -100,10 +139,11 @@ For the ballet as it was read, in every cast that the program holds:
 - Everyone knows their roles, and nobody who is out has a role in a chain or a plan.
 
 For chains:
-- Every chain that you open starts from the billing, without just those who are marked as out.
-- A step is allowed exactly when the role is empty, the dancer knows it and isn't out, and it undoes
-  no earlier step. It empties the roles that are in its way, and moves nobody else. It's added after
-  the earlier steps, with exactly the roles that it left empty.
+- Every chain that you open starts from the billing, without just those who are marked as out, and
+  has the line and the hold that are chosen.
+- A step is allowed exactly when the role is empty, the dancer knows it, isn't out and isn't too
+  late, and it undoes no earlier step. It empties the roles that are in its way, and moves nobody
+  else. It's added after the earlier steps, with exactly the roles that it left empty.
 - A chain's length is the number of roles that have a new dancer.
 
 For a role's list, where a way to finish is any full cast that keeps the rules and your choices:
@@ -123,6 +163,15 @@ For the sheet:
 - It says that every role is danced as billed only if that's so. Otherwise it has the whole table.
 - A run prints at most one sheet, and a print that succeeds has written all of it.
 
+With a line chosen, the casts, chains, lists and sheets above are for the rest of the evening:
+- That has just the scenes from the chosen line on, and just the roles that are in them, with the
+  file's times, understudies, rehearsals and billing. So a role that's over can't change. Roles are
+  partnered in it just when they are in the file and still share a scene.
+- Whoever takes over a role has its whole dressing time before each of its remaining scenes,
+  counting the hold.
+- A role's understudies are too late exactly when that time is too short. The minutes that are
+  worked out for the explanation are enough, and one fewer wouldn't be.
+
 For a file that's accepted, given how each line is cut into names and times:
 - The ballet has each scene in order, each role's dressing time, who knows each role, each partnered
   and rehearsed pair, and each billed dancer, with none lost or added.
@@ -134,18 +183,21 @@ never panics.
 - That searches end, and how soon. They're compared with trying every cast on 1,500 small random
   ballets, and with backtracking on 400 of 10 to 16 roles whose crowded scenes overlap. Lists
   for 30 random ballets of 100 roles, with couples and trios, have to be final within a set amount
-  of searching.
+  of searching. Lists from every line, with a hold, are compared with a model of the rest of an
+  evening, on Giselle and on 660 random ballets.
 - Cutting the file into lines, sections, names and times, matching names, and which files are
   refused. Random ballets are written down untidily and have to read back the same, and a random
   casting has to be accepted just when it can be performed. A random scene that's numbered with #,
   or named by its roles, has to be refused at its line.
 - The order of equal chains, and that a name is listed only once.
-- The sheet's title, its line of who isn't dancing, and the library that lines up its columns.
-  Printed sheets are read back and compared with the plan.
+- The sheet's title, its lines about the chosen line, the hold and who isn't dancing, and the
+  library that lines up its columns. Printed sheets are read back and compared with the plan.
 - The screen and its keys: that each result has the right label, the tree, the explanations, that
-  an untouched list shows its top, that wide rows of the sheet are cut, and that p chooses the plan
-  on the screen for printing.
+  an untouched list shows its top, that wide rows of the sheet are cut, that r, + and - choose the
+  right line and hold, that those stay in view, and that p chooses the plan on the screen for
+  printing.
 
 On 400 random ballets of 100 roles, with one to three dancers out, 19 lists in 20 were final within
-a second, and the slowest took about three. An unlucky ballet could still take much longer. The keys
-work meanwhile, though in a hard search one can wait most of a second.
+a second, and the slowest took about three. From a chosen line, they were no slower. An unlucky
+ballet could still take much longer. The keys work meanwhile, though in a hard search one can wait
+most of a second.

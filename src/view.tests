@@ -679,3 +679,13 @@ test "whatever was chosen before, holding Enter prints the best sheet for the la
   expect sheet.contains("\nFrom: {billed.ballet.scenes[evening.line].name}")
   expect sheet.contains("\nCurtain held: {evening.hold}m\n") == (evening.hold > 0)
 }
+
+// This follows README.md's advice for when a second dancer is hurt.
+test "an earlier change can be put in the casting, if a role that it clashes with is left uncast" {
+  changed = samples.giselle.utf8_lossy().replace("Giselle: Alina Moreau", "Giselle: Ruth Adeyemi")
+  expect ballet_file.parse(changed) fails ballet_file.Mistake { .. }
+
+  file = changed.replace("Berthe: Ruth Adeyemi", "Berthe:")
+  keys = without("Alina Moreau", file) + without("Sami Kader", file) + from("The Wilis rise", file)
+  expect names_on(frame_after("{keys}\r", file)) == ["Wilfred 2 understudies"]
+}
