@@ -51,8 +51,8 @@ None.
 - A digit after a # in the running order may be in any script.
 - In a line with no roles, "and" is a word wherever it has no letter or digit beside it, as in
   `Odette and/or Swan (5m)`. The message names the first role that's found.
-- A role such as Lord and Lady counts as one part of a scene's name, so `Lord and Lady, hunters (5m)`
-  is refused.
+- A role such as Lord and Lady counts as one part of a scene's name, so the line
+  `Lord and Lady, hunters (5m)` is refused.
 - A scene's name can't have `):`. If an interval's name has a colon, its line has to end with one.
 - A role's or a dancer's name can't have a colon, and a role's can't have a comma. A name with &
   can't come first in a pair.
