@@ -1,7 +1,10 @@
 # Notes
 
 ## Open questions
-None.
+- What should - do when a choice that's been made needs the whole hold, as Clara Voss needs 2m for
+  Myrtha from Giselle's Interval? The ticket says that - takes away a minute and keeps every choice,
+  but that would break rule 11. So there - is refused, and the screen names the choice. Going back
+  past it lets the hold be shortened.
 
 ## Rules that must always hold
 1. Nobody is cast in two roles that share the stage.
@@ -19,6 +22,8 @@ None.
     over, and is never empty, changed, counted or printed.
 11. With a line chosen, nobody takes over a role without its whole dressing time before its next
     scene, counting the hold. Exactly enough will do, and whoever keeps a billed role is ready.
+12. Changing the hold never loses or alters a choice that has been made.
+13. No list or sheet is ever shown or printed for any hold but the one on the screen.
 
 ## Other rules
 - A rehearsal counts for any partnered roles that the pair know.
@@ -31,11 +36,14 @@ None.
 - A chain's length is the number of roles that change dancer. Equal chains are in the order of
   [Dancers]. After them come those still being searched, then dead ends, then those ruled out.
 - A key that leaves the selection where it is, such as Up on the first row, doesn't count as moving
-  it. Nor does scrolling the tree.
+  it. Nor does scrolling the tree, or changing the hold.
 - A role's list leaves out the dancer who has just had to give it up.
 - Changing who is out means going back to the list of dancers, which drops the chain.
-- So does changing the line or the hold. That list shows the whole evening's casting, even the roles
-  that are over.
+- So does changing the line. That list shows the whole evening's casting, even the roles that are
+  over.
+- With a line chosen, + and - work on every screen but the running order. The help line offers both
+  there, even at 0 or 60, or when a choice needs the whole hold.
+- A name that's only selected or suggested isn't a choice, so - can make it too late.
 - With a line chosen, partnered roles need a rehearsed pair only if they still share a scene.
 - Those who are too late are in the order of [Dancers], and aren't counted as understudies, so their
   role has "nobody free". If the hold that they need would pass 60 minutes, the explanation says so.
