@@ -1,6 +1,6 @@
 // A chain of understudies, as far as it has been followed. Each step fills one empty role, and may
 // leave others empty. No step undoes an earlier one, so a chain can't go round in a circle.
-import ./ballet { Cue, DancerId, RoleId }
+import ./ballet { Cue, DancerId, Hold, RoleId }
 import ./cast { Cast }
 
 pub data Step { role: RoleId, dancer: DancerId, emptied: List<RoleId> }
@@ -146,6 +146,26 @@ pub fn Chain.is_too_late(self, role: RoleId) -> Bool {
   claim result == not @has_time_for(role)
 
   @cue is some(cue) and @billed.ballet.minutes_short(role, cue.hold) > 0
+}
+
+// Everyone who has stepped in would have time to dress with this hold.
+pub spec fn Chain.can_have_hold(self, hold: Int) -> Bool {
+  every step in @steps { @billed.ballet.has_time_to_dress(step.role, hold) }
+}
+
+// Returns the first step whose dancer would be too late with this hold.
+pub fn Chain.first_late_step(self, hold: Hold) -> Step? {
+  claim (result is none) == @can_have_hold(hold)
+
+  @steps.first_where(step => @billed.ballet.minutes_short(step.role, hold) > 0)
+}
+
+// Changes the hold and nothing else. Before the curtain, there's none to change.
+pub fn Chain.set_hold(edit self, hold: Hold) {
+  proved require @can_have_hold(hold)
+  claim identical(self, Chain { ..old self, cue: (old @cue).map(cue => Cue { ..cue, hold }) })
+
+  if edit @cue is some(cue) { cue.hold = hold }
 }
 
 // The dancer knows the role and isn't out, and is either billed for it or has time to dress.

@@ -42,3 +42,20 @@ test "nobody steps in without time to dress, but a billed dancer is ready" {
   expect rushed.available(jester) == [] and rushed.available(prince) == [carl]
   expect samples.swan_lake_from_palace([finn], hold: 2).step_in(jester, carl) is not none
 }
+
+test "a new hold keeps the steps, and decides who is too late from there on" {
+  var chain = samples.swan_lake_from_palace([ada], hold: 0).after(odette, dot)
+  steps = copy chain.steps
+  for (hold, is_too_late) in [(1, true), (2, false), (0, true)] {
+    chain.set_hold(hold)
+    expect chain.steps == steps and chain.is_too_late(prince) == is_too_late
+  }
+}
+
+test "of the steps that a shorter hold would make too late, the first is found" {
+  chain = samples.swan_lake_from_palace([ada], hold: 5)
+    .after(odette, dot)
+    .after(prince, finn)
+    .after(jester, carl)
+  expect chain.first_late_step(2) is none and chain.first_late_step(1)?.role == prince
+}
