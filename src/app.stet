@@ -7,6 +7,7 @@ import ./plan { Plan }
 import ./shortlist { Shortlist }
 
 // One depth of the descent. It shows the chain's empty roles, until one is opened as a shortlist.
+// A list that's out of sight is dropped if the hold changes, and made again on the way back.
 pub data Level { chain: Chain, selected_role: Size = 0, shortlist: Shortlist? = none }
 
 pub type App {
@@ -101,12 +102,32 @@ pub fn App.choose_row(edit self) {
   @links = Frozen.of(Links.new(@remaining.ballet))
 }
 
-// Makes the hold longer or shorter, unless no line is chosen or that would be out of range.
+// Makes the hold longer or shorter, unless no line is chosen, that would be out of range, or a
+// dancer who has been chosen would be too late.
 pub fn App.add_to_hold(edit self, minutes: Int) {
-  require @levels.is_empty()
+  cue = @cue else return
+  hold = Hold.of(cue.hold + minutes) else return
+  if @levels.last() is some(level) and level.chain.first_late_step(hold) is not none { return }
 
-  edit cue = @cue else return
-  cue.hold = Hold.of(cue.hold + minutes) else return
+  @cue = Cue { ..cue, hold }
+  depth = @levels.size
+  for at, edit level in @levels {
+    level.chain.set_hold(hold)
+    was = level.shortlist.take() else continue
+    if at == depth - 1 {
+      kept = if was.is_touched { was.selected_candidate()?.dancer } else { none }
+      level.reopen(was.role, kept, @links)
+    }
+  }
+}
+
+// Makes the role's list afresh, with the selection on `kept`, or else untouched.
+fn Level.reopen(edit self, role: RoleId, kept: DancerId?, links: Frozen<Links>) {
+  proved require identical(links.ballet, @chain.cast.ballet)
+
+  var opened = Shortlist.new(@chain, role, links)
+  if kept is some(dancer) { opened.select_dancer(dancer) }
+  @shortlist = opened
 }
 
 // Marks the selected dancer as out, or as back in.
@@ -158,7 +179,11 @@ pub fn App.open(edit self) {
 // Undoes the last `open`, except that whoever is out stays out.
 pub fn App.go_back(edit self) {
   edit level = @levels.last() else return
-  if level.shortlist is none { _ = @levels.pop() } else { level.shortlist = none }
+  if level.shortlist.take() is not none { return }
+
+  undone = @levels.pop()?.chain.steps.last() else return
+  edit earlier = @levels[@levels.size - 1]
+  if earlier.shortlist is none { earlier.reopen(undone.role, undone.dancer, @links) }
 }
 
 // Moves the selection in whichever list of roles or replacements is on the screen.

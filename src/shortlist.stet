@@ -121,6 +121,16 @@ pub fn Shortlist.touch(edit self) {
   @is_touched = true
 }
 
+// Touches the selection, and puts it on a dancer who is on the list.
+pub fn Shortlist.select_dancer(edit self, dancer: DancerId) {
+  claim identical(self, Shortlist { ..old self, selected: @selected, is_touched: true })
+  claim @selected_candidate()?.dancer == dancer
+
+  @touch()
+  @selected = @candidates.find_where(candidate => candidate.dancer == dancer)
+    else panic("the dancer is one of the role's understudies")
+}
+
 pub fn Shortlist.is_searching(self) -> Bool {
   @candidates.any(candidate => candidate.is_searching())
 }

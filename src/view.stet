@@ -33,6 +33,7 @@ pub fn show(edit app: App) {
     show_running_order(edit app, row)
   } else if app.complete_plan() is some(plan) {
     show_sheet(plan.sheet_parts())
+    offer_hold(edit app)
     if ui.is_pressed(:char('p'), help: "print and quit") {
       app.choose_plan()
       ui.quit()
@@ -46,6 +47,7 @@ pub fn show(edit app: App) {
       show_company(edit app)
     }
 
+    offer_hold(edit app)
     if is_open_pressed(open_help(app)) { app.open() }
   }
 
@@ -63,6 +65,12 @@ fn is_open_pressed(help: Str) -> Bool { ui.is_pressed(:enter, help: help) or ui.
 
 fn is_back_pressed() -> Bool {
   ui.is_pressed(:left, help: "back") or ui.is_pressed(:escape) or ui.is_pressed(:backspace)
+}
+
+fn offer_hold(edit app: App) {
+  if app.cue is none { return }
+  if ui.is_pressed(:char('+'), help: "hold") { app.add_to_hold(1) }
+  if ui.is_pressed(:char('-'), help: "less") { app.add_to_hold(-1) }
 }
 
 // A long name wraps, since its end may be all that tells two intervals apart.
@@ -114,9 +122,6 @@ fn show_company(edit app: App) {
 
   if ui.is_pressed(:char(' '), help: "out or in") { app.toggle_out() }
   if ui.is_pressed(:char('r'), help: "scenes") { app.open_running_order() }
-  if app.cue is none { return }
-  if ui.is_pressed(:char('+'), help: "hold") { app.add_to_hold(1) }
-  if ui.is_pressed(:char('-'), help: "less") { app.add_to_hold(-1) }
 }
 
 // The panel has no padding, so that the table can reach as far as the scroll bar's column.

@@ -609,12 +609,22 @@ test "the explanation says so if no hold is long enough" {
   expect words_on(frame_after("r{down}\r\r\r", file)).contains("It would take {end}")
 }
 
-test "+ and - work, and are offered, only in the list of dancers with a line chosen" {
-  expect frame_after("r{down}\r").text().lines().last()?.trim()
-    == "space out or in  r scenes  + hold  - less  enter this dancer is out  q quit"
+fn help_on(frame: tui.Frame) -> Text { frame.text().lines().last()?.trim() else "" }
 
-  keys =
-    each("", "r", "r{down}\r++r", "r{down}\r++\r", "r{down}\r++\r\r", "r{down}\r++{"\r".repeat(5)}")
+test "with a line chosen, + and - work and are offered at every depth" {
+  (depth, help) = each(
+    (0, "space out or in  r scenes  + hold  - less  enter this dancer is out  q quit"),
+    (1, "+ hold  - less  enter open  left back  q quit"),
+    (2, "+ hold  - less  enter open  left back  q quit"),
+    (5, "+ hold  - less  p print and quit  left back  q quit"),
+  )
+  keys = "r{down}\r" + "\r".repeat(depth)
+  expect help_on(frame_after(keys)) == help
+  expect screen_after("{keys}+++-").contains("From: Palace Curtain held: 2m ╭")
+}
+
+test "+ and - do nothing, and aren't offered, in the running order or with no line chosen" {
+  keys = each("", "r", "r{down}\r++r")
   expect screen_after(keys + each("+", "-")) == screen_after(keys)
   expect not screen_after(keys).contains("+ hold") and not screen_after(keys).contains("- less")
 }
@@ -688,4 +698,128 @@ test "an earlier change can be put in the casting, if a role that it clashes wit
   file = changed.replace("Berthe: Ruth Adeyemi", "Berthe:")
   keys = without("Alina Moreau", file) + without("Sami Kader", file) + from("The Wilis rise", file)
   expect names_on(frame_after("{keys}\r", file)) == ["Wilfred 2 understudies"]
+}
+
+// Chooses Yuki for Giselle after the interval, and opens Myrtha.
+fn opened_myrtha() -> Running {
+  var running = giselle_from("Interval", out: "Alina Moreau")
+  expect words_on(running.press("\r\r{down}{down}\r\r")).contains("Who could dance Myrtha?")
+  running
+}
+
+test "+ in a role's list gives its understudies more time, and keeps the chain" {
+  var running = opened_myrtha()
+  short = running.press("+")
+  expect words_on(short).contains("Curtain held: 1m ╭")
+  expect names_on(short) == ["Clara Voss too late", "Ines Duarte too late"]
+  expect words_on(short).contains("there's 24m30s before The Wilis rise.")
+  expect words_on(short).contains("It would take 1 more minute of hold.")
+
+  enough = running.press("+")
+  expect names_on(enough) == ["Clara Voss 4 changes", "Ines Duarte 4 changes"]
+  expect panel_lines(enough)[0].contains("││ Giselle: Yuki Tanaka ")
+  expect running.print("\r".repeat(5)) == """
+    Giselle, Friday evening
+    CAST CHANGES
+
+    From: Interval (after The mad scene)
+    Curtain held: 2m
+    Not dancing: Alina Moreau
+
+    ROLE     DANCED BY    IN PLACE OF   FIRST ON IN
+    Giselle  Yuki Tanaka  Alina Moreau  The Wilis rise
+    Myrtha   Clara Voss   Yuki Tanaka   The Wilis rise
+    Moyna    Noor Haddad  Clara Voss    The Wilis rise
+    Wili 1   Elif Demir   Noor Haddad   The Wilis rise
+
+    Every other role is danced as billed.
+
+    """
+}
+
+test "each screen on the way back is for the new hold" {
+  var running = opened_myrtha()
+  expect selection_on(running.press("++{left}")) == "Myrtha 2 understudies"
+  frame = running.press(left)
+  expect names_on(frame)
+    == ["Ruth Adeyemi 1 change", "Clara Voss 4 changes", "Yuki Tanaka 4 changes"]
+  expect selection_on(frame) == "Yuki Tanaka 4 changes"
+  expect words_on(running.press("{left}{left}")).contains("Curtain held: 2m ╭ Who is out?")
+}
+
+test "after a new hold, an untouched selection is first, and a moved one has its dancer" {
+  var running = giselle_from("Hilarion's death", out: "Pavel Orlov", hold: 7)
+  first = running.press("\r\r")
+  expect names_on(first) == ["Tomas Reyes too late", "Sami Kader too late"]
+  expect selection_on(first) == "Tomas Reyes too late"
+
+  longer = running.press("+")
+  expect names_on(longer) == ["Sami Kader 1 change", "Tomas Reyes dead end"]
+  expect selection_on(longer) == "Sami Kader 1 change"
+
+  again = running.press("-")
+  expect again.text() == first.text() and selection_on(again) == selection_on(first)
+
+  moved = running.press("{down}{up}+")
+  expect names_on(moved) == names_on(longer) and selection_on(moved) == "Tomas Reyes dead end"
+}
+
+test "the empty roles are counted for the new hold" {
+  var running = giselle_from("Village morning", out: "Sami Kader")
+  expect selection_on(running.press("\r{"+".repeat(7)}")) == "Wilfred nobody free"
+  expect selection_on(running.press("+")) == "Wilfred 2 understudies"
+}
+
+test "among the empty roles, the selection stays on its role" {
+  var running = giselle_from("Village morning", out: "Clara Voss")
+  expect selection_on(running.press("\r{down}")) == "Moyna 2 understudies"
+  expect selection_on(running.press(each("+", "++-"))) == "Moyna 2 understudies"
+}
+
+test "the finished sheet has the new hold, on the screen and in print" {
+  (keys, hold) = each(("-+++-", 2), ("+".repeat(61), 60))
+  sheet = """
+    Giselle, Friday evening
+    CAST CHANGES
+
+    From: Interval (after The mad scene)
+    Curtain held: {hold}m
+    Not dancing: Alina Moreau
+
+    ROLE     DANCED BY     IN PLACE OF   FIRST ON IN
+    Giselle  Ruth Adeyemi  Alina Moreau  The Wilis rise
+
+    Every other role is danced as billed.
+    """
+  var running = giselle_from("Interval", out: "Alina Moreau")
+  expect sheet_on(running.press("\r\r\r{keys}")).join("\n") == sheet
+  expect running.print("") == "{sheet}\n"
+}
+
+test "before the curtain, + and - change nothing in a chain, and aren't offered" {
+  keys = "\r".repeat(each(1, 2, 9))
+  file = samples.giselle.utf8_lossy()
+  frame = frame_after(keys, file)
+  expect frame_after(keys + each("+", "-"), file).text() == frame.text()
+  expect not help_on(frame).contains("+") and not help_on(frame).contains("-")
+}
+
+test "- is refused while a dancer who has been chosen needs the whole hold" {
+  var running = opened_myrtha()
+  depth = each(1..=5)
+  before = running.press("++" + "\r".repeat(depth))
+  after = running.press("+--")
+  expect words_on(after).contains("Curtain held: 2m") and panel_lines(after) == panel_lines(before)
+
+  // Once that choice is undone, Clara is only selected.
+  frame = running.press(left.repeat(depth) + "-")
+  expect words_on(frame).contains("Curtain held: 1m")
+  expect selection_on(frame) == "Clara Voss too late"
+}
+
+test "a key that follows p can't give the screen another hold than the sheet's" {
+  var running = giselle_from("Interval", out: "Alina Moreau", hold: 2)
+  _ = running.press("\r\r\rp" + each("+", "-"))
+  expect running.app.cue?.hold == 2
+  expect running.app.to_print?.sheet() is some(sheet) and sheet.contains("Curtain held: 2m")
 }
