@@ -1,7 +1,7 @@
 // The state of the interface, and what the user can do to it.
 import ./ballet { Cue, DancerId, Hold, RoleId }
 import ./cast { Cast }
-import ./chain { Chain }
+import ./chain { Chain, Step }
 import ./links { Links }
 import ./plan { Plan }
 import ./shortlist { Shortlist }
@@ -20,6 +20,8 @@ pub type App {
   pub order_row: Size? = none,
   // The last is on the screen. While there are none, the company or the running order is.
   pub readonly levels: List<Level> = [],
+  // The choice for which a shorter hold was refused, until she opens, goes back or holds longer.
+  pub readonly needs_hold: Step? = none,
   // The plan that the user has chosen, to be printed once the screen has closed.
   pub readonly to_print: Plan? = none,
   // The billing for the scenes that are still to come.
@@ -107,7 +109,8 @@ pub fn App.choose_row(edit self) {
 pub fn App.add_to_hold(edit self, minutes: Int) {
   cue = @cue else return
   hold = Hold.of(cue.hold + minutes) else return
-  if @levels.last() is some(level) and level.chain.first_late_step(hold) is not none { return }
+  @needs_hold = @levels.last()?.chain.first_late_step(hold)
+  if @needs_hold is not none { return }
 
   @cue = Cue { ..cue, hold }
   depth = @levels.size
@@ -160,6 +163,7 @@ pub fn App.open(edit self) {
       and now.selected_candidate()?.dancer == was.selected_candidate()?.dancer
   }
 
+  @needs_hold = none
   if @levels.is_empty() {
     if @is_as_billed() { @toggle_out() }
     return @levels.push(Level { chain: Chain.new(@remaining, @out, @cue) })
@@ -178,6 +182,7 @@ pub fn App.open(edit self) {
 
 // Undoes the last `open`, except that whoever is out stays out.
 pub fn App.go_back(edit self) {
+  @needs_hold = none
   edit level = @levels.last() else return
   if level.shortlist.take() is not none { return }
 

@@ -29,6 +29,11 @@ pub fn show(edit app: App) {
   })
 
   if app.cue is some(cue) { show_cue(cue) }
+  if app.needs_hold is some(step) and app.levels.last() is some(level) {
+    why = wording.why_hold_stays(level.chain.cast.ballet, step)
+    ui.column(padding: (1, 0), () => ui.text(why, style: alarm))
+  }
+
   if app.order_row is some(row) {
     show_running_order(edit app, row)
   } else if app.complete_plan() is some(plan) {

@@ -804,17 +804,34 @@ test "before the curtain, + and - change nothing in a chain, and aren't offered"
   expect not help_on(frame).contains("+") and not help_on(frame).contains("-")
 }
 
+const clara_needs_it = "Clara Voss needs this hold to dress for Myrtha. For less, undo that choice."
+
 test "- is refused while a dancer who has been chosen needs the whole hold" {
   var running = opened_myrtha()
   depth = each(1..=5)
   before = running.press("++" + "\r".repeat(depth))
   after = running.press("+--")
-  expect words_on(after).contains("Curtain held: 2m") and panel_lines(after) == panel_lines(before)
+  expect words_on(after).contains("Curtain held: 2m {clara_needs_it} ╭")
+  expect names_on(after) == names_on(before) and selection_on(after) == selection_on(before)
 
   // Once that choice is undone, Clara is only selected.
   frame = running.press(left.repeat(depth) + "-")
-  expect words_on(frame).contains("Curtain held: 1m")
+  expect words_on(frame).contains("Curtain held: 1m ╭")
   expect selection_on(frame) == "Clara Voss too late"
+}
+
+test "the reason for refusing - goes once she opens, goes back or holds longer" {
+  var running = opened_myrtha()
+  expect words_on(running.press("++\r\r-")).contains(clara_needs_it)
+  expect not words_on(running.press(each("\r", left, "+"))).contains("needs this hold")
+}
+
+test "a refused - leaves the tree with the keys, and the finished sheet ready to print" {
+  var running = opened_myrtha()
+  _ = running.press("++\r\t-")
+  expect running.session.focused_name() == "chain"
+  sheet = running.print("\r\r\r\r-")
+  expect sheet.contains("Curtain held: 2m\n") and sheet.contains("\nMyrtha   Clara Voss ")
 }
 
 test "a key that follows p can't give the screen another hold than the sheet's" {

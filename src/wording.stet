@@ -1,7 +1,7 @@
 // Sentences that explain the rules to a ballet mistress.
 import ./ballet { Ballet, Cue, DancerId, RoleId, longest_hold }
 import ./cast { Cast, Conflict }
-import ./chain { Chain }
+import ./chain { Chain, Step }
 
 pub fn dancer_names(ballet: Ballet, dancers: [DancerId]) -> Text {
   dancers.map(dancer => ballet.dancers[dancer][..]).join(", ")
@@ -85,4 +85,10 @@ pub fn why_too_late(chain: Chain, role: RoleId) -> Text {
 
   "{needed}, and there's {duration(ballet.time_before(role, held))} before {scene}.\n"
     + "It would take {minutes.with_noun("more minute", "more minutes")} of hold{limit}."
+}
+
+// Says why the hold can't be any shorter.
+pub fn why_hold_stays(ballet: Ballet, step: Step) -> Text {
+  (dancer, role) = (ballet.dancers[step.dancer], ballet.roles[step.role].name)
+  "{dancer} needs this hold to dress for {role}. For less, undo that choice."
 }
