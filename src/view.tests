@@ -1,4 +1,5 @@
 // A Session runs the view with no terminal.
+import random
 import unicode
 import ./ballet_file
 import ./model
@@ -839,4 +840,126 @@ test "a key that follows p can't give the screen another hold than the sheet's" 
   _ = running.press("\r\r\rp" + each("+", "-"))
   expect running.app.cue?.hold == 2
   expect running.app.to_print?.sheet() is some(sheet) and sheet.contains("Curtain held: 2m")
+}
+
+// Opens Swan 0 when Lakeside is about to start, with just the hold that a swan needs to dress.
+fn opened_swan_0(corps: Str) -> Running {
+  var running = Running { app: App.new(ballet_file.parse(corps)) }
+  expect words_on(running.press("r{down}\r+++++\r\r")).contains("Who could dance Swan 0?")
+  running
+}
+
+test "+ and - work during a search, which goes on for the new hold" {
+  set_time_limit(120s)
+  var running = opened_swan_0(samples.corps(48, reach: 8, spare_knows: "Swan 47"))
+  dancer = dancer_on(running.press(down))
+  expect running.app.is_searching()
+  expect names_on(running.press("-")).all(row => row.ends_with(" too late"))
+  expect running.session.next_timeout() is none
+
+  expect words_on(running.press("++")).contains("or more?")
+  frame = running.finish_search()
+  expect words_on(frame).contains("Curtain held: 6m") and names_on(frame)[0].ends_with(" 7 changes")
+  expect dancer_on(frame) == dancer
+}
+
+test "+ at 60 doesn't start a search again" {
+  set_time_limit(120s)
+  var running = opened_swan_0(samples.corps(48, reach: 8, spare_knows: "Swan 47"))
+  _ = running.press("{left}{"+".repeat(55)}\r")
+  finished = running.finish_search()
+  expect running.press("+").text() == finished.text() and not running.app.is_searching()
+}
+
+test "+ and - work while the tree is being scrolled, and leave it where it is" {
+  var running = opened_swan_0(samples.corps(20, reach: 1, spare_knows: "Swan 19"))
+  scrolled = running.press("\t\x1b[F")
+  frame = running.press("++-")
+  expect words_on(frame).contains("Curtain held: 6m") and words_on(frame).contains("Spare?")
+  expect panel_lines(frame) == panel_lines(scrolled) and running.session.focused_name() == "chain"
+}
+
+fn Running.steps(self) -> List<(RoleId, DancerId)> {
+  level = @app.levels.last() else return []
+  level.chain.steps.map(step => (step.role, step.dancer))
+}
+
+// Reaches the same place the long way, by setting the hold first and making each choice again.
+fn Running.started_again(self, evening: model.Evening) -> Running {
+  var again = Running { app: App.new(evening.billed) }
+  _ = again.press("r{down.repeat(evening.line + 1)}\r{"+".repeat(evening.hold)}")
+  for dancer in @app.out { _ = again.press("{home}{down.repeat(Int(dancer))} ") }
+  _ = again.press("\r")
+
+  last = @app.levels[@app.levels.size - 1]
+  for (role, dancer) in @steps() {
+    roles = again.app.levels[again.app.levels.size - 1].chain.cast.empty_roles()
+    _ = again.press(down.repeat(roles.find(role) else panic("the role isn't empty")) + "\r")
+    again.move_to(dancer)
+    _ = again.press("\r")
+  }
+
+  _ = again.press(down.repeat(last.selected_role))
+  if last.shortlist is some(opened) {
+    _ = again.press("\r")
+    if opened.is_touched { again.move_to(opened.candidates[opened.selected].dancer) }
+  }
+
+  again
+}
+
+fn Running.move_to(edit self, dancer: DancerId) {
+  _ = @finish_search()
+  listed = @app.levels.last()?.shortlist else panic("no list is open")
+  row = listed.candidates.find_where(candidate => candidate.dancer == dancer)
+  _ = @press(down.repeat(row else panic("the dancer isn't listed")))
+}
+
+test "however the hold is changed, the choices stay, and the screen is as if it was set first" {
+  set_time_limit(120s)
+  keys = ["\r", "\r", "\r", "\r", down, up, left, "+", "-", "-"]
+  var refusals = 0, deep_changes = 0
+  for seed in 0..120 {
+    var rng = random.new(u64(seed))
+    whole = if seed % 4 == 0 {
+      model.crowded_chain(u64(seed))
+    } else {
+      model.random_chain(u64(seed))
+    }
+
+    var evening = model.Evening { billed: whole.billed, out: whole.out, line: seed % 3, hold: 0 }
+    var running = Running { app: App.new(evening.billed) }
+    for dancer in evening.out { _ = running.press("{home}{down.repeat(Int(dancer))} ") }
+    _ = running.press("r{down.repeat(evening.line + 1)}\r\r")
+
+    for _ in 0..25 {
+      (key, steps, depth) = (keys[rng.below(keys.size)], running.steps(), running.app.levels.size)
+      _ = running.press(key)
+      if key == "+" { evening.hold += 1 }
+      if key == "-" and evening.hold > 0 {
+        shorter = model.Evening { ..evening, hold: evening.hold - 1 }
+        roles = running.app.levels.last()?.chain.cast.ballet.roles else []
+        if steps.any(((role, _)) => shorter.is_too_late(evening.role_named(roles[role].name))) {
+          refusals += 1
+        } else {
+          evening = shorter
+        }
+      }
+
+      if key == "+" or key == "-" {
+        expect running.steps() == steps and running.app.levels.size == depth
+        deep_changes += Int(steps.size > 1)
+      }
+
+      expect running.app.cue?.hold == evening.hold
+      if running.app.levels.is_empty() { continue }
+      var again = running.started_again(evening)
+      (frame, expected) = (running.finish_search(), again.finish_search())
+      expect selection_on(frame) == selection_on(expected)
+      if running.app.needs_hold is none { expect frame.text() == expected.text() }
+      expect running.app.complete_plan()?.sheet() == again.app.complete_plan()?.sheet()
+    }
+  }
+
+  expect refusals >= 10 and deep_changes >= 10
 }

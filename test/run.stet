@@ -93,4 +93,19 @@ fn main() {
     ("\r\r", "Woman 1 as Swan 19"),
     ("q", ""),
   ])
+  play(giselle, [
+    ("", "Who is out?"),
+    (" r{down.repeat(7)}\r\r\r{down}{down}\r\r", "2 more minutes"),
+    ("++", "4 changes"),
+    ("\r\r\r\r\r-", "Clara Voss needs this hold"),
+    ("p", "Curtain held: 2m\nNot dancing: Alina Moreau\n"),
+  ])
+  play(huge_corps(), [
+    ("", "Who is out?"),
+    ("r{down}\r\r\r", "too late"),
+    ("+++++", "13 changes"),
+    ("\r+", "Curtain held: 6m"),
+    ("\x7f", "13 changes"),
+    ("q", ""),
+  ])
 }
