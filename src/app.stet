@@ -1,5 +1,5 @@
 // The state of the interface, and what the user can do to it.
-import ./ballet { Cue, DancerId, Hold, RoleId }
+import ./ballet { Cue, DancerId, Hold, RoleId, longest_hold }
 import ./cast { Cast }
 import ./chain { Chain, Step }
 import ./links { Links }
@@ -9,6 +9,22 @@ import ./shortlist { Shortlist }
 // One depth of the descent. It shows the chain's empty roles, until one is opened as a shortlist.
 // A list that's out of sight is dropped if the hold changes, and made again on the way back.
 pub data Level { chain: Chain, selected_role: Size = 0, shortlist: Shortlist? = none }
+
+// The chain of `next` came from opening a name here, and the list is still on that name.
+spec fn Level.leads_to(self, next: Level) -> Bool {
+  step = next.chain.steps.last() else return false
+  next.chain.is_one_step_on(@chain, step.role, step.dancer)
+    and @chain.cast.dancers.get(step.role) == some(none)
+    and (@shortlist is none or @has_open(step.role, step.dancer))
+}
+
+// This role's list is open, and its selection stays with `kept`, or else is untouched.
+spec fn Level.has_open(self, role: RoleId, kept: DancerId?) -> Bool {
+  opened = @shortlist else return false
+  opened.role == role
+    and opened.is_touched == (kept is not none)
+    and (kept is none or opened.selected_candidate()?.dancer == kept)
+}
 
 pub type App {
   pub readonly billed: Cast,
@@ -46,6 +62,14 @@ pub type App {
     if level.shortlist is some(opened) {
       identical(opened.chain, level.chain)
         and level.chain.cast.dancers.get(opened.role) == some(none)
+    }
+  }
+  // Each level is one choice on from the one before, and the first has none.
+  claim if @levels.first() is some(level) { level.chain.steps.is_empty() }
+  claim every at in 1..@levels.size { @levels[at - 1].leads_to(@levels[at]) }
+  claim every later in 0..@levels.size {
+    every earlier in 0..later {
+      @levels[earlier].chain.steps.is_prefix_of(@levels[later].chain.steps)
     }
   }
 
@@ -107,26 +131,76 @@ pub fn App.choose_row(edit self) {
 // Makes the hold longer or shorter, unless no line is chosen, that would be out of range, or a
 // dancer who has been chosen would be too late.
 pub fn App.add_to_hold(edit self, minutes: Int) {
+  // The hold changes whenever it can, and otherwise no list or chain does.
+  claim if old @cue is some(was)
+      and 0 <= was.hold + minutes <= longest_hold
+      and every level in old @levels { level.chain.can_have_hold(was.hold + minutes) } {
+    @cue == Cue { ..was, hold: was.hold + minutes }
+  } else {
+    @cue == old @cue and identical(@levels, old @levels)
+  }
+
+  // No choice is lost or altered, and nor is the selection among the empty roles.
+  claim @out == old @out and @levels.size == old @levels.size
+  claim every at, level in @levels { level.has_choices_of((old @levels)[at]) }
+
+  // The same list is on the screen. An untouched selection stays so, and another keeps its dancer.
+  claim if (old @levels).last() is some(was) and @levels.last() is some(now) {
+    if was.shortlist is some(listed) {
+      now.shortlist is some(opened)
+        and opened.role == listed.role
+        and if not listed.is_touched {
+          not opened.is_touched
+        } else if listed.selected_candidate() is some(candidate) {
+          now.has_open(listed.role, candidate.dancer)
+        }
+    } else {
+      now.shortlist is none
+    }
+  }
+
   cue = @cue else return
   hold = Hold.of(cue.hold + minutes) else return
   @needs_hold = @levels.last()?.chain.first_late_step(hold)
   if @needs_hold is not none { return }
 
   @cue = Cue { ..cue, hold }
-  depth = @levels.size
+  shown = @levels.last()?.shortlist
   for at, edit level in @levels {
-    level.chain.set_hold(hold)
-    was = level.shortlist.take() else continue
-    if at == depth - 1 {
-      kept = if was.is_touched { was.selected_candidate()?.dancer } else { none }
-      level.reopen(was.role, kept, @links)
+    invariant @levels.size == old @levels.size
+    invariant every each in 0..@levels.size {
+      was = (old @levels)[each]
+      if each < at {
+        @levels[each].has_choices_of(was)
+          and identical(@levels[each].chain.billed, was.chain.billed)
+          and @levels[each].chain.out == was.chain.out
+          and @levels[each].chain.cue == @cue
+          and @levels[each].shortlist is none
+      } else {
+        identical(@levels[each], was)
+      }
     }
+
+    level.chain.set_hold(hold)
+    level.shortlist = none
   }
+
+  listed = shown else return
+  kept = if listed.is_touched { listed.selected_candidate()?.dancer } else { none }
+  @levels[@levels.size - 1].reopen(listed.role, kept, @links)
+}
+
+spec fn Level.has_choices_of(self, was: Level) -> Bool {
+  @chain.steps == was.chain.steps
+    and identical(@chain.cast, was.chain.cast)
+    and @selected_role == was.selected_role
 }
 
 // Makes the role's list afresh, with the selection on `kept`, or else untouched.
 fn Level.reopen(edit self, role: RoleId, kept: DancerId?, links: Frozen<Links>) {
   proved require identical(links.ballet, @chain.cast.ballet)
+  claim identical(self, Level { ..old self, shortlist: @shortlist }) and @has_open(role, kept)
+  claim @shortlist is some(opened) and identical(opened.chain, @chain)
 
   var opened = Shortlist.new(@chain, role, links)
   if kept is some(dancer) { opened.select_dancer(dancer) }
@@ -182,6 +256,15 @@ pub fn App.open(edit self) {
 
 // Undoes the last `open`, except that whoever is out stays out.
 pub fn App.go_back(edit self) {
+  // Undoing a choice shows the list that it was made in, with that dancer selected.
+  claim if (old @levels).last() is some(was)
+      and was.shortlist is none
+      and was.chain.steps.last() is some(undone) {
+    @levels.size == old @levels.size - 1
+      and @levels.last() is some(now)
+      and now.has_open(undone.role, undone.dancer)
+  }
+
   @needs_hold = none
   edit level = @levels.last() else return
   if level.shortlist.take() is not none { return }
