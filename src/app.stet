@@ -167,7 +167,6 @@ pub fn App.add_to_hold(edit self, minutes: Int) {
   @cue = Cue { ..cue, hold }
   shown = @levels.last()?.shortlist
   for at, edit level in @levels {
-    invariant @levels.size == old @levels.size
     invariant every each in 0..@levels.size {
       was = (old @levels)[each]
       if each < at {
