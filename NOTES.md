@@ -41,8 +41,10 @@
 - Changing who is out means going back to the list of dancers, which drops the chain.
 - So does changing the line. That list shows the whole evening's casting, even the roles that are
   over.
-- With a line chosen, + and - work on every screen but the running order. The help line offers both
-  there, even at 0 or 60, or when a choice needs the whole hold.
+- Wherever the hold can be changed, the help line offers both + and -, even at 0 or 60, or when a
+  choice needs the whole hold.
+- If several choices need the whole hold, a refused - names the earliest. That message stays until
+  she opens something, goes back or lengthens the hold.
 - A name that's only selected or suggested isn't a choice, so - can make it too late.
 - With a line chosen, partnered roles need a rehearsed pair only if they still share a scene.
 - Those who are too late are in the order of [Dancers], and aren't counted as understudies, so their

@@ -26,7 +26,7 @@ but it's printed whole.
 | Space | In the list of dancers, mark one as out or back in. Several can be out |
 | Enter, Right | Open the selected role or replacement. In the list of dancers, go on to the empty roles, marking the selected dancer as out if there's nothing else to cover |
 | r | In the list of dancers, open the running order, to choose the line that's about to start |
-| +, - | In the list of dancers, with a line chosen, hold the curtain for a minute more or less |
+| +, - | With a line chosen, hold the curtain for a minute more or less, on any screen but the running order |
 | Left, Esc, Backspace | Go back one step |
 | Tab | Move between the list and the tree, to scroll a long one |
 | p | Print the changes and quit, once everything is covered |
@@ -42,7 +42,7 @@ but it's printed whole.
 
 While a list is being sorted, the selection stays on the first row, whoever is there. Once you move
 it or open a name, it stays with its dancer, even if you bring it back to the first row. A list
-that's opened afresh starts on the first row again.
+that's opened afresh starts on the first row again. Changing the hold doesn't count as moving it.
 
 ## After the curtain has gone up
 Say that Alina is hurt in the mad scene. Mark her as out with Space, press r, move down to Interval
@@ -66,11 +66,16 @@ Then go on as usual. Berthe is over by now, so Ruth can finish Giselle with one 
   still share one.
 - Whoever takes over a role starts dressing now, and needs its whole dressing time before its next
   scene. A dancer who keeps a billed role is ready for it.
-- To make more time, go back to the list of dancers, and press + to hold the curtain before the
-  chosen line, for up to 60 minutes. Yuki is a dead end above, since Myrtha's understudies are "too
-  late", and the explanation says that it would take 2 more minutes. The sheet has any hold.
+- To make more time, press + to hold the curtain before the chosen line, for up to 60 minutes. Yuki
+  is a dead end above, since Myrtha's understudies are "too late", and the explanation says that it
+  would take 2 more minutes. Press + twice there, and they can be chosen. The sheet has any hold.
+- After + or -, you're on the same screen, with the choices that you've made. It's worked out again
+  for the new hold, and so is each screen that you go back to.
+- If a dancer you've chosen needs the whole hold to dress, - leaves it as it is, and the screen says
+  who that is. Go back past that choice to make it shorter.
 
-Choosing any row sets the hold back to 0, and "Before the curtain" plans the whole evening again.
+To change the line or who is out, go back to the list of dancers. Choosing any row sets the hold
+back to 0, and "Before the curtain" plans the whole evening again.
 
 **Changes that were made earlier in the evening have to be in the file's casting.** The program
 doesn't remember a sheet that it has printed. So if a second dancer is hurt, first put the earlier
@@ -172,6 +177,14 @@ With a line chosen, the casts, chains, lists and sheets above are for the rest o
 - A role's understudies are too late exactly when that time is too short. The minutes that are
   worked out for the explanation are enough, and one fewer wouldn't be.
 
+For a change of hold:
+- It's made exactly when a line is chosen, the new hold is from 0 to 60, and everyone who has been
+  chosen would still have time to dress. Otherwise no chain or list changes.
+- It keeps every choice, the line and who is out. The same list stays open, an untouched selection
+  stays untouched, and any other stays with its dancer or its role.
+- Every chain and list that the program holds is for the current hold. Undoing a choice opens the
+  list that it was made in, with that dancer selected.
+
 For a file that's accepted, given how each line is cut into names and times:
 - The ballet has each scene in order, each role's dressing time, who knows each role, each partnered
   and rehearsed pair, and each billed dancer, with none lost or added.
@@ -194,10 +207,12 @@ never panics.
   library that lines up its columns. Printed sheets are read back and compared with the plan.
 - The screen and its keys: that each result has the right label, the tree, the explanations, that
   an untouched list shows its top, that wide rows of the sheet are cut, that r, + and - choose the
-  right line and hold, that those stay in view, and that p chooses the plan on the screen for
-  printing.
+  right line and hold, that those stay in view, that a refused - names the right choice, and that p
+  chooses the plan on the screen for printing. After random keys, including + and -, the screen and
+  the sheet are compared with those from setting the hold first and making each choice again.
 
 On 400 random ballets of 100 roles, with one to three dancers out, 19 lists in 20 were final within
 a second, and the slowest took about three. From a chosen line, they were no slower. An unlucky
 ballet could still take much longer. The keys work meanwhile, though in a hard search one can wait
-most of a second.
+most of a second. In a role's list, each + or - starts the search again, so it takes as long as
+opening that list.
