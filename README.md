@@ -79,11 +79,14 @@ back to 0, and "Before the curtain" plans the whole evening again.
 
 **Changes that were made earlier in the evening have to be in the file's casting.** The program
 doesn't remember a sheet that it has printed. So if a second dancer is hurt, first put the earlier
-changes under [Casting], and mark both dancers as out. The file is still checked on the whole
-evening, so it may refuse a change that only works from partway through, such as Ruth as both Berthe
-and Giselle. Then leave the role that's over uncast, as `Berthe:`. If both roles are still to come,
-take the scenes that are over out of a copy of the file, with any roles and partnerships that are
-only in those.
+changes under [Casting], and mark both dancers as out. Those changes then count as billed, so the
+new sheet leaves them out, and it doesn't allow time to dress for them. Keep the first sheet up, and
+keep any hold that it still needs.
+
+The file is still checked on the whole evening, so it may refuse a change that only works from
+partway through, such as Ruth as both Berthe and Giselle. Then leave the role that's over uncast, as
+`Berthe:`. If both roles are still to come, take the scenes that are over out of a copy of the file,
+with any roles and partnerships that are only in those.
 
 ## The ballet's file
 It's UTF-8 text, and begins with the title. The sections can come in any order, case doesn't matter,
@@ -134,11 +137,14 @@ Under [Running order], these two are mistakes, since each could lose a scene:
 
 **The program can't notice every lost scene.** A file that's cut short, a scene that's commented
 out, and any other line with a time and no roles, such as `Odette's variation (4m)`, are taken as
-written. That last is an interval, with nobody on stage. Each can hide a clash, so check that the
-running order is whole.
+written. That last is an interval, with nobody on stage. Each can hide a clash, or make a role seem
+to be over so that nobody covers it. So check that the running order is whole.
 
 ## What's proved
-For the ballet as it was read, in every cast that the program holds:
+All of this is about the ballet as the program read it. Picking out the file's lines, names and
+times is only tested, and so are the keys and what's drawn on the screen.
+
+In every cast:
 - Nobody has two roles that share a scene, or that leave too little time to change costume.
 - Partnered roles are held only by pairs who have rehearsed together.
 - Everyone knows their roles, and nobody who is out has a role in a chain or a plan.
@@ -146,20 +152,23 @@ For the ballet as it was read, in every cast that the program holds:
 For chains:
 - Every chain that you open starts from the billing, without just those who are marked as out, and
   has the line and the hold that are chosen.
-- A step is allowed exactly when the role is empty, the dancer knows it, isn't out and isn't too
-  late, and it undoes no earlier step. It empties the roles that are in its way, and moves nobody
-  else. It's added after the earlier steps, with exactly the roles that it left empty.
+- A dancer can step in exactly when the role is empty, they know it, they aren't out or too late,
+  and it would undo no earlier choice.
+- Stepping in empties just the roles that would otherwise break a rule, and the chain records which
+  those are. Nobody else moves, and the earlier choices stay.
 - A chain's length is the number of roles that have a new dancer.
 
 For a role's list, where a way to finish is any full cast that keeps the rules and your choices:
-- It has everyone who could step in, and only those who can't are ruled out. Opening a name takes
-  that dancer's step.
+- It has everyone who could step in, and only those who can't are ruled out. Opening a name puts
+  that dancer in the role.
 - A dead end has no way to finish. A suggested chain covers everything, and no way to finish with
-  that dancer has fewer changes. Nor has any fewer than the count during a search.
+  that dancer has fewer changes.
+- "4 or more?" means that no way to finish with that dancer has fewer than four changes. It may yet
+  be a dead end.
 - Shorter chains come first, then those still being searched, then dead ends, then those ruled out.
   So if there's a way to finish, then once the searches end, none is shorter than the first name's.
-- A selection that's untouched is on the first name, and sorting the list never takes a touched one
-  off its dancer. Opening a name touches it. Which other keys do is only tested.
+- The selection is on the first name until you move it or open a name. After that, sorting the list
+  never takes it off its dancer. Which keys count as moving it is only tested.
 
 For the sheet:
 - A chain becomes a plan exactly when every role has a dancer, and a role can't have two.
@@ -169,25 +178,26 @@ For the sheet:
 - A run prints at most one sheet, and a print that succeeds has written all of it.
 
 With a line chosen, the casts, chains, lists and sheets above are for the rest of the evening:
-- That has just the scenes from the chosen line on, and just the roles that are in them, with the
-  file's times, understudies, rehearsals and billing. So a role that's over can't change. Roles are
-  partnered in it just when they are in the file and still share a scene.
+- Only the scenes from the chosen line on count, and only the roles that are in them. So a role
+  that's over can't change. Times, understudies, rehearsals and billing are as in the file.
+- Partnered roles need a rehearsed pair exactly when they still share a scene.
 - Whoever takes over a role has its whole dressing time before each of its remaining scenes,
-  counting the hold.
+  counting the hold. Whoever has a role under [Casting] is taken to be ready for it.
 - A role's understudies are too late exactly when that time is too short. The minutes that are
   worked out for the explanation are enough, and one fewer wouldn't be.
 
 For a change of hold:
 - It's made exactly when a line is chosen, the new hold is from 0 to 60, and everyone who has been
   chosen would still have time to dress. Otherwise no chain or list changes.
-- It keeps every choice, the line and who is out. The same list stays open, an untouched selection
-  stays untouched, and any other stays with its dancer or its role.
+- It keeps every choice, the line and who is out, and the same list stays open. A selection that you
+  haven't moved or opened is on the first name, and any other stays with its dancer or its role.
 - Every chain and list that the program holds is for the current hold. Undoing a choice opens the
   list that it was made in, with that dancer selected.
 
-For a file that's accepted, given how each line is cut into names and times:
-- The ballet has each scene in order, each role's dressing time, who knows each role, each partnered
-  and rehearsed pair, and each billed dancer, with none lost or added.
+For a file that's accepted:
+- Once the lines, names and times have been picked out, none is lost or added on the way into the
+  ballet. That covers the scenes and their order, the dressing times, who knows each role, the
+  partnered and rehearsed pairs, and the billing.
 
 These proofs are about calls that return. They don't say that a search ends, or that the program
 never panics.
@@ -212,7 +222,8 @@ never panics.
   the sheet are compared with those from setting the hold first and making each choice again.
 
 On 400 random ballets of 100 roles, with one to three dancers out, 19 lists in 20 were final within
-a second, and the slowest took about three. From a chosen line, they were no slower. An unlucky
-ballet could still take much longer. The keys work meanwhile, though in a hard search one can wait
-most of a second. In a role's list, each + or - starts the search again, so it takes as long as
-opening that list.
+a second, and the slowest took about three. From a chosen line, they were no slower. But no role in
+those had more than two partners. With three or four, as in the Rose Adagio, a list can still be
+unfinished after nine minutes, even in a small ballet (see REVIEWS.md). The keys work meanwhile,
+though in a hard search one can wait most of a second. In a role's list, each + or - starts the
+search again, so it takes as long as opening that list.
