@@ -78,3 +78,84 @@ All of it was through the built program, on a terminal.
 - No dancers, everyone out, the last line chosen, and undoing a whole chain after changing the hold.
 - Resizing from 1 by 1 to 200 by 60, Tab, Ctrl-C, a file through a link, a folder, no terminal on
   standard input, printing to a pipe or a full disk, and piping the program into itself.
+
+## 2027-01-09, a second review, of 82cffbc
+The code is the same, and I looked where the first review didn't. I found one bug, which widens the
+one above: the search can also take minutes when no role has more than two partners. I saw no wrong
+label or sheet for a whole and correct file, and no panic.
+
+### Bug: with four cygnets hand in hand, a list is still being searched after nine minutes
+**Input.** In bash, this writes cygnets.txt, which has 20 roles in one scene:
+
+    S=$(seq -s ', ' -f 'Swan %g' 16)
+    C=$(seq -s ', ' -f 'Cygnet %g' 4)
+    cat > cygnets.txt <<END
+    Swan Lake
+    [Casting]
+    $(for n in $(seq 16); do echo "Swan $n: Woman $n"; done)
+    $(n=0; for w in Ann Bea Cat Dot; do echo "Cygnet $((n += 1)): $w"; done)
+    [Dancers]
+    $(for n in $(seq 16); do echo "Woman $n: $S"; done)
+    Ann: $C, $S
+    $(for w in Bea Cat Dot Eve Fay; do echo "$w: $C"; done)
+    [Partnered roles]
+    $(for n in 1 2 3; do echo "Cygnet $n & Cygnet $((n + 1))"; done)
+    [Rehearsed]
+    Ann & Bea
+    Bea & Cat
+    Cat & Dot
+    Eve & Fay
+    [Costume changes]
+    5m: $S, $C
+    [Running order]
+    Lakeside (25m): $S, $C
+    END
+
+Run `tmp/main cygnets.txt`, and press Enter twice. That takes Woman 1 out and opens Swan 1.
+
+**The right answer** is "dead end" beside all 16 names, within seconds. Only 16 dancers who know the
+swans are left, so Ann has to be one. Without her, no four have rehearsed in a line: Bea, Cat and
+Dot make three, and Eve and Fay make two. Delete `Eve & Fay`, and it does show 16 dead ends at once.
+
+**What it did.** After nine minutes, when I stopped it, 15 names still had "10 or more?" and "Still
+looking for a way to cover everything". There's no other empty role whose list could tell her. With
+8 swans it took 5 s, and with 9 it took 40 s.
+
+A pas de trois in which all three partner each other does the same. Take Cygnet 4 out of that file,
+add `Cygnet 1 & Cygnet 3`, and replace the last two rehearsals with `Ann & Cat`, `Bea & Dot` and
+`Cat & Eve`. Without Ann, no three have all rehearsed together, but after nine minutes 15 names had
+"8 or more?".
+
+I made 1,600 random evenings of 73 or 74 roles, each with one such line or trio, and one to three
+dancers out. In 13, the first role's list wasn't final after 15 s. Of six that I ran again, four
+took 74 to 136 s, and two hadn't ended after 3 minutes. README.md warns only of a role with three or
+four partners, so try a fix for the Rose Adagio on these too.
+
+### For the owner to decide
+Each of these is a slip in giselle.txt that's accepted, and gives a sheet that can't be danced.
+1. **A dancer who is listed twice, with another kind of space, is two people.** At the end of
+   [Dancers], add `Clara Voss: Zulme` with a no-break space in the name, or with two spaces. Mark
+   Ines as out, and keep pressing Enter. The sheet gives Zulme to Clara, who is on stage with her as
+   Moyna. Should names that differ only in their spaces be the same name, and so be refused here?
+2. **A file that has lost [Partnered roles] has no rule on partners.** The sections can come in any
+   order, so a file that's cut short can lose it, and README.md only says to check the running
+   order. Delete those three lines, mark Luca as out, and keep pressing Enter. Sami is Peasant boy,
+   though he hasn't rehearsed with Clara. Should rehearsed pairs with no partnered roles be refused?
+3. **An act's heading with its length adds time that doesn't exist.** README.md says that such a
+   line is an interval, but `Act II` alone is refused, with an example that has a time. Put
+   `Act II (46m30s)` above At the grave. From Interval, with Alina out, Yuki has 4 changes and the
+   sheet has no hold, so Clara is 90 s short for Myrtha. Should the message, or README.md, say to
+   write a heading as a comment?
+
+### What I tried
+All of it was through the built program.
+- The time that the first list takes on 4,000 more random evenings of 40 to 90 roles, with no
+  partners or only couples, including pairs of women, and on 60 of 242 roles. None took over 4 s.
+- Clicks, Tab before opening or going back, keys sent in one burst, and 30 presses of + in a search.
+- Ctrl-Z and fg, and piping into less. SIGTERM, SIGHUP and closing the terminal during a search.
+  Replacing and then deleting the file while it's open. Memory after a long search, which was 5 MB.
+- A chain of 25 changes, with its tree and sheet scrolled, six dancers out, and long role names. At
+  80 by 24, a long explanation is cut with … and can't be scrolled, but opening the name shows each
+  role's reason.
+- Whether 41 odd files are accepted: wrapped lines, headings and decades in the running order, times
+  in words, names with # or brackets, names in Persian and Hebrew, and missing headings.
