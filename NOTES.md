@@ -1,10 +1,7 @@
 # Notes
 
 ## Open questions
-- What should - do when a choice that's been made needs the whole hold, as Clara Voss needs 2m for
-  Myrtha from Giselle's Interval? The ticket says that - takes away a minute and keeps every choice,
-  but that would break rule 11. So there - is refused, and the screen names the choice. Going back
-  past it lets the hold be shortened.
+None.
 
 ## Rules that must always hold
 1. Nobody is cast in two roles that share the stage.
@@ -22,7 +19,8 @@
     over, and is never empty, changed, counted or printed.
 11. With a line chosen, nobody takes over a role without its whole dressing time before its next
     scene, counting the hold. Exactly enough will do, and whoever keeps a billed role is ready.
-12. Changing the hold never loses or alters a choice that has been made.
+12. Changing the hold never loses or alters a choice that has been made. So - is refused while a
+    chosen dancer needs the whole hold.
 13. No list or sheet is ever shown or printed for any hold but the one on the screen.
 
 ## Other rules
