@@ -233,3 +233,42 @@ test "a full company's list is soon final from partway through the evening too" 
 
   expect ["1", "8", "dead end", "too late"].all(label => labels.has(label))
 }
+
+// Takes the first `out` dancers out, and returns the role's list, which has to be final soon.
+fn final_list(file: Str, role_name: Str, out: Size = 1) -> List<Text> {
+  chain = Chain.new(ballet_file.parse(file), List.filled_by(out, at => DancerId(at)))
+  ballet = chain.cast.ballet
+  role = ballet.roles.find_where(each => each.name == role_name) else panic("no such role")
+  var shortlist = opened(chain, role)
+  for _ in 0..10 { shortlist.search_more() }
+  expect not shortlist.is_searching()
+  shortlist.candidates.map(candidate => "{ballet.dancers[candidate.dancer]}: {candidate.label()}")
+}
+
+fn labeled(names: [Text], label: Str) -> List<Text> { names.map(name => "{name}: {label}") }
+
+test "a list is soon final beside the Rose Adagio" {
+  guards: List<Text> = ["Dan", "Ed", "Finn", "Ian", "Jon", "Kit", "Leo", "Max", "Ned"]
+  spares: List<Text> = ["Gus", "Hal"]
+  expect final_list(samples.rose_adagio(""), "Guard 1") == labeled(guards + spares, "dead end")
+  expect final_list(samples.rose_adagio("Ada & Gus"), "Guard 1")
+    == labeled(spares, "2") + labeled(guards, "3")
+}
+
+test "a list is soon final beside four cygnets in a line" {
+  women = samples.numbered("Woman", 16)[1..]
+  rehearsed = ["Ann & Bea", "Bea & Cat", "Cat & Dot", "Eve & Fay"]
+  expect final_list(samples.cygnets(4, "", rehearsed), "Swan 1")
+    == labeled(women + ["Ann"], "dead end")
+  expect final_list(samples.cygnets(4, "", rehearsed + ["Dot & Eve"]), "Swan 1")
+    == labeled(["Ann"], "4") + labeled(women, "5")
+}
+
+test "a list is soon final beside three who all partner each other" {
+  women = samples.numbered("Woman", 16)[1..]
+  rehearsed = ["Ann & Bea", "Bea & Cat", "Ann & Cat", "Bea & Dot", "Cat & Eve"]
+  expect final_list(samples.cygnets(3, "Cygnet 1 & Cygnet 3", rehearsed), "Swan 1")
+    == labeled(women + ["Ann"], "dead end")
+  expect final_list(samples.cygnets(3, "Cygnet 1 & Cygnet 3", rehearsed + ["Cat & Dot"]), "Swan 1")
+    == labeled(["Ann"], "2") + labeled(women, "3")
+}
