@@ -1,4 +1,4 @@
-// Random ballets of a real company's size, which are too large for the model to solve.
+// Random ballets of a real company's size, most of which are too large for the model to solve.
 import random
 import ./ballet { Ballet, DancerId, Role, RoleId, Scene }
 import ./cast { Cast }
@@ -24,13 +24,72 @@ const groups: List<Group> = [
 
 const scene_count = 24
 
+// Which roles of a group are partnered: one with three others or four, four in a line or a ring,
+// and three who all partner each other.
+const shapes: List<List<(Size, Size)>> = [
+  [(0, 1), (0, 2), (0, 3)],
+  [(0, 1), (0, 2), (0, 3), (0, 4)],
+  [(0, 1), (1, 2), (2, 3)],
+  [(0, 1), (1, 2), (2, 3), (0, 3)],
+  [(0, 1), (1, 2), (0, 2)],
+]
+
 type Company { ballet: Ballet, billing: List<DancerId> = [] }
 
 // Returns a ballet of 100 roles, with one to three of the billed dancers out. Nobody can change
 // costume between one scene and the next, and the company has few dancers to spare.
 pub fn random_chain(seed: u64) -> Chain {
+  var rng = random.new(seed), out = List<DancerId>()
+  (company, _) = full_company(edit rng)
+  for _ in 0..=rng.below(3) { _ = out.push_unique(any_of(company.billing, edit rng)) }
+  company.without(out)
+}
+
+// The same, with a partnered group added. One of its dancers is out, and sometimes one other.
+pub fn chain_with_group(seed: u64) -> Chain {
   var rng = random.new(seed)
-  var company = Company {
+  var (company, women) = full_company(edit rng)
+  shape = shapes[seed % u64(shapes.size)]
+  roles = company.add_roles(size_of(shape), [rng.below(scene_count)], edit women, edit rng)
+  company.teach(roles, women, edit rng)
+  for (a, b) in shape {
+    company.partner(roles[a], roles[b], 1 + rng.below(4), edit rng)
+  }
+
+  var out: List<DancerId> = [company.billing[roles[rng.below(roles.size)]]]
+  if rng.below(3) == 0 { _ = out.push_unique(any_of(company.billing, edit rng)) }
+  company.without(out)
+}
+
+// Returns one scene, which has a partnered group and two corps of this size. Each corps knows all
+// its own places, and only the group's dancers can make up for the one to three who are out.
+pub fn corps_with_group(seed: u64, corps_size: Size) -> Chain {
+  var rng = random.new(seed), company = Company.new(), pool = List<DancerId>()
+  corps = List.filled_by(2, _ => company.add_roles(corps_size, [0], edit pool, edit rng))
+  for roles in corps {
+    for role in roles { company.learn(company.billing[role], roles) }
+  }
+
+  shape = shapes[seed % u64(shapes.size)]
+  roles = company.add_roles(size_of(shape), [0], edit pool, edit rng)
+  spares = List.filled_by(2 + rng.below(4), _ => company.hire())
+  for dancer in roles.map(role => company.billing[role]) + spares {
+    company.learn(dancer, roles)
+    chances = if spares.has(dancer) { 1 } else { 3 }
+    if rng.below(4) < chances { company.learn(dancer, corps[rng.below(2)]) }
+  }
+
+  for (a, b) in shape {
+    company.partner(roles[a], roles[b], 1 + rng.below(4), edit rng)
+  }
+
+  company.without([0, corps_size, 1][..=rng.below(3)].map(role => company.billing[role]))
+}
+
+fn size_of(shape: [(Size, Size)]) -> Size { Set.of(shape.flat_map(((a, b)) => [a, b])).size }
+
+fn Company.new() -> Company {
+  Company {
     ballet: Ballet {
       title: "Evening",
       dancers: [],
@@ -44,8 +103,11 @@ pub fn random_chain(seed: u64) -> Chain {
       rehearsed: Set(),
     },
   }
+}
 
-  var women = List<DancerId>(), men = List<DancerId>()
+// Returns the company and its women.
+fn full_company(edit rng: random.Rng) -> (Company, List<DancerId>) {
+  var company = Company.new(), women = List<DancerId>(), men = List<DancerId>()
   parts = groups.map(group => {
     first = rng.below(scene_count - 4)
     scenes = List.filled_by(1 + rng.below(3), _ => first + rng.below(5))
@@ -66,9 +128,12 @@ pub fn random_chain(seed: u64) -> Chain {
     if groups[at].is_partnered { company.pair_off(ladies, lords, edit rng) }
   }
 
-  var billed = Cast.empty(Frozen.of(company.ballet)), out = List<DancerId>()
-  for role, dancer in company.billing { billed = billed.with_dancer(role, dancer) }
-  for _ in 0..=rng.below(3) { _ = out.push_unique(any_of(company.billing, edit rng)) }
+  (company, women)
+}
+
+fn Company.without(self, out: [DancerId]) -> Chain {
+  var billed = Cast.empty(Frozen.of(@ballet))
+  for role, dancer in @billing { billed = billed.with_dancer(role, dancer) }
   Chain.new(billed, out)
 }
 
@@ -120,15 +185,22 @@ fn Company.teach(edit self, roles: [RoleId], pool: [DancerId], edit rng: random.
   }
 }
 
-// Those who are billed together have rehearsed, and so have a few other pairs.
+fn Company.learn(edit self, dancer: DancerId, roles: [RoleId]) {
+  for role in roles { _ = @ballet.roles[role].known_by.push_unique(dancer) }
+}
+
 fn Company.pair_off(edit self, ladies: [RoleId], lords: [RoleId], edit rng: random.Rng) {
   for at, lady in ladies {
-    lord = lords[at % lords.size]
-    @ballet.partnered.add((lady, lord))
-    @ballet.rehearsed.add((@billing[lady], @billing[lord]))
-    for _ in 0..2 + 4 / ladies.size {
-      woman = any_of(@ballet.roles[lady].known_by, edit rng)
-      @ballet.rehearsed.add((woman, any_of(@ballet.roles[lord].known_by, edit rng)))
-    }
+    @partner(lady, lords[at % lords.size], 2 + 4 / ladies.size, edit rng)
+  }
+}
+
+// Those who are billed together have rehearsed, and so have a few other pairs.
+fn Company.partner(edit self, a: RoleId, b: RoleId, other_pairs: Int, edit rng: random.Rng) {
+  @ballet.partnered.add((a, b))
+  @ballet.rehearsed.add((@billing[a], @billing[b]))
+  for _ in 0..other_pairs {
+    first = any_of(@ballet.roles[a].known_by, edit rng)
+    @ballet.rehearsed.add((first, any_of(@ballet.roles[b].known_by, edit rng)))
   }
 }

@@ -1,4 +1,5 @@
 import ./ballet_file
+import ./evenings
 import ./model
 import ./samples { ada, bea, eve, gia, odette, swan }
 
@@ -78,6 +79,18 @@ test "the search agrees with backtracking where several crowds overlap" {
   }
 
   expect lengths.has(none) and lengths.has(10)
+}
+
+test "the search agrees with backtracking, whatever the shape of a partnered group" {
+  set_time_limit(120s)
+  var lengths = Set<Int?>()
+  for seed in 0..300 {
+    for chain in with_first_steps(evenings.corps_with_group(u64(seed), 2)) {
+      lengths.add(checked_length(chain, model.fewest_changes_by_backtracking))
+    }
+  }
+
+  expect lengths.has(none) and lengths.has(1) and lengths.has(7)
 }
 
 // Returns the outlook after this many branches, with the first dancer of a corps out.

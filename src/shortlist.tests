@@ -272,3 +272,30 @@ test "a list is soon final beside three who all partner each other" {
   expect final_list(samples.cygnets(3, "Cygnet 1 & Cygnet 3", rehearsed + ["Cat & Dot"]), "Swan 1")
     == labeled(["Ann"], "2") + labeled(women, "3")
 }
+
+// Whether the first empty role's list is final after this many slices. Each chain that it offers
+// has to be one that can be performed.
+fn is_final_within(slices: Size, chain: Chain) -> Bool {
+  var shortlist = opened(chain, chain.cast.empty_roles()[0])
+  for _ in 0..slices { shortlist.search_more() }
+  for candidate in shortlist.candidates {
+    if candidate.prospect is :open(search) and search.outlook is :shortest(found) {
+      dancers = found.cast.dancers.filter_map(dancer => dancer)
+      expect model.can_perform(chain.cast.ballet, chain.out, dancers)
+    }
+  }
+
+  not shortlist.is_searching()
+}
+
+test "a full company's list is soon final, whatever the shape of a partnered group" {
+  set_time_limit(120s)
+  seeds = List.filled_by(30, seed => u64(seed))
+  expect seeds.filter(seed => not is_final_within(10, evenings.chain_with_group(seed))) == []
+}
+
+test "so it is when a corps needs the group's dancers" {
+  set_time_limit(120s)
+  seeds = List.filled_by(100, seed => u64(seed))
+  expect seeds.filter(seed => not is_final_within(3, evenings.corps_with_group(seed, 12))) == []
+}
