@@ -4,16 +4,16 @@
 // other's places and one is out, the search would try every order of the other 23 before it saw
 // that it's a dancer short. The same goes for a waltz that's a couple short.
 //
-// So each crowd puts a price on each dancer. Every role, couple or trio takes its best bargain,
-// paying for its changes and its dancers' prices, and then every price is refunded once. A real
-// cast pays each price once at most, so it can't do better. That's proved for any prices at all.
+// So each crowd puts a price on each dancer. Every role, couple, trio or group takes its best
+// bargain, paying for its changes and its dancers' prices, and then every price is refunded once. A
+// real cast pays each price once at most, so it can't do better. That's proved for any prices.
 import ./ballet { DancerId, RoleId }
 import ./cast { Cast }
 import ./choices { Choices }
-import ./links { Links, Trio, is_crowd, is_listed }
+import ./links { Links, Trio, is_crowd, is_group, is_listed }
 import ./prices { Haggle, Prices, points_per_change }
 
-part proofs/bound
+part lineup, proofs/bound
 
 // For each role, the points that it pays for each dancer.
 type Charges = List<List<Int>>
@@ -106,6 +106,15 @@ fn best_bargains(choices: Choices, cast: Cast, links: Links, prices: Prices) -> 
     refund += asked
   }
 
+  var lineups = List<List<DancerId>>()
+  for group in links.groups {
+    invariant is_fair(charges, refund, choices, cast)
+
+    lineup = pay_for_group(edit charges, group, choices, links)
+    refund -= lineup?.points else 0
+    lineups.push(lineup?.dancers else [])
+  }
+
   var trio_charges = List<(List<Int>, List<Int>)>()
   for trio in links.trios {
     invariant is_fair(charges, refund, choices, cast)
@@ -143,6 +152,10 @@ fn best_bargains(choices: Choices, cast: Cast, links: Links, prices: Prices) -> 
       cheapest_two(partners, trio_charges[at].0, trio_charges[at].1) else continue
     dancers[trio.first] = first
     dancers[trio.second] = second
+  }
+
+  for at, group in links.groups {
+    for place, dancer in lineups[at] { dancers[group[place]] = dancer }
   }
 
   Bargains { points: paid - refund, dancers }

@@ -5,6 +5,9 @@ import ./ballet { Ballet, DancerId, RoleId }
 // A role with two partners, who need a different dancer each and have no other partner.
 pub data Trio { lead: RoleId, first: RoleId, second: RoleId }
 
+// More roles than this have too many lineups to be worth casting as a whole.
+const largest_group = 8
+
 pub type Links {
   pub readonly ballet: Frozen<Ballet>,
   // For each role, the others that its dancer can't take.
@@ -18,6 +21,9 @@ pub type Links {
   // own followers.
   pub readonly couples: List<(RoleId, RoleId)>,
   pub readonly trios: List<Trio>,
+  // Roles that are tied together by more partnerships than a trio has. Each role but the first is
+  // partnered with an earlier one.
+  pub readonly groups: List<List<RoleId>>,
   // For each dancer, everyone that they've rehearsed with.
   pub readonly rehearsed_with: List<List<DancerId>>,
 }
@@ -37,6 +43,7 @@ pub type Links {
     follower < @partners.size and @partners[follower].has(lead)
   }
   claim every trio in @trios { trio.is_in(@ballet) }
+  claim every group in @groups { is_group(group, @partners.size) }
   claim every (a, b) in @ballet.rehearsed {
     is_listed(a, b, @rehearsed_with) and is_listed(b, a, @rehearsed_with)
   }
@@ -48,6 +55,10 @@ pub spec fn is_crowd(roles: [RoleId], clashing: [List<RoleId>]) -> Bool {
     and every a in roles {
       every b in roles { a == b or clashing[a].has(b) or clashing[b].has(a) }
     }
+}
+
+pub spec fn is_group(roles: [RoleId], role_count: Int) -> Bool {
+  roles.all_distinct(role => role) and every role in roles { role < role_count }
 }
 
 pub spec fn Trio.is_in(self, ballet: Ballet) -> Bool {
@@ -81,8 +92,9 @@ pub fn Links.new(take ballet: Frozen<Ballet>) -> Links {
 
   crowds = find_crowds(ballet, clashing)
   couples = couples_among(partners)
+  groups = find_groups(partners)
   rehearsed_with = rehearsals(ballet)
-  Links { ballet, clashing, partners, crowds, couples, trios, rehearsed_with }
+  Links { ballet, clashing, partners, crowds, couples, trios, groups, rehearsed_with }
 }
 
 pub spec fn is_listed(a: DancerId, b: DancerId, lists: [List<DancerId>]) -> Bool {
@@ -115,6 +127,36 @@ fn couples_among(partners: [List<RoleId>]) -> List<(RoleId, RoleId)> {
   }
 
   couples
+}
+
+fn find_groups(partners: [List<RoleId>]) -> List<List<RoleId>> {
+  claim every group in result { is_group(group, partners.size) }
+
+  var groups = List<List<RoleId>>()
+  roles = List.filled_by(partners.size, role => RoleId(role))
+
+  // Starting from the role with the most partners narrows a lineup soonest.
+  for role in roles.sorted_by(role => -partners[role].size) {
+    if groups.any(group => group.has(role)) { continue }
+    group = tied_to(role, partners)
+    partnerships = group.sum(member => partners[member].size) / 2
+    if partnerships > 2 and group.size <= largest_group { groups.push(group) }
+  }
+
+  groups
+}
+
+// Returns the role, its partners, their partners and so on.
+fn tied_to(role: RoleId, partners: [List<RoleId>]) -> List<RoleId> {
+  claim is_group(result, partners.size)
+
+  var group: List<RoleId> = [role], done: Size = 0
+  while done < group.size {
+    for partner in partners[group[done]] { _ = group.push_unique(partner) }
+    done += 1
+  }
+
+  group
 }
 
 fn find_crowds(ballet: Ballet, clashing: [List<RoleId>]) -> List<List<RoleId>> {

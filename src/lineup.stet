@@ -1,0 +1,99 @@
+// Casts a partnered group as a whole, for the bound.
+//
+// Taken as couples, four cygnets in a line could be Eve, Fay, Eve and Fay, and a ring needn't
+// close. The bound then couldn't see that the group has nobody to spare for the corps.
+part of bound
+
+// How many dancers may be tried for one group at one set of prices. A group that takes more is left
+// to its couples and trios, so that keys don't wait for it.
+const tries_per_lineup = 5000
+
+// A role of the group, with its possible dancers from the cheapest up. `later` is the least that
+// the roles after it can cost.
+data Place { dancers: List<DancerId>, later: Int }
+
+// The picks are for the group's first roles, and `best` is the cheapest whole lineup so far.
+data Audition { picks: List<DancerId>, best: Bargains, tries_left: Size }
+
+// Returns the group's cheapest lineup that keeps the rules, and its roles then pay nothing. If
+// there is no such lineup, it has no dancers and is out of reach. Returns none if that took too
+// long.
+fn pay_for_group(
+  edit charges: Charges,
+  group: [RoleId],
+  choices: Choices,
+  links: Links,
+) -> Bargains? {
+  proved require is_group(group, charges.size) and choices.possible.size == charges.size
+  proved require charges.size == links.ballet.roles.size
+  claim charges.size == old charges.size
+  claim every tonight: Cast {
+    if identical(tonight.ballet, links.ballet) and choices.admits(tonight) {
+      bill(tonight, charges) + (result?.points else 0) <= bill(tonight, old charges)
+    }
+  }
+
+  places = places_in(group, charges, choices)
+  best = Bargains { points: out_of_reach, dancers: [] }
+  var audition = Audition { picks: [], best, tries_left: tries_per_lineup }
+  if not audition.try_the_rest(0, group, places, charges, links) { return none }
+
+  for role in group { charges[role] = List.filled(links.ballet.dancers.size, 0) }
+  audition.best
+}
+
+fn places_in(group: [RoleId], charges: Charges, choices: Choices) -> List<Place> {
+  var places = List<Place>(), later = 0
+  for role in reverse group {
+    dancers = choices.dancers_for(role).sorted_by(dancer => charges[role][Int(dancer)])
+    least = charges[role][Int(dancers[0])]
+    places.insert(0, Place { dancers, later })
+    later += least
+  }
+
+  places
+}
+
+// Tries each way to go on from the picks, which cost `paid`, unless it couldn't beat the best.
+// Returns false if the tries ran out.
+fn Audition.try_the_rest(
+  edit self,
+  paid: Int,
+  group: [RoleId],
+  places: [Place],
+  charges: Charges,
+  links: Links,
+) -> Bool {
+  at = @picks.size
+  if at == group.size {
+    if paid < @best.points { @best = Bargains { points: paid, dancers: @picks } }
+    return true
+  }
+
+  for dancer in places[at].dancers {
+    cost = paid + charges[group[at]][Int(dancer)]
+    if cost + places[at].later >= @best.points { continue }
+    if @tries_left == 0 { return false }
+    @tries_left -= 1
+    if not can_join(dancer, @picks, group, links) { continue }
+
+    @picks.push(dancer)
+    if not @try_the_rest(cost, group, places, charges, links) { return false }
+    _ = @picks.pop()
+  }
+
+  true
+}
+
+// Whether the dancer could take the group's next role, beside those who have been picked.
+fn can_join(dancer: DancerId, picks: [DancerId], group: [RoleId], links: Links) -> Bool {
+  role = group[picks.size]
+  for at, pick in picks {
+    if pick == dancer and links.clashing[role].has(group[at]) { return false }
+    if links.partners[role].has(group[at]) and not links.rehearsed_with[Int(pick)].has(dancer) {
+      return false
+    }
+  }
+
+  true
+}
