@@ -53,6 +53,17 @@ pub fn Haggle.adjust(edit self, picks: [DancerId], shortfall: Int, links: Links)
   true
 }
 
+// Returns what the role pays, in all its crowds, to keep the dancer that it has in `cast`.
+pub fn price_of(role: RoleId, cast: Cast, prices: Prices, links: Links) -> Int {
+  dancer = cast.dancers[role] else return 0
+  var points = 0
+  for at, crowd in links.crowds {
+    if crowd.has(role) { points += prices[at][Int(dancer)] }
+  }
+
+  points
+}
+
 // Returns prices to start haggling from, which come from solving crowds by themselves.
 pub fn opening_prices(choices: Choices, cast: Cast, links: Links) -> Prices {
   var prices = List.filled(links.crowds.size, List.filled(cast.ballet.dancers.size, u32(0)))

@@ -9,7 +9,7 @@ import ./cast { Cast }
 import ./chain { Chain }
 import ./choices { Choices }
 import ./links { Links }
-import ./prices { Prices, opening_prices }
+import ./prices { Prices, opening_prices, points_per_change, price_of }
 
 // `at_least` counts the whole chain's steps, including those that were taken before the search.
 pub type Outlook = shortest(Chain) | at_least(Size) | dead_end
@@ -18,6 +18,9 @@ pub type Outlook = shortest(Chain) | at_least(Size) | dead_end
 // all, and a branch starts from prices that are already good.
 const tries_per_round = 400
 const tries_per_branch = 40
+
+// A role with so few choices is quick to settle, so it needn't wait for a group.
+const few_choices = 3
 
 type Branch { choices: Frozen<Choices>, prices: Frozen<Prices>, role: RoleId, dancer: DancerId }
 
@@ -83,6 +86,10 @@ pub fn Search.advance(edit self) {
   if @round.untried.pop() is some(branch) {
     reached = branch.choices.choose(branch.role, branch.dancer, @start, @links)
     var prices = copy branch.prices
+    if reached is some(choices) and @links.groups.any(group => group.has(branch.role)) {
+      prices = prices_that_rule_out(choices, @round.limit, @start.cast, @links) else prices
+    }
+
     finished = @round.explore(reached, edit prices, tries_per_branch, @start, @links)
   } else if @round.next_limit is some(limit) {
     prove every tonight: Cast {
@@ -138,7 +145,9 @@ fn Round.explore(
   needed = try bound.fewest_changes(choices, start.cast, links, edit prices, @limit, tries)
   if needed > @limit {
     @next_limit = min(needed, @next_limit else needed)
-  } else if choices.hardest_open_role(start.cast) is some(role) {
+  } else if choices.hardest_open_role(start.cast) is some(hardest) {
+    role = role_to_settle(hardest, choices, prices, start.cast, links)
+
     // The last is tried first, so ties go to whoever is earlier in the file.
     for at, dancer in reverse choices.dancers_for(role) {
       invariant every tonight: Cast {
@@ -155,6 +164,48 @@ fn Round.explore(
   }
 
   none
+}
+
+// The bound can count on half of one lineup and half of another, and so spare the corps a dancer
+// that no one lineup would. So a group that might change is settled first, or the search would try
+// every order of the corps before it found that out.
+fn role_to_settle(
+  hardest: RoleId,
+  choices: Choices,
+  prices: Prices,
+  cast: Cast,
+  links: Links,
+) -> RoleId {
+  proved require hardest < choices.possible.size
+  claim result < choices.possible.size
+
+  if choices.dancers_for(hardest).size <= few_choices { return hardest }
+  for group in links.groups {
+    open = group.filter(role => choices.dancers_for(role).size > 1)
+
+    // At a whole change, another lineup could be as cheap. Haggling only gets near that.
+    is_wanted = open.sum(role => price_of(role, cast, prices, links)) >= points_per_change / 2
+    if is_wanted or open.any(role => choices.must_change(role, cast)) {
+      return open.min_by(role => choices.dancers_for(role).size) else panic("a role is open")
+    }
+  }
+
+  hardest
+}
+
+// Settling a group can leave a corps one dancer short. Haggling may never show that, since the
+// whole corps has to go up in price together, but opening prices show it at once.
+fn prices_that_rule_out(
+  choices: Choices,
+  limit: Size,
+  cast: Cast,
+  links: Links,
+) -> Frozen<Prices>? {
+  proved require choices.possible.size == cast.dancers.size and identical(links.ballet, cast.ballet)
+
+  var prices = Frozen.of(opening_prices(choices, cast, links))
+  needed = bound.fewest_changes(choices, cast, links, edit prices, limit, tries: 1)
+  if needed is some(least) and least <= limit { none } else { prices }
 }
 
 // Fills each empty role with the one dancer that `choices` has left for it.

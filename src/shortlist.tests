@@ -234,9 +234,9 @@ test "a full company's list is soon final from partway through the evening too" 
   expect ["1", "8", "dead end", "too late"].all(label => labels.has(label))
 }
 
-// Takes the first `out` dancers out, and returns the role's list, which has to be final soon.
-fn final_list(file: Str, role_name: Str, out: Size = 1) -> List<Text> {
-  chain = Chain.new(ballet_file.parse(file), List.filled_by(out, at => DancerId(at)))
+// Takes the first dancer out, and returns the role's list, which has to be final soon.
+fn final_list(file: Str, role_name: Str) -> List<Text> {
+  chain = Chain.new(ballet_file.parse(file), [DancerId(0)])
   ballet = chain.cast.ballet
   role = ballet.roles.find_where(each => each.name == role_name) else panic("no such role")
   var shortlist = opened(chain, role)
@@ -294,8 +294,39 @@ test "a full company's list is soon final, whatever the shape of a partnered gro
   expect seeds.filter(seed => not is_final_within(10, evenings.chain_with_group(seed))) == []
 }
 
+// The last four are rare ones, in which a mixture of lineups would do, but no one lineup does.
 test "so it is when a corps needs the group's dancers" {
   set_time_limit(120s)
-  seeds = List.filled_by(100, seed => u64(seed))
+  seeds = List.filled_by(100, seed => u64(seed)) + [1694, 2148, 2491, 2716]
   expect seeds.filter(seed => not is_final_within(3, evenings.corps_with_group(seed, 12))) == []
+}
+
+// The Fairies are a ring of five who clash with their neighbors, and two dancers can't share such
+// a ring. That's soon found, unless every lineup of the cygnets is tried first.
+test "a group with many lineups doesn't hold up a dead end that's elsewhere" {
+  (women, cygnets) = (samples.numbered("Woman", 12), samples.numbered("Cygnet", 4).join(", "))
+  fairies = samples.numbered("Fairy", 5)
+  var file = """
+    Gala
+    [Casting]
+    {List.filled_by(4, at => "Cygnet {at + 1}:").join("\n")}
+    {fairies.map(fairy => "{fairy}:").join("\n")}
+    [Dancers]
+    {women.map(woman => "{woman}: {cygnets}").join("\n")}
+    Ada: {fairies.join(", ")}
+    Bea: {fairies.join(", ")}
+    [Partnered roles]
+    {List.filled_by(3, at => "Cygnet {at + 1} & Cygnet {at + 2}").join("\n")}
+    [Costume changes]
+    0s: {cygnets}, {fairies.join(", ")}
+    [Running order]
+    Lakeside (5m): {cygnets}
+    {List.filled_by(5, at => "Duet (5m): {fairies[at]}, {fairies[(at + 1) % 5]}").join("\n")}
+    [Rehearsed]
+    """
+  for at, woman in women {
+    for other in women[..at] { file.add("\n{woman} & {other}") }
+  }
+
+  expect final_list(file, "Cygnet 1") == labeled(women[1..], "dead end")
 }
