@@ -11,7 +11,7 @@ import ./ballet { DancerId, RoleId }
 import ./cast { Cast }
 import ./choices { Choices }
 import ./links { Links, Trio, is_crowd, is_group, is_listed }
-import ./prices { Haggle, Prices, points_per_change }
+import ./prices { Haggle, Prices, doubled, points_per_change }
 
 part lineup, proofs/bound
 
@@ -24,8 +24,8 @@ const out_of_reach = 1 << 40
 // `points` is after the refunds. `dancers` has each role's pick, and two roles may pick one dancer.
 data Bargains { points: Int, dancers: List<DancerId> }
 
-// Returns none if the roles can't all be filled. It tries up to `tries` sets of prices, starting
-// from `prices` and leaving the best there, and stops at one that shows `limit` to be too few.
+// Returns none if the roles can't all be filled. It haggles over up to `tries` sets of prices, from
+// `prices` and leaving the best there, and stops at one that shows `limit` to be too few.
 pub fn fewest_changes(
   choices: Choices,
   cast: Cast,
@@ -48,6 +48,7 @@ pub fn fewest_changes(
   must_change = List.filled_by(cast.dancers.size, role => choices.must_change(role, cast))
   var bargains = best_bargains(choices, cast, links, prices)
   var points = bargains.points, haggle = Haggle.new(prices)
+  (before_haggling, most_points) = (points, cast.dancers.size * points_per_change)
   for _ in 1..tries {
     invariant every tonight: Cast {
       if is_option(tonight, choices, cast) {
@@ -60,6 +61,21 @@ pub fn fewest_changes(
     if not haggle.adjust(bargains.dancers, shortfall, links) { break }
     bargains = best_bargains(choices, cast, links, haggle.prices)
     if bargains.points > points { (points, prices) = (bargains.points, copy haggle.prices) }
+  }
+
+  // In a dead end, the bound rises with the prices, and has to pass the number of roles. Haggling
+  // only aims just past the limit, so doubling saves much of it in the rounds to come.
+  while max(before_haggling, limit * points_per_change) < points <= most_points {
+    invariant every tonight: Cast {
+      if is_option(tonight, choices, cast) {
+        points <= points_per_change * tonight.changes_from(cast)
+      }
+    }
+
+    higher = Frozen.of(doubled(prices))
+    raised = best_bargains(choices, cast, links, higher).points
+    if raised <= points { break }
+    (points, prices) = (raised, higher)
   }
 
   least = max(must_change.count(must => must), points.ceil_div(points_per_change))

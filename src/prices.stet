@@ -53,6 +53,11 @@ pub fn Haggle.adjust(edit self, picks: [DancerId], shortfall: Int, links: Links)
   true
 }
 
+// As in haggling, a price stops at the highest that it can hold.
+pub fn doubled(prices: Prices) -> Prices {
+  prices.map(row => row.map(price => price.saturating_add(price)))
+}
+
 // Returns what the role pays, in all its crowds, to keep the dancer that it has in `cast`.
 pub fn price_of(role: RoleId, cast: Cast, prices: Prices, links: Links) -> Int {
   dancer = cast.dancers[role] else return 0

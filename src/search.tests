@@ -124,3 +124,12 @@ test "a waltz that's a couple short is a dead end, without trying every order" {
   file = samples.waltz(12, also_rehearsed: each("", "Spare woman & Man 1\nSpare man & Woman 2"))
   expect corps_outlook(file, 500) is :dead_end
 }
+
+// Only a bound that passes the number of roles shows a dead end, and a round may add just one.
+test "a full company's dead end doesn't take a round for each of its roles" {
+  set_time_limit(120s)
+  start = evenings.chain_with_group(each(98, 294, 405))
+  var search = Search.new(start, Frozen.of(Links.new(start.cast.ballet)))
+  for _ in 0..90 { search.advance() }
+  expect search.outlook is :dead_end
+}
