@@ -38,13 +38,52 @@ fn pay_for_group(
   var audition = Audition { picks: [], best, tries_left: tries_per_lineup }
   if not audition.try_the_rest(0, group, places, charges, links) { return none }
 
-  for role in group { charges[role] = List.filled(links.ballet.dancers.size, 0) }
+  waive(edit charges, group, links.ballet.dancers.size)
   audition.best
 }
 
+fn waive(edit charges: Charges, group: [RoleId], dancer_count: Size) {
+  proved require is_group(group, charges.size)
+  claim charges.size == old charges.size
+  claim every tonight: Cast {
+    bill(tonight, charges) + bill_for(tonight, old charges, group) == bill(tonight, old charges)
+  }
+
+  for done, role in group {
+    invariant charges.size == old charges.size
+    invariant every other in group[done..] { charges[other] == (old charges)[other] }
+    invariant every tonight: Cast {
+      bill(tonight, charges) + bill_for(tonight, old charges, group[..done])
+        == bill(tonight, old charges)
+    }
+
+    spec before = charges
+    charges[role] = List.filled(dancer_count, 0)
+    prove every tonight: Cast {
+      bill(tonight, charges) + charge_in(tonight, role, old charges) == bill(tonight, before)
+    } by {
+      bills_differ_at(tonight, before, charges, role, charges.size)
+    }
+  }
+}
+
 fn places_in(group: [RoleId], charges: Charges, choices: Choices) -> List<Place> {
+  proved require is_group(group, charges.size) and choices.possible.size == charges.size
+  claim result.size == group.size
+  claim every tonight: Cast {
+    if choices.admits(tonight) { are_fair_to(tonight, result, group, charges) }
+  }
+
   var places = List<Place>(), later = 0
-  for role in reverse group {
+  for at, role in reverse group {
+    invariant places.size == group.size - at
+    invariant every tonight: Cast {
+      if choices.admits(tonight) {
+        later <= bill_for(tonight, charges, group[at..])
+          and are_fair_to(tonight, places, group[at..], charges)
+      }
+    }
+
     dancers = choices.dancers_for(role).sorted_by(dancer => charges[role][Int(dancer)])
     least = charges[role][Int(dancers[0])]
     places.insert(0, Place { dancers, later })
@@ -64,13 +103,37 @@ fn Audition.try_the_rest(
   charges: Charges,
   links: Links,
 ) -> Bool {
+  proved require is_group(group, links.ballet.roles.size) and @picks.size <= group.size
+  claim if result { @picks == old @picks and @best.points <= old @best.points }
+
+  // No cast that has these picks has a cheaper lineup than the best.
+  claim every tonight: Cast {
+    if result
+        and identical(tonight.ballet, links.ballet)
+        and are_fair_to(tonight, places, group, charges)
+        and has_picks(tonight, old @picks, group) {
+      @best.points <= paid + bill_for(tonight, charges, group[old @picks.size..])
+    }
+  }
+
   at = @picks.size
   if at == group.size {
     if paid < @best.points { @best = Bargains { points: paid, dancers: @picks } }
     return true
   }
 
-  for dancer in places[at].dancers {
+  for done, dancer in places[at].dancers {
+    invariant @picks == old @picks and @best.points <= old @best.points
+    invariant every tonight: Cast {
+      if identical(tonight.ballet, links.ballet)
+          and are_fair_to(tonight, places, group, charges)
+          and has_picks(tonight, @picks, group)
+          and tonight.dancers[group[at]] is some(chosen)
+          and places[at].dancers[..done].has(chosen) {
+        @best.points <= paid + bill_for(tonight, charges, group[at..])
+      }
+    }
+
     cost = paid + charges[group[at]][Int(dancer)]
     if cost + places[at].later >= @best.points { continue }
     if @tries_left == 0 { return false }
@@ -87,6 +150,15 @@ fn Audition.try_the_rest(
 
 // Whether the dancer could take the group's next role, beside those who have been picked.
 fn can_join(dancer: DancerId, picks: [DancerId], group: [RoleId], links: Links) -> Bool {
+  proved require is_group(group, links.ballet.roles.size) and picks.size < group.size
+  claim every tonight: Cast {
+    if identical(tonight.ballet, links.ballet)
+        and has_picks(tonight, picks, group)
+        and tonight.dancers[group[picks.size]] == dancer {
+      result
+    }
+  }
+
   role = group[picks.size]
   for at, pick in picks {
     if pick == dancer and links.clashing[role].has(group[at]) { return false }

@@ -104,3 +104,23 @@ spec fn no_two_cost_less(
     }
   }
 }
+
+// What this cast pays for these roles.
+spec fn bill_for(tonight: Cast, charges: [List<Int>], roles: [RoleId]) -> Int {
+  roles.sum(role => charge_in(tonight, role, charges))
+}
+
+// The cast has these dancers in the group's first roles.
+spec fn has_picks(tonight: Cast, picks: [DancerId], group: [RoleId]) -> Bool {
+  picks.size <= group.size
+    and every at, pick in picks { tonight.dancers.get(group[at]) == some(some(pick)) }
+}
+
+// Each place lists the cast's dancer, and doesn't overstate what the later roles cost.
+spec fn are_fair_to(tonight: Cast, places: [Place], group: [RoleId], charges: [List<Int>]) -> Bool {
+  places.size == group.size and every at, place in places {
+    tonight.dancers.get(group[at]) is some(some(dancer))
+      and place.dancers.has(dancer)
+      and place.later <= bill_for(tonight, charges, group[at + 1..])
+  }
+}
