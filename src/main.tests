@@ -146,3 +146,25 @@ test "a sheet that can't be written isn't a success" {
   Stdout.lost = true
   expect main() == 1 and Log.lines.any(line => line.contains("can't print the changes"))
 }
+
+fn edit_giselle(before: Str, after: Str) {
+  file = samples.giselle.utf8_lossy()
+  expect file.contains(before)
+  Fs.files["ballet.txt"] = file.replace(before, after).into_bytes()
+}
+
+// Expects the file to be refused, and returns the message.
+fn refusal() -> Text {
+  Stdin.after(1s, "q")
+  expect main() == 1 and Stdout.out == "" and Log.lines.size == 1
+  Log.lines[0]
+}
+
+test "an act's heading in the running order is refused" {
+  run_as_written()
+  heading = each("Act II (46m30s)", "ACT 2 (46m30s)", "Act 2 - The forest (46m30s):", "Act II")
+  edit_giselle("At the grave", "{heading}\nAt the grave")
+  expect refusal()
+    == "understudy: line 70: this line begins with Act, and lists no roles after a time. "
+      + "Write a heading as a comment, as in # Act II"
+}

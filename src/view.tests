@@ -963,3 +963,15 @@ test "however the hold is changed, the choices stay, and the screen is as if it 
 
   expect refusals >= 10 and deep_changes >= 10
 }
+
+test "any other line with a time counts, even if it mentions an act, and a comment doesn't" {
+  (line, yuki) = each(
+    ("# Act II (46m30s)", "dead end"),
+    ("Prelude to Act II (2m)", "4 changes"),
+    ("Action replay (2m)", "4 changes"),
+    ("Act II opens (2m): Hilarion", "4 changes"),
+  )
+  file = samples.giselle.utf8_lossy().replace("At the grave", "{line}\nAt the grave")
+  expect names_on(frame_after(from("Interval", file) + "\r\r", file))
+    == ["Ruth Adeyemi 1 change", "Clara Voss 4 changes", "Yuki Tanaka {yuki}"]
+}
