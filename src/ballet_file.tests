@@ -184,10 +184,11 @@ test "however a scene is numbered, it's read, or else refused at its line" (seed
   sign = each("#", "", "No. ", "№", "Act II #")
   digits = each("{rng.below(10)}", "{rng.below(1000)}", "３")
   number = "{sign}{digits}{["", " ", ". ", "a ", " - "][rng.below(5)]}"
-  ballet.scenes[rng.below(ballet.scenes.size)].name = "{number}Coda"
+  at = rng.below(ballet.scenes.size)
+  ballet.scenes[at].name = "{number}Coda"
 
   file = uncommented(scribe.file_for(ballet, billing, edit rng))
-  if sign == "#" {
+  if sign == "#" or (sign == "Act II #" and ballet.scenes[at].roles.is_empty()) {
     expect parse(file) fails Mistake { line_number, .. } and line_number == line_with(file, "Coda")
   } else {
     expect parse(file).ballet.value == ballet
@@ -268,4 +269,37 @@ test "a scene that's written as its roles and its time never passes for an inter
   file = uncommented(scribe.file_for(ballet, billing, edit rng))
   expect parse(file) fails Mistake { line_number, .. }
     and line_number == line_with(file, "the rest")
+}
+
+test "however an act is headed, it's refused, and no other line is taken for one" {
+  (start, is_act) = each(
+    ("Act", true),
+    ("act II", true),
+    ("ACT2", true),
+    ("Act\u{a0}One", true),
+    ("\tAcT-3", true),
+    ("Act.", true),
+    ("Act, the second", true),
+    ("Action", false),
+    ("Acte II", false),
+    ("Actéon", false),
+    ("Entr'act", false),
+    ("End of Act I", false),
+  )
+  name = start + each("", " - The lake", ": The lake")
+  ending = each("", ":", " (46m30s)", "(1h):", " (0s):\u{a0}", " (19:30)", " (5m) (6m)")
+  var message = ""
+  _ = parse(ending_with(name + ending, ["Swan"])) catch e {
+    expect e.line_number == 7
+    message = e.message
+  }
+
+  expect message.ends_with("as a comment, as in # Act II") == is_act
+  expect parse(ending_with("{name} (5m): Swan", ["Swan"])).ballet.scenes[1].roles == [0]
+  expect parse(ending_with("# {name}{ending}", ["Swan"])).ballet.scenes.size == 1
+}
+
+// As a comment, it would be a lost scene.
+test "an act that lists its roles, but has no time, isn't taken for a heading" {
+  expect mistake_with("Lakeside (20m)", "Act II").starts_with("35: expected a scene")
 }

@@ -17,7 +17,7 @@ const scene_names = [
 ]
 
 // Returns the ballet with awkward names, and times of up to two hours. A pair of partnered roles
-// that never meet is dropped, since a file can't have one.
+// that never meet is dropped, and no interval begins with Act, since a file can't have those.
 pub fn embellished(take plain: Ballet, edit rng: random.Rng) -> Ballet {
   var ballet = plain
   for at, edit name in ballet.dancers { name = "{at} {dancer_names[rng.below(dancer_names.size)]}" }
@@ -28,6 +28,7 @@ pub fn embellished(take plain: Ballet, edit rng: random.Rng) -> Ballet {
 
   for edit scene in ballet.scenes {
     scene.name = scene_names[rng.below(scene_names.size)]
+    if scene.roles.is_empty() { scene.name = scene.name.replace("Act", "Before Act") }
     scene.length = u32(rng.below(7200))
   }
 
