@@ -22,6 +22,7 @@ None.
 12. Changing the hold never loses or alters a choice that has been made. So - is refused while a
     chosen dancer needs the whole hold.
 13. No list or sheet is ever shown or printed for any hold but the one on the screen.
+14. A line that begins with the word Act, and lists no roles, never adds time to the evening.
 
 ## Other rules
 - A rehearsal counts for any partnered roles that the pair know.
@@ -61,6 +62,7 @@ None.
   `Odette and/or Swan (5m)`. The message names the first role that's found.
 - A role such as Lord and Lady counts as one part of a scene's name, so the line
   `Lord and Lady, hunters (5m)` is refused.
+- A line such as `Act II: Odette, Swan` is refused as a scene with no time, and not as a heading.
 - A scene's name can't have `):`. If an interval's name has a colon, its line has to end with one.
 - A role's or a dancer's name can't have a colon, and a role's can't have a comma. A name with &
   can't come first in a pair.

@@ -135,6 +135,11 @@ Under [Running order], these two are mistakes, since each could lose a scene:
   when the role is the whole name, or a whole part of it between commas, & or the word "and". List
   the roles after the time, as in `Swan (25m): Swan`.
 
+So is an act's heading, since its length would add time that doesn't exist. That's a line that lists
+no roles, and begins with "Act" with no letter straight after it. Write it as a comment, as in
+`# Act II`. Any other heading with a time, such as `Second act (46m)` or `Acte II (46m)`, is taken
+for an interval, and can hide a hold that's needed or a change that's too quick.
+
 **The program can't notice every lost scene.** A file that's cut short, a scene that's commented
 out, and any other line with a time and no roles, such as `Odette's variation (4m)`, are taken as
 written. That last is an interval, with nobody on stage. Each can hide a clash, or make a role seem

@@ -12,6 +12,9 @@ const expected_scene = "expected a scene, such as Lakeside (4m30s): Odette, Sieg
 const scene_or_comment = "this could be a scene or a comment. "
   + "Number a scene as No. 3, or put a space after the # of a comment"
 
+const heading_as_comment = "this line begins with Act, and lists no roles after a time. "
+  + "Write a heading as a comment, as in # Act II"
+
 pub data Mistake { line_number: Size, message: Text }
 
 table Section   | heading: Str {
@@ -155,6 +158,8 @@ fn read_scenes(lines: [Line], role_names: Names) -> List<Scene> {
 }
 
 fn Line.scene(self, role_names: Names) -> Scene {
+  if @is_act_heading(role_names) { fail @mistake(heading_as_comment) }
+
   // An interval needs no colon. But a line with one before its time may have its roles in the
   // wrong place, and mustn't pass for an interval.
   is_interval = @text.ends_with(")") and not @text.cut_last('(').0.has(':')
@@ -176,6 +181,16 @@ fn Line.scene(self, role_names: Names) -> Scene {
   }
 
   scene
+}
+
+// As an interval, a heading would count the act's time twice. A line that lists roles isn't one,
+// even if it has lost its time.
+fn Line.is_act_heading(self, role_names: Names) -> Bool {
+  key = unicode.name_key(@text)
+  rest = key.strip_prefix("act") else return false
+  if rest.char_list().first() is some(next) and unicode.is_letter(next) { return false }
+  if rest.cut_text("):").1 is some(listed) { return listed.is_empty() }
+  role_names.find_part_of(rest.cut_last(':').1 else "") is none
 }
 
 // Whether some brackets hold what could be a scene's length. In a score, 13d is just a number.
