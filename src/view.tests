@@ -975,3 +975,39 @@ test "any other line with a time counts, even if it mentions an act, and a comme
   expect names_on(frame_after(from("Interval", file) + "\r\r", file))
     == ["Ruth Adeyemi 1 change", "Clara Voss 4 changes", "Yuki Tanaka {yuki}"]
 }
+
+// The lines that are above the sheet's title.
+fn above_sheet(frame: tui.Frame) -> List<Text> {
+  lines = sheet_on(frame)
+  title = (lines.find("CAST CHANGES") else panic("the sheet isn't in view")) - 1
+  lines[..title].filter(line => not line.is_empty())
+}
+
+test "a lost scene shows, as a role that's over, but isn't printed" {
+  (file, _) = samples.giselle.utf8_lossy().cut_text("Until dawn")
+  var running = Running { app: App.new(ballet_file.parse(file)) }
+  frame = running.press(" {from("Hilarion's death", file)}\r")
+  expect above_sheet(frame) == ["Giselle is over (last on in Albrecht's lilies)"]
+  expect running.print("") == """
+    Giselle, Friday evening
+    CAST CHANGES
+
+    From: Hilarion's death (after Albrecht's lilies)
+    Not dancing: Alina Moreau
+
+    Every role is danced as billed.
+
+    """
+}
+
+test "the roles that are over are those of whoever is out, in the order of the casting" {
+  file = samples.giselle.utf8_lossy()
+  keys = without("Ines Duarte", file) + without("Ruth Adeyemi", file) + from("Interval", file)
+  expect above_sheet(frame_after(keys + "\r".repeat(20) + each("", "+"), file))
+    == ["Berthe is over (last on in The mad scene)", "Bathilde is over (last on in The mad scene)"]
+}
+
+test "before the curtain, no role is over" {
+  file = samples.giselle.utf8_lossy()
+  expect above_sheet(frame_after(without("Ines Duarte", file) + "\r".repeat(20), file)) == []
+}
