@@ -1011,3 +1011,51 @@ test "before the curtain, no role is over" {
   file = samples.giselle.utf8_lossy()
   expect above_sheet(frame_after(without("Ines Duarte", file) + "\r".repeat(20), file)) == []
 }
+
+test "whoever is out, each of their roles is on the sheet or said to be over" {
+  set_time_limit(120s)
+  var most_over = 0
+  for seed in 0..150 {
+    whole = if seed % 3 == 0 {
+      model.crowded_chain(u64(seed))
+    } else {
+      model.random_chain(u64(seed))
+    }
+
+    (billed, ballet) = (whole.billed, whole.billed.ballet)
+    line = seed % ballet.scenes.size
+    var running = Running { app: App.new(billed), session: ui.Session.new((80, 50)) }
+    for dancer in whole.out { _ = running.press("{home}{down.repeat(Int(dancer))} ") }
+    frame = running.press("r{down.repeat(line + 1)}\r++" + "\r".repeat(2 * ballet.roles.size + 1))
+    sheet = running.app.complete_plan()?.sheet() else continue
+
+    var notices = List<Text>()
+    for role, holder in billed.dancers {
+      name = ballet.roles[role].name
+      if not whole.out.has(holder else continue) or sheet.contains("\n{name} ") { continue }
+      scenes = ballet.scenes.filter(scene => scene.roles.has(role))
+      notices.push("{name} is over (last on in {scenes[scenes.size - 1].name})")
+    }
+
+    expect above_sheet(frame) == notices and not sheet.contains(" is over")
+    most_over = max(most_over, notices.size)
+  }
+
+  expect most_over >= 3
+}
+
+test "however many roles are over, they and the whole sheet can be read by scrolling" {
+  lakeside = "The lakeside, on which the swans come on in a long line from the wings"
+  file = samples.corps(30, reach: 0, spare_knows: "").replace("Lakeside", lakeside) + "\nBows (1m)"
+  var running = Running { app: App.new(ballet_file.parse(file)) }
+  var seen = words_on(running.press(" {down}".repeat(30) + from("Bows", file) + "\r"))
+  expect seen.contains("Swan 0 is over")
+  for _ in 0..70 { seen.add(words_on(running.press(down))) }
+
+  text = seen.replace("│ ", "").replace("┃ ", "")
+  for swan in 0..30 {
+    expect text.contains("Swan {swan} is over (last on in {lakeside})")
+  }
+
+  expect text.contains("Corps CAST CHANGES") and text.contains("Every role is danced as billed.")
+}
