@@ -23,6 +23,7 @@ None.
     chosen dancer needs the whole hold.
 13. No list or sheet is ever shown or printed for any hold but the one on the screen.
 14. A line that begins with the word Act, and lists no roles, never adds time to the evening.
+15. No role of someone who is out is taken to be over without the screen saying so before printing.
 
 ## Other rules
 - A rehearsal counts for any partnered roles that the pair know.
@@ -50,6 +51,7 @@ None.
   role has "nobody free". If the hold that they need would pass 60 minutes, the explanation says so.
 - The sheet is in order of first entrance, from the chosen line if there is one. If whoever is out
   has no role left, it says nothing changes.
+- The lines about roles that are over scroll with the sheet, and a long one wraps.
 - A file is accepted or refused on the whole evening, whichever line is chosen later.
 - The file is refused if a role is in no scene, partnered roles never share one, or a name is
   repeated in a list, since each of those could hide a clash.

@@ -62,6 +62,9 @@ Then go on as usual. Berthe is over by now, so Ruth can finish Giselle with one 
 
 - A role with no scene left is over, and needs nobody. Every other role needs one dancer for all of
   its remaining scenes. FIRST ON IN is its next one.
+- Above the sheet, the screen names each role that's over and is billed to someone who is out, as in
+  `Berthe is over (last on in The mad scene)`. Those lines aren't printed. If one is wrong, the file
+  has lost a scene.
 - Only the remaining scenes can make a clash, and partnered roles need a rehearsed pair only if they
   still share one.
 - Whoever takes over a role starts dressing now, and needs its whole dressing time before its next
@@ -143,7 +146,9 @@ for an interval, and can hide a hold that's needed or a change that's too quick.
 **The program can't notice every lost scene.** A file that's cut short, a scene that's commented
 out, and any other line with a time and no roles, such as `Odette's variation (4m)`, are taken as
 written. That last is an interval, with nobody on stage. Each can hide a clash, or make a role seem
-to be over so that nobody covers it. So check that the running order is whole.
+to be over so that nobody covers it. The screen only shows that for the roles of those who are out,
+so it can't show a hidden clash, or a lost scene of a role that's uncast or is on again later. So
+check that the running order is whole.
 
 ## What's proved
 All of this is about the ballet as the program read it. Picking out the file's lines, names and

@@ -218,6 +218,27 @@ pub fn App.toggle_out(edit self) {
 // Whether every role that's left has its dancer, so that there would be nothing to open.
 pub fn App.is_as_billed(self) -> Bool { @out.is_empty() and @remaining.empty_roles().is_empty() }
 
+// Returns the roles of those who are out that no chain covers, because they're over. Unlike a
+// chain's roles, they have the file's positions.
+pub fn App.roles_over(self) -> List<RoleId> {
+  claim every role: RoleId {
+    result.has(role)
+      == (@billed.dancers.get(role) is some(some(dancer))
+        and @out.has(dancer)
+        and @cue is some(cue)
+        and not @billed.ballet.is_still_on(role, cue.line))
+  }
+
+  cue = @cue else return []
+  left = @billed.ballet.roles_left(cue.line)
+  var over = List<RoleId>()
+  for role, holder in @billed.dancers {
+    if holder is some(dancer) and @out.has(dancer) and not left.has(role) { over.push(role) }
+  }
+
+  over
+}
+
 // Goes one step down, into whatever is selected. If nobody is out yet, the selected dancer is.
 pub fn App.open(edit self) {
   // Opening a replacement takes that dancer's step, and no other.

@@ -134,6 +134,15 @@ pub fn Ballet.first_entrance(self, role: RoleId) -> Size {
   @scenes.find_where(scene => scene.roles.has(role)) else panic("a file's roles are all in a scene")
 }
 
+// Returns the position of the last scene that has this role.
+pub fn Ballet.last_scene(self, role: RoleId) -> Size {
+  claim result < @scenes.size and @scenes[result].roles.has(role)
+  claim not @is_still_on(role, result + 1)
+
+  @scenes.find_last_where(scene => scene.roles.has(role))
+    else panic("a file's roles are all in a scene")
+}
+
 pub fn Ballet.cue(self, line: Size, hold: Hold = 0) -> Cue {
   require line < @scenes.size
 

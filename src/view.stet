@@ -37,7 +37,7 @@ pub fn show(edit app: App) {
   if app.order_row is some(row) {
     show_running_order(edit app, row)
   } else if app.complete_plan() is some(plan) {
-    show_sheet(plan.sheet_parts())
+    show_sheet(app.roles_over().map(role => wording.role_over(ballet, role)), plan.sheet_parts())
     offer_hold(edit app)
     if ui.is_pressed(:char('p'), help: "print and quit") {
       app.choose_plan()
@@ -130,10 +130,13 @@ fn show_company(edit app: App) {
 }
 
 // The panel has no padding, so that the table can reach as far as the scroll bar's column.
-fn show_sheet(sheet: SheetParts) {
+fn show_sheet(notices: [Text], sheet: SheetParts) {
   ui.panel("Everything is covered", border_style: good, () => {
     ui.scroll("sheet", () => {
-      ui.column(padding: (1, 0), () => ui.text(sheet.heading))
+      ui.column(gap: 1, padding: (1, 0), () => {
+        if not notices.is_empty() { ui.text(notices.join("\n"), style: waiting) }
+        ui.text(sheet.heading)
+      })
 
       // A row that's too wide is cut, since on a line of its own its end could pass for a change.
       for row in sheet.table.lines() { ui.label(" {row}") }

@@ -507,7 +507,9 @@ test "an explanation gives only the clash that's still to come" {
 // With nothing else to cover, the first Enter marks Ada as out.
 test "a role that was never cast needs no cover once it's over" {
   file = samples.second_act.replace("Prince: Carl", "Prince:")
-  expect sheet_on(frame_after(from("Flight", file) + each("\r", " \r"), file))[3..]
+  frame = frame_after(from("Flight", file) + each("\r", " \r"), file)
+  expect above_sheet(frame) == ["Odette is over (last on in Lament)"]
+  expect sheet_on(frame)[5..]
     == ["From: Flight (after Search)", "Not dancing: Ada", "", "Every role is danced as billed."]
 }
 
@@ -1052,10 +1054,13 @@ test "however many roles are over, they and the whole sheet can be read by scrol
   expect seen.contains("Swan 0 is over")
   for _ in 0..70 { seen.add(words_on(running.press(down))) }
 
-  text = seen.replace("│ ", "").replace("┃ ", "")
+  text = seen.replace("│", " ").replace("┃", " ").words().list().join(" ")
   for swan in 0..30 {
     expect text.contains("Swan {swan} is over (last on in {lakeside})")
   }
 
   expect text.contains("Corps CAST CHANGES") and text.contains("Every role is danced as billed.")
+
+  // The next sheet starts from the top.
+  expect words_on(running.press("{left}\r")).contains("Swan 0 is over")
 }

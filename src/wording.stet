@@ -28,6 +28,10 @@ pub fn hold(cue: Cue) -> Text? {
   if cue.hold == 0 { none } else { "Curtain held: {cue.hold}m" }
 }
 
+pub fn role_over(ballet: Ballet, role: RoleId) -> Text {
+  "{ballet.roles[role].name} is over (last on in {ballet.scenes[ballet.last_scene(role)].name})"
+}
+
 // Says why `other` can't keep its dancer if `dancer` takes `role`. It has no full stop.
 pub fn conflict(cast: Cast, other: RoleId, role: RoleId, dancer: DancerId, why: Conflict) -> Text {
   ballet = cast.ballet
