@@ -303,3 +303,14 @@ test "however an act is headed, it's refused, and no other line is taken for one
 test "an act that lists its roles, but has no time, isn't taken for a heading" {
   expect mistake_with("Lakeside (20m)", "Act II").starts_with("35: expected a scene")
 }
+
+test "a name with other spacing is the same name, and keeps the spelling that it's listed with" {
+  file = samples.giselle.utf8_lossy()
+  (before, after) = each(
+    ("Clara Voss & Luca Ferri", "Clara\u{a0}Voss & Luca Ferri"),
+    ("Wili 1, Wili 2, Wili 3, Giselle", "Wili  1, Wili 2, Wili 3, Giselle"),
+  )
+  expect file.contains(before)
+  (spaced, plain) = (parse(file.replace(before, after)), parse(file))
+  expect spaced.ballet.value == plain.ballet.value and spaced.dancers == plain.dancers
+}

@@ -168,3 +168,10 @@ test "an act's heading in the running order is refused" {
     == "understudy: line 70: this line begins with Act, and lists no roles after a time. "
       + "Write a heading as a comment, as in # Act II"
 }
+
+test "a dancer who is listed again with other spacing is refused" {
+  run_as_written()
+  name = "Clara{each("\u{a0}", "  ", "\u{200b} ")}Voss"
+  edit_giselle("Wilfred, Duke\n", "Wilfred, Duke\n{name}: Zulme\n")
+  expect refusal() == "understudy: line 41: {name} is listed twice"
+}
