@@ -6,7 +6,7 @@ import ./ballet { Ballet, DancerId, RoleId }
 
 // Each has a number added. Between them, they have all the punctuation that a name may have.
 const role_names = ["Swan", "Swan (big)", "Fée", "Pas de deux #", "白鳥", "[x]"]
-const dancer_names = ["Ada", "Zoë O'Neil", "Reyes, Tomas", "Ann (guest)", "Майя"]
+const dancer_names = ["Ada", "Zoë O'Neil", "Reyes, Tomas", "Ann (guest)", "Майя", "Li\u{a0} Na"]
 
 const scene_names = [
   "Lakeside",
@@ -95,7 +95,7 @@ fn shuffled_together(
   while not sections.is_empty() {
     (heading, unwritten) = sections.remove(rng.below(sections.size))
     count = if rng.below(3) == 0 { rng.below(unwritten.size + 1) } else { unwritten.size }
-    lines.push(mention(heading, edit rng))
+    lines.push(in_any_case(heading, edit rng))
     lines.extend(unwritten[..count])
     if count < unwritten.size { sections.push((heading, copy unwritten[count..])) }
   }
@@ -113,7 +113,21 @@ fn shuffled_together(
 
 fn gap(edit rng: random.Rng) -> Text { ["", "", " ", "  ", "\t", "\u{a0}"][rng.below(6)] }
 
+// Spells a name in any case, with any spaces where it has some, and invisible marks anywhere.
 pub fn mention(name: Str, edit rng: random.Rng) -> Text {
+  spaces = [" ", " ", "  ", "\t", "\u{a0}", "\u{2009}", "\u{202f} ", "\u{3000}", " \u{200b} "]
+  marks = ["\u{200b}", "\u{2060}", "\u{feff}", "\u{ad}"]
+  var spelling = ""
+  for char in name.chars {
+    if rng.below(12) == 0 { spelling.add(marks[rng.below(marks.size)]) }
+    if char.is_space() { spelling.add(spaces[rng.below(spaces.size)]) } else { spelling.push_char(char) }
+  }
+
+  if rng.below(12) == 0 { spelling.add(" {marks[rng.below(marks.size)]}") }
+  in_any_case(spelling, edit rng)
+}
+
+fn in_any_case(name: Str, edit rng: random.Rng) -> Text {
   spelling = match rng.below(3) {
     0 => unicode.upper(name)
     1 => unicode.lower(name)
@@ -138,5 +152,5 @@ fn duration(seconds: Int, edit rng: random.Rng) -> Text {
     else => "{seconds / 3600}h {seconds / 60 % 60}m {seconds % 60}s"
   }
 
-  mention(spelling, edit rng)
+  in_any_case(spelling, edit rng)
 }
