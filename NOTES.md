@@ -1,7 +1,9 @@
 # Notes
 
 ## Open questions
-None.
+- Should `ClaraVoss` be refused beside `Clara Voss`? Rule 16 goes by the ticket's own test of
+  spacing, under which a space that's missing, or is only a zero-width one, makes another name. To
+  ignore every space would also make Jo Ann and Joann one dancer.
 
 ## Rules that must always hold
 1. Nobody is cast in two roles that share the stage.
@@ -24,6 +26,8 @@ None.
 13. No list or sheet is ever shown or printed for any hold but the one on the screen.
 14. A line that begins with the word Act, and lists no roles, never adds time to the evening.
 15. No role of someone who is out is taken to be over without the screen saying so before printing.
+16. Spacing alone never makes one dancer or role into two. Any run of spaces counts as one space, and
+    zero-width spaces and soft hyphens are ignored.
 
 ## Other rules
 - A rehearsal counts for any partnered roles that the pair know.
@@ -59,6 +63,7 @@ None.
   where it could hide the line after it.
 - Times need units and are whole seconds, so that 19:30 is never taken for a length.
 - A scene's line has one time in brackets. A second is refused, since either could be meant.
+- The zero-width spaces are U+200B, U+2060 and U+FEFF. A name that has nothing else is missing.
 - A digit after a # in the running order may be in any script.
 - In a line with no roles, "and" is a word wherever it has no letter or digit beside it, as in
   `Odette and/or Swan (5m)`. The message names the first role that's found.

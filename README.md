@@ -131,6 +131,12 @@ and a line that starts with # is a comment. A comment needs a line of its own.
 
 A mistake is reported with its line, and so is a casting that already breaks a rule.
 
+In the name of a dancer or a role, any run of spaces of any kind counts as one space, and zero-width
+spaces and soft hyphens are ignored. A name is shown as [Dancers] or [Casting] spells it. Any other
+difference makes another name, so a dancer who is listed again as `C. Voss` or `ClaraVoss`, without
+an accent, or with a look-alike letter or an invisible joiner, is two people, and could be given two
+roles in one scene.
+
 Under [Running order], these two are mistakes, since each could lose a scene:
 - A line that starts with # and then a digit. Number a scene as `No. 3`, and put a space after the #
   of a comment.

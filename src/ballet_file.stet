@@ -186,7 +186,7 @@ fn Line.scene(self, role_names: Names) -> Scene {
 // As an interval, a heading would count the act's time twice. A line that lists roles isn't one,
 // even if it has lost its time.
 fn Line.is_act_heading(self, role_names: Names) -> Bool {
-  key = unicode.name_key(@text)
+  key = name_key(@text)
   rest = key.strip_prefix("act") else return false
   if rest.char_list().first() is some(next) and unicode.is_letter(next) { return false }
   if rest.cut_text("):").1 is some(listed) { return listed.is_empty() }
@@ -409,7 +409,7 @@ fn read_casting(casting: [Line], dancer_names: Names, ballet: Frozen<Ballet>) ->
 
 fn Line.billed_dancer(self, dancer_names: Names) -> DancerId? {
   (_, name) = @name_and_rest()
-  if name.is_empty() { none } else { DancerId(dancer_names.find(self, name)) }
+  if is_nameless(name) { none } else { DancerId(dancer_names.find(self, name)) }
 }
 
 fn Line.mistake(self, message: Str) -> Mistake { Mistake { line_number: @number, message } }
@@ -439,14 +439,27 @@ fn read_time(text: Str) -> Duration? {
   time.parse_duration(trimmed.lower_ascii()) else time.parse_duration(trimmed.upper_ascii())
 }
 
+// Names are the same if they differ only in case, in the kind or number of spaces between their
+// words, or in zero-width spaces and soft hyphens.
+fn name_key(name: Str) -> Text {
+  var seen = ""
+  for char in name.chars {
+    if char is not '\u{200b}' | '\u{2060}' | '\u{feff}' | '\u{ad}' { seen.push_char(char) }
+  }
+
+  unicode.name_key(unicode.words(seen).join(" "))
+}
+
+fn is_nameless(text: Str) -> Bool { name_key(text).is_empty() }
+
 fn Names.declared(lines: [Line], section: Section) -> Names {
   claim if succeeds { result.spellings.size == in_section(lines, section).size }
 
   var names = Names { section }
   for line in in_section(lines, section) {
     (name, _) = line.name_and_rest()
-    if name.is_empty() { fail line.mistake("a name is missing") }
-    key = unicode.name_key(name)
+    if is_nameless(name) { fail line.mistake("a name is missing") }
+    key = name_key(name)
     if names.positions.has(key) { fail line.mistake("{name} is listed twice") }
     names.positions[key] = names.spellings.size
     names.spellings.push(name)
@@ -456,15 +469,15 @@ fn Names.declared(lines: [Line], section: Section) -> Names {
 }
 
 fn Names.find(self, line: Line, name: Str) -> Size {
-  if name.is_blank() { fail line.mistake("a name is missing") }
-  @positions.get(unicode.name_key(name))
+  if is_nameless(name) { fail line.mistake("a name is missing") }
+  @positions.get(name_key(name))
     else fail line.mistake("{unicode.trim(name)} isn't listed under {@section.heading}")
 }
 
 // Finds the first name that's a whole part of the text, with a cut or an end on each side. A name
 // such as Lord and Lady has a cut of its own, so a part may run across one.
 fn Names.find_part_of(self, text: Str) -> Size? {
-  key = unicode.name_key(text)
+  key = name_key(text)
   longest = try @positions.map((name, _) => name.size).max()
   edges = [(0, 0)] + cuts_in(key) + [(key.size, key.size)]
   for at, (_, start) in edges {
@@ -499,7 +512,7 @@ fn Names.find_all(self, line: Line, listed: Str) -> List<Size> {
   }
 
   var found = List<Size>()
-  if listed.is_blank() { return found }
+  if is_nameless(listed) { return found }
   for name in listed.split(',') {
     position = @find(line, name)
     if found.has(position) { fail line.mistake("{@spellings[position]} is listed twice") }

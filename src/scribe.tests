@@ -120,7 +120,11 @@ pub fn mention(name: Str, edit rng: random.Rng) -> Text {
   var spelling = ""
   for char in name.chars {
     if rng.below(12) == 0 { spelling.add(marks[rng.below(marks.size)]) }
-    if char.is_space() { spelling.add(spaces[rng.below(spaces.size)]) } else { spelling.push_char(char) }
+    if char.is_space() {
+      spelling.add(spaces[rng.below(spaces.size)])
+    } else {
+      spelling.push_char(char)
+    }
   }
 
   if rng.below(12) == 0 { spelling.add(" {marks[rng.below(marks.size)]}") }
