@@ -337,3 +337,10 @@ test "a name that can't be seen is no name" {
   expect parse(swan_lake.replace("(2m30s)", "(2m30s): {unseen}")).ballet.scenes[1].roles == []
   expect mistake_with("Scene change (2m30s)", "{unseen}Act II (5m): {unseen}").ends_with("# Act II")
 }
+
+test "[Partnered roles] may be empty, or be left out along with the rehearsed pairs" {
+  (first, next) = each(("Giselle & Albrecht", "[Rehearsed]"), ("[Partnered roles]", "# How long"))
+  file = samples.giselle.utf8_lossy()
+  edited = file.cut_text(first).0 + next + (file.cut_text(next).1 else panic("it has no {next}"))
+  expect parse(edited).ballet.partnered.is_empty()
+}

@@ -175,3 +175,11 @@ test "a dancer who is listed again with other spacing is refused" {
   edit_giselle("Wilfred, Duke\n", "Wilfred, Duke\n{name}: Zulme\n")
   expect refusal() == "understudy: line 41: {name} is listed twice"
 }
+
+test "a file that has lost [Partnered roles] is refused at its first rehearsed pair" {
+  run_as_written()
+  edit_giselle("[Partnered roles]\nGiselle & Albrecht\nPeasant girl & Peasant boy\n", "")
+  expect refusal()
+    == "understudy: line 44: this pair has rehearsed, but there's no [Partnered roles] heading. "
+      + "Add that heading, which may be left empty"
+}
