@@ -344,3 +344,35 @@ test "[Partnered roles] may be empty, or be left out along with the rehearsed pa
   edited = file.cut_text(first).0 + next + (file.cut_text(next).1 else panic("it has no {next}"))
   expect parse(edited).ballet.partnered.is_empty()
 }
+
+fn without_section(file: Str, heading: Str) -> Text {
+  var kept = List<Text>(), is_lost = false
+  for line in file.lines() {
+    content = unicode.trim(line)
+    if content.starts_with("[") { is_lost = content.equals_no_case_ascii(heading) }
+    if not is_lost { kept.push(line) }
+  }
+
+  kept.join("\n")
+}
+
+// Losing [Dancers] or [Rehearsed] can only allow fewer casts.
+test "no section can be lost so that a rule goes with it" (seed: u64) {
+  var rng = random.new(seed)
+  var ballet = scribe.embellished(model.random_chain(seed).billed.ballet.value, edit rng)
+  if each(false, true) { (ballet.partnered, ballet.rehearsed) = (Set(), Set()) }
+  heading = each("[Casting]", "[Partnered roles]", "[Costume changes]", "[Running order]")
+  whole = uncommented(scribe.file_for(ballet, random_billing(ballet, edit rng), edit rng))
+  file = without_section(whole, heading)
+
+  if heading != "[Partnered roles]" {
+    expect parse(file) fails Mistake { .. }
+  } else if ballet.rehearsed.is_empty() {
+    expect parse(file).ballet.partnered.is_empty()
+  } else {
+    others = without_section(file, "[Rehearsed]")
+    first_pair = file.lines().first_where(line => line.has('&') and not others.contains(line))
+    expect parse(file) fails Mistake { line_number, .. }
+      and file.lines()[line_number - 1] == first_pair
+  }
+}
