@@ -28,6 +28,8 @@
 15. No role of someone who is out is taken to be over without the screen saying so before printing.
 16. Spacing alone never makes one dancer or role into two. Any run of spaces counts as one space, and
     zero-width spaces and soft hyphens are ignored.
+17. A file that has rehearsed pairs and no [Partnered roles] heading is never read as a ballet
+    without partners.
 
 ## Other rules
 - A rehearsal counts for any partnered roles that the pair know.
@@ -59,6 +61,7 @@
 - A file is accepted or refused on the whole evening, whichever line is chosen later.
 - The file is refused if a role is in no scene, partnered roles never share one, or a name is
   repeated in a list, since each of those could hide a clash.
+- A missing [Partnered roles] heading is reported only if the file has no other mistake.
 - A line ends with LF or CR LF. Any other line break inside a line is refused, even in a comment,
   where it could hide the line after it.
 - Times need units and are whole seconds, so that 19:30 is never taken for a length.

@@ -137,6 +137,10 @@ difference makes another name, so a dancer who is listed again as `C. Voss` or `
 an accent, or with a look-alike letter or an invisible joiner, is two people, and could be given two
 roles in one scene.
 
+A file that has pairs under [Rehearsed] needs a [Partnered roles] heading, which may be left empty.
+That can't catch a file that has lost both sections, or some or all of the lines under [Partnered
+roles]. Those roles can then go to a pair who haven't rehearsed.
+
 Under [Running order], these two are mistakes, since each could lose a scene:
 - A line that starts with # and then a digit. Number a scene as `No. 3`, and put a space after the #
   of a comment.

@@ -15,6 +15,9 @@ const scene_or_comment = "this could be a scene or a comment. "
 const heading_as_comment = "this line begins with Act, and lists no roles after a time. "
   + "Write a heading as a comment, as in # Act II"
 
+const no_partnered_roles = "this pair has rehearsed, but there's no [Partnered roles] heading. "
+  + "Add that heading, which may be left empty"
+
 pub data Mistake { line_number: Size, message: Text }
 
 table Section   | heading: Str {
@@ -34,8 +37,13 @@ type Names { section: Section, spellings: List<Text> = [], positions: Map<Text, 
 
 // Returns the cast as it's billed, before anyone is out.
 pub fn parse(text: Str) -> Cast {
-  (title, lines) = split_lines(text)
-  read_lines(title, lines)
+  (title, headings, lines) = split_lines(text)
+  billed = read_lines(title, lines)
+  if not headings.has(:partnered) and in_section(lines, :rehearsed).first() is some(pair) {
+    fail pair.mistake(no_partnered_roles)
+  }
+
+  billed
 }
 
 // These claims say that the ballet has what each line is taken to mean, with no scene, time, pair
@@ -91,14 +99,14 @@ fn read_lines(title: Str, lines: [Line]) -> Cast {
   read_casting(casting, dancer_names, Frozen.of(ballet))
 }
 
-// Returns the title, and the lines that are under a heading, without blank lines and comments.
-fn split_lines(text: Str) -> (Text, List<Line>) {
-  var title: Text? = none, current: Section? = none, lines = List<Line>()
+// Returns the title, the headings and the lines under them, without blank lines and comments.
+fn split_lines(text: Str) -> (Text, List<Section>, List<Line>) {
+  var title: Text? = none, headings = List<Section>(), lines = List<Line>()
   for index, raw in text.trim_prefix("\u{feff}").lines() {
     line_number = index + 1
     spaced = raw.replace("\t", " ")
     content = unicode.trim(spaced)
-    if current is some(:running_order) and starts_with_score_number(content) {
+    if headings.last() is some(:running_order) and starts_with_score_number(content) {
       fail Mistake { line_number, message: scene_or_comment }
     }
 
@@ -108,8 +116,8 @@ fn split_lines(text: Str) -> (Text, List<Line>) {
     }
 
     if content.starts_with("[") {
-      current = find_section(content, line_number)
-    } else if current is some(section) {
+      headings.push(find_section(content, line_number))
+    } else if headings.last() is some(section) {
       lines.push(Line { number: line_number, section, text: content })
     } else if title is none {
       title = content
@@ -119,7 +127,7 @@ fn split_lines(text: Str) -> (Text, List<Line>) {
   }
 
   found = title else fail Mistake { line_number: 1, message: "expected the ballet's title" }
-  (found, lines)
+  (found, headings, lines)
 }
 
 // Scores often number their scenes as #3.
