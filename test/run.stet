@@ -60,6 +60,32 @@ fn huge_corps() -> Text {
   ballet + "[Running order]\nLakeside (20m): {swans.join(", ")}\n"
 }
 
+// Four cygnets in a line, and 24 swans. Ann can only be spared for the swans if Dot and Eve have
+// rehearsed.
+fn swan_lake(also_rehearsed: Str) -> Text {
+  swans = List.filled_by(24, place => "Swan {place}").join(", ")
+  cygnets = List.filled_by(4, place => "Cygnet {place}").join(", ")
+  var ballet = "Swan Lake\n"
+  for place in 0..24 {
+    ballet.add("[Casting]\nSwan {place}: Woman {place}\n[Dancers]\nWoman {place}: {swans}\n")
+  }
+
+  ballet + """
+    Ann: {cygnets}, {swans}
+    {["Bea", "Cat", "Dot", "Eve", "Fay"].map(woman => "{woman}: {cygnets}").join("\n")}
+    [Casting]
+    Cygnet 0: Ann\nCygnet 1: Bea\nCygnet 2: Cat\nCygnet 3: Dot
+    [Partnered roles]
+    Cygnet 0 & Cygnet 1\nCygnet 1 & Cygnet 2\nCygnet 2 & Cygnet 3
+    [Rehearsed]
+    Ann & Bea\nBea & Cat\nCat & Dot\nEve & Fay\n{also_rehearsed}
+    [Costume changes]
+    5m: {swans}, {cygnets}
+    [Running order]
+    Lakeside (25m): {swans}, {cygnets}
+    """
+}
+
 fn main() {
   play(giselle, [
     ("", "Who is out?"),
@@ -107,5 +133,12 @@ fn main() {
     ("\r+", "Curtain held: 6m"),
     ("\x7f", "13 changes"),
     ("q", ""),
+  ])
+  play(swan_lake(""), [("", "Who is out?"), ("\r\r", "no way to cover everything"), ("q", "")])
+  play(swan_lake("Dot & Eve"), [("", "Who is out?"), ("\r\r", "4 changes"), ("q", "")])
+  play(giselle.utf8_lossy().cut_text("Until dawn").0, [
+    ("", "Who is out?"),
+    (" r{down.repeat(11)}\r\r", "Giselle is over (last on in Albrecht's lilies)"),
+    ("p", "Not dancing: Alina Moreau\n\nEvery role is danced as billed."),
   ])
 }
