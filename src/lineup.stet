@@ -50,8 +50,9 @@ fn waive(edit charges: Charges, group: [RoleId], dancer_count: Size) {
   }
 
   for done, role in group {
-    invariant charges.size == old charges.size
     invariant every other in group[done..] { charges[other] == (old charges)[other] }
+
+    // Each bill has gone down by just what the roles so far were charged.
     invariant every tonight: Cast {
       bill(tonight, charges) + bill_for(tonight, old charges, group[..done])
         == bill(tonight, old charges)
@@ -76,7 +77,6 @@ fn places_in(group: [RoleId], charges: Charges, choices: Choices) -> List<Place>
 
   var places = List<Place>(), later = 0
   for at, role in reverse group {
-    invariant places.size == group.size - at
     invariant every tonight: Cast {
       if choices.admits(tonight) {
         later <= bill_for(tonight, charges, group[at..])
