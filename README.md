@@ -205,6 +205,8 @@ With a line chosen, the casts, chains, lists and sheets above are for the rest o
   counting the hold. Whoever has a role under [Casting] is taken to be ready for it.
 - A role's understudies are too late exactly when that time is too short. The minutes that are
   worked out for the explanation are enough, and one fewer wouldn't be.
+- The roles that are picked out as over are exactly those that are billed to someone who is out, and
+  have no scene left. The scene that's found for each is its last. Showing them is only tested.
 
 For a change of hold:
 - It's made exactly when a line is chosen, the new hold is from 0 to 60, and everyone who has been
@@ -224,14 +226,16 @@ never panics.
 
 ## What's only tested
 - That searches end, and how soon. They're compared with trying every cast on 1,500 small random
-  ballets, and with backtracking on 400 of 10 to 16 roles whose crowded scenes overlap. Lists
-  for 30 random ballets of 100 roles, with couples and trios, have to be final within a set amount
-  of searching. Lists from every line, with a hold, are compared with a model of the rest of an
-  evening, on Giselle and on 660 random ballets.
+  ballets, and with backtracking on 400 of 10 to 16 roles whose crowded scenes overlap, and on 300
+  with a partnered group. Lists have to be final within a set amount of searching for 30 random
+  ballets of 100 roles with couples and trios, 30 with a group as well, and 104 in which a corps
+  needs the group's dancers. Lists from every line, with a hold, are compared with a model of the
+  rest of an evening, on Giselle and on 660 random ballets.
 - Cutting the file into lines, sections, names and times, matching names, and which files are
-  refused. Random ballets are written down untidily and have to read back the same, and a random
-  casting has to be accepted just when it can be performed. A random scene that's numbered with #,
-  or named by its roles, has to be refused at its line.
+  refused. Random ballets are written down untidily, with any spacing in their names, and have to
+  read back the same, and a random casting has to be accepted just when it can be performed. A
+  random scene that's numbered with #, or named by its roles, has to be refused at its line. So does
+  an act's heading, a name that's listed again, and a rehearsed pair with no [Partnered roles].
 - The order of equal chains, and that a name is listed only once.
 - The sheet's title, its lines about the chosen line, the hold and who isn't dancing, and the
   library that lines up its columns. Printed sheets are read back and compared with the plan.
@@ -239,11 +243,24 @@ never panics.
   an untouched list shows its top, that wide rows of the sheet are cut, that r, + and - choose the
   right line and hold, that those stay in view, that a refused - names the right choice, and that p
   chooses the plan on the screen for printing. After random keys, including + and -, the screen and
-  the sheet are compared with those from setting the hold first and making each choice again.
+  the sheet are compared with those from setting the hold first and making each choice again. In
+  random evenings, each role of someone who is out has to be on the sheet, or said to be over.
 
-On 400 random ballets of 100 roles, with one to three dancers out, 19 lists in 20 were final within
-a second, and the slowest took about three. From a chosen line, they were no slower. But no role in
-those had more than two partners. With three or four, as in the Rose Adagio, a list can still be
-unfinished after nine minutes, even in a small ballet (see REVIEWS.md). The keys work meanwhile,
-though in a hard search one can wait most of a second. In a role's list, each + or - starts the
-search again, so it takes as long as opening that list.
+## How long a list takes
+These times are for the first list of a random ballet of 100 roles, with one to three dancers out. A
+group is roles that are tied together by partnerships: a role with three or four partners, four in a
+line or a ring, or three who all partner each other.
+
+| Besides couples and trios | Ballets | Time until the list was final |
+|-|-|-|
+| Nothing | 800 | All within a second |
+| One group | 5,000 | 99 in 100 within a second, and all but two within 3 s |
+| Three groups | 600 | All within 2 s |
+| One larger group, of up to eight roles | 340 | All within 9 s |
+| One group of 9 to 16 roles | 60 | All but four within 10 s |
+
+**So a list can still take minutes.** In those two of the 5,000, some names had "or more?" after
+three minutes, and the lists were as slow without the group's partnerships. A group of more than
+eight roles is searched as if it were couples and trios, and is slow more often. The keys work
+meanwhile, though in a hard search one can wait for two seconds. In a role's list, each + or -
+starts the search again, so it takes as long as opening that list.
