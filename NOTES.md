@@ -26,8 +26,8 @@
 13. No list or sheet is ever shown or printed for any hold but the one on the screen.
 14. A line that begins with the word Act, and lists no roles, never adds time to the evening.
 15. No role of someone who is out is taken to be over without the screen saying so before printing.
-16. Spacing alone never makes one dancer or role into two. Any run of spaces counts as one space, and
-    zero-width spaces and soft hyphens are ignored.
+16. Spacing alone never makes one dancer or role into two. Any run of spaces counts as one space,
+    and zero-width spaces and soft hyphens are ignored.
 17. A file that has rehearsed pairs and no [Partnered roles] heading is never read as a ballet
     without partners.
 
