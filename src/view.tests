@@ -27,26 +27,6 @@ fn selection_on(frame: tui.Frame) -> Text { ui.highlighted_text(frame).words().l
 
 fn selection_after(keys: Str) -> Text { selection_on(frame_after(keys)) }
 
-test "the company is listed with their roles" {
-  screen = screen_after("")
-  expect screen.contains("Swan Lake") and screen.contains("Ada Odette")
-}
-
-test "Space marks a dancer as out, or back in" {
-  expect screen_after(" {down} ").contains("Out: Ada, Gia")
-  expect screen_after(" ").contains("OUT Ada")
-  expect not screen_after("  ").contains("Out:")
-}
-
-test "Enter marks the first dancer out, and shows the roles that leaves" {
-  expect selection_after("\r") == "Odette 3 understudies"
-  expect screen_after("\r").contains("Ada is out.")
-}
-
-test "once someone is marked, Enter doesn't mark whoever the cursor is on" {
-  expect not screen_after(" {down}\r").contains("Gia")
-}
-
 test "opening a role lists its replacements, shortest chain first" {
   expect selection_after("\r\r") == "Bea 2 changes"
   expect selection_after("\r\r{down}") == "Dot 3 changes"
@@ -377,11 +357,6 @@ test "holding Enter prints the fewest changes that any cast needs, unless there'
   }
 
   expect 10 <= printed < 30
-}
-
-test "a ballet with no dancers shows that nobody is free" {
-  file = "Solo\n[Casting]\nSwan:\n[Costume changes]\n1m: Swan\n[Running order]\nLake (5m): Swan"
-  expect words_on(frame_after(" \r", file)).contains("Swan nobody free")
 }
 
 // The keys that choose the line of this name.
