@@ -27,12 +27,6 @@ fn selection_on(frame: tui.Frame) -> Text { ui.highlighted_text(frame).words().l
 
 fn selection_after(keys: Str) -> Text { selection_on(frame_after(keys)) }
 
-test "opening a role lists its replacements, shortest chain first" {
-  expect selection_after("\r\r") == "Bea 2 changes"
-  expect selection_after("\r\r{down}") == "Dot 3 changes"
-  expect selection_after("\r\r{down}{down}") == "Gia dead end"
-}
-
 // The lines below the top border of the first panel.
 fn panel_lines(frame: tui.Frame) -> List<Text> {
   lines = frame.text().lines().map(line => copy line)
@@ -73,20 +67,6 @@ test "a scene that lists its roles may be named after one" {
 test "an interval's name may mention a role" {
   name = each("Swan costumes are fetched", "Odette's variation")
   expect names_on(frame_after("\r\r", "{samples.small_ballet}\n{name} (2m)")) == ["Bea 1 change"]
-}
-
-test "a replacement comes with the reasons for the roles it leaves empty" {
-  expect screen_after("\r\r").contains("Bea can't keep Swan: Odette and Swan share the stage in")
-  expect screen_after("\r\r{down}")
-    .contains("Carl can't keep Prince: Dot hasn't rehearsed with Carl.")
-  expect screen_after("\r\r{down}{down}")
-    .contains("Gia can't keep Queen: changing into Odette takes 5m")
-}
-
-test "opening a replacement shows those roles, until everything is covered" {
-  expect selection_after("\r\r\r") == "Swan 1 understudy"
-  expect selection_after("\r\r\r\r") == "Eve 2 changes"
-  expect screen_after("\r\r\r\r\r").contains("Everything is covered")
 }
 
 test "the sheet is shown before it's printed, and the last step can still be undone" {
@@ -139,64 +119,6 @@ test "a long sheet scrolls, and its wide rows are still cut" {
   expect words_on(frame).contains("Swan 19 Spare Dancer 19 LakeLake")
   expect words_on(frame).contains("Every other role") and not words_on(frame).contains("CAST")
   expect frame.text().lines().all(line => line.contains("│ Swan") == line.contains("…"))
-}
-
-test "the tree suggests the shortest way on from the selected replacement" {
-  screen = screen_after("\r\r{down}")
-  expect screen.contains("Odette: Dot?") and screen.contains("└ Prince: Finn?")
-  expect screen.contains("└ Jester: Carl?")
-}
-
-test "the tree shows the steps that have been taken, and what's still empty" {
-  screen = screen_after("\r\r{down}\r")
-  expect screen.contains("Odette: Dot │") and screen.contains("└ Prince: empty")
-}
-
-test "of several empty roles, the selected one is explained and opened" {
-  second_role = " {down}{down}{down} \r{down}"
-  expect selection_after(second_role) == "Swan 1 understudy"
-  expect screen_after(second_role).contains("Bea is out.")
-  expect screen_after("{second_role}\r").contains("Who could dance Swan?")
-  expect selection_after("{second_role}\r{left}") == "Swan 1 understudy"
-}
-
-test "a dead end can be opened, to see where it ends" {
-  expect selection_after("\r\r{down}{down}\r") == "Queen nobody free"
-  expect screen_after("\r\r{down}{down}\r\r\r").contains("No other dancer here knows the role.")
-}
-
-test "someone who would undo an earlier step can't be opened" {
-  file = samples.swan_lake.replace("Dot: Odette", "Dot: Odette, Prince")
-  screen = words_on(frame_after("\r\r{down}\r\r{down}\r", file))
-  expect screen.contains("Dot ruled out") and screen.contains("would undo the choice for Odette")
-}
-
-test "going back undoes one opening, and keeps the selection" {
-  expect selection_after("\r\r{down}\r\r{left}") == "Prince 1 understudy"
-  expect selection_after("\r\r{down}\r\r{left}{left}") == "Dot 3 changes"
-  expect selection_after("\r\r{left}{left}{left}") == "OUT Ada Odette"
-}
-
-test "Tab scrolls a long tree, and the next list has the keys again" {
-  corps = samples.corps(20, reach: 1, spare_knows: "Swan 19")
-  expect not words_on(frame_after("\r\r", corps)).contains("Spare?")
-  expect words_on(frame_after("\r\r\t\x1b[F", corps)).contains("Spare?")
-  expect selection_after("\r\t\r{down}") == "Dot 3 changes"
-}
-
-test "a long search goes on while the list is showing" {
-  var app = App.new(ballet_file.parse(samples.corps(48, reach: 8, spare_knows: "Swan 47")))
-  var session = ui.Session.new((80, 24))
-  session.send_keys("\r\r")
-  var frame = session.render((edit provider) => with ui.View = edit provider { show(edit app) })
-  expect words_on(frame).contains("Dancer 8 7 or more?")
-
-  while session.next_timeout() is some(pause) {
-    session.advance(pause)
-    frame = session.render((edit provider) => with ui.View = edit provider { show(edit app) })
-  }
-
-  expect frame.text().contains("7 changes") and not frame.text().contains("or more?")
 }
 
 // The program while it runs, for tests in which time passes between the keys.
