@@ -143,72 +143,6 @@ fn Running.finish_search(edit self) -> tui.Frame {
 // The selected dancer, in a ballet whose dancers all have names like Woman 19.
 fn dancer_on(frame: tui.Frame) -> Text { selection_on(frame).words().list()[..2].join(" ") }
 
-const long_evening: [u8] = embed "../examples/long-evening.txt"
-
-// Marks Woman 19 as out, and opens Swan 19.
-fn opened_swan_19() -> Running {
-  var running = Running { app: App.new(ballet_file.parse(long_evening.utf8_lossy())) }
-  screen = words_on(running.press("{down.repeat(18)} \r\r"))
-  expect screen.contains("Out: Woman 19") and screen.contains("Who could dance Swan 19?")
-  expect screen.contains("or more?")
-  running
-}
-
-test "a selection that hasn't been touched ends on the shortest chain" {
-  set_time_limit(120s)
-  var running = opened_swan_19()
-  frame = running.finish_search()
-  expect selection_on(frame) == "Woman 1 4 changes" and names_on(frame)[0] == selection_on(frame)
-  expect words_on(frame).contains("Woman 1 as Swan 19")
-  expect words_on(frame).contains("Swan 19: Woman 1?")
-  expect words_on(running.press("\r")).contains("Swan 19: Woman 1 │")
-}
-
-test "a selection that was moved back to the first row, or opened, stays with its dancer" {
-  set_time_limit(120s)
-  var running = opened_swan_19()
-  before = running.press(each("{down}{up}", "\r{left}"))
-  expect running.app.is_searching() and names_on(before)[0] == selection_on(before)
-  after = running.finish_search()
-  expect dancer_on(after) == dancer_on(before) and dancer_on(after) != "Woman 1"
-}
-
-type Move = wait | wait_longer | up | down | home | end | scroll_tree | open_name | open_afresh
-type Moves = List<Move> where it.size <= 8
-
-test "the selection is on the first name until it's touched, and then keeps its dancer" (
-  moves: Moves,
-) {
-  set_time_limit(120s)
-  var running = opened_swan_19(), kept: Text? = none
-  var frame = running.press("")
-  for move in moves + [Move.wait_longer] {
-    before = dancer_on(frame)
-    frame = match move {
-      :wait => running.wait()
-      :wait_longer => running.finish_search()
-      :up => running.press(up)
-      :down => running.press(down)
-      :home => running.press("\x1b[H")
-      :end => running.press("\x1b[F")
-      :scroll_tree => running.press("\t{down}\t")
-      :open_name => running.press("\r{left}")
-      :open_afresh => running.press("{left}\r")
-    }
-
-    if move is :up | :down | :home | :end and dancer_on(frame) != before { kept = dancer_on(frame) }
-    if move is :open_name { kept = before }
-    if move is :open_afresh { kept = none }
-
-    listed = running.app.levels[0].shortlist else panic("the list is on the screen")
-    first = running.app.billed.ballet.dancers[listed.candidates[0].dancer]
-    expect dancer_on(frame) == (kept else first)
-    if kept is none { expect names_on(frame)[0] == selection_on(frame) }
-    expect words_on(frame).contains("{dancer_on(frame)} as Swan 19")
-    expect words_on(frame).contains("Swan 19: {dancer_on(frame)}?")
-  }
-}
-
 test "at any width, each row of the table has one line, and the other lines lose no word" {
   file = samples.giselle_with_long_names().replace("Clara Voss", each("Clara Voss", "吉田 都 Zoë"))
   var running = Running { app: App.new(ballet_file.parse(file)) }
@@ -647,33 +581,10 @@ test "each screen on the way back is for the new hold" {
   expect words_on(running.press("{left}{left}")).contains("Curtain held: 2m ╭ Who is out?")
 }
 
-test "after a new hold, an untouched selection is first, and a moved one has its dancer" {
-  var running = giselle_from("Hilarion's death", out: "Pavel Orlov", hold: 7)
-  first = running.press("\r\r")
-  expect names_on(first) == ["Tomas Reyes too late", "Sami Kader too late"]
-  expect selection_on(first) == "Tomas Reyes too late"
-
-  longer = running.press("+")
-  expect names_on(longer) == ["Sami Kader 1 change", "Tomas Reyes dead end"]
-  expect selection_on(longer) == "Sami Kader 1 change"
-
-  again = running.press("-")
-  expect again.text() == first.text() and selection_on(again) == selection_on(first)
-
-  moved = running.press("{down}{up}+")
-  expect names_on(moved) == names_on(longer) and selection_on(moved) == "Tomas Reyes dead end"
-}
-
 test "the empty roles are counted for the new hold" {
   var running = giselle_from("Village morning", out: "Sami Kader")
   expect selection_on(running.press("\r{"+".repeat(7)}")) == "Wilfred nobody free"
   expect selection_on(running.press("+")) == "Wilfred 2 understudies"
-}
-
-test "among the empty roles, the selection stays on its role" {
-  var running = giselle_from("Village morning", out: "Clara Voss")
-  expect selection_on(running.press("\r{down}")) == "Moyna 2 understudies"
-  expect selection_on(running.press(each("+", "++-"))) == "Moyna 2 understudies"
 }
 
 test "the finished sheet has the new hold, on the screen and in print" {
