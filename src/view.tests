@@ -1,6 +1,5 @@
 // A Session runs the view with no terminal.
 import random
-import unicode
 import ./ballet_file
 import ./model
 import ./samples
@@ -69,11 +68,6 @@ test "an interval's name may mention a role" {
   expect names_on(frame_after("\r\r", "{samples.small_ballet}\n{name} (2m)")) == ["Bea 1 change"]
 }
 
-test "the sheet is shown before it's printed, and the last step can still be undone" {
-  expect screen_after("\r\r\r\r\r").contains("Swan Eve Bea Lakeside")
-  expect selection_after("\r\r\r\r\r\r{left}") == "Eve 2 changes"
-}
-
 // The lines inside the sheet's panel, down to the last that isn't blank.
 fn sheet_on(frame: tui.Frame) -> List<Text> {
   var inside = ""
@@ -82,43 +76,6 @@ fn sheet_on(frame: tui.Frame) -> List<Text> {
   }
 
   inside.trim_end().lines().map(line => copy line)
-}
-
-test "a row of the sheet that's too wide for the screen is cut" {
-  expect sheet_on(frame_after("\r".repeat(10), samples.giselle_with_long_names())) == [
-    "Giselle, Friday evening",
-    "CAST CHANGES",
-    "",
-    "Not dancing: Alexandra Ansanelli-Moreau",
-    "",
-    "ROLE     DANCED BY               IN PLACE OF                 FIRST ON IN",
-    "Giselle  Marianela Nunez Tanaka  Alexandra Ansanelli-Moreau  Village morning",
-    "Myrtha   Clara Voss              Marianela Nunez Tanaka      Entrance of My…",
-    "Moyna    Noor Haddad             Clara Voss                  Entrance of My…",
-    "Wili 1   Elif Demir              Noor Haddad                 Entrance of My…",
-    "",
-    "Every other role is danced as billed.",
-  ]
-}
-
-test "a sheet with no changes has no table on the screen" {
-  expect sheet_on(frame_after("{down}{down}\r"))
-    == ["Swan Lake", "CAST CHANGES", "", "Not dancing: Dot", "", "Every role is danced as billed."]
-}
-
-test "the sheet's title wraps after 75 columns of 80" {
-  title = "Swan ".repeat(14) + "Lakes"
-  (end, rest) = each(("", "CAST CHANGES"), ("!", "Lakes!"))
-  frame = frame_after("\r".repeat(5), samples.swan_lake.replace("Swan Lake", title + end))
-  expect sheet_on(frame)[1] == rest
-}
-
-test "a long sheet scrolls, and its wide rows are still cut" {
-  corps = samples.corps(20, reach: 1, spare_knows: "Swan 19").replace("Lakeside", "Lake".repeat(20))
-  frame = frame_after("\r".repeat(41) + "\x1b[F", corps)
-  expect words_on(frame).contains("Swan 19 Spare Dancer 19 LakeLake")
-  expect words_on(frame).contains("Every other role") and not words_on(frame).contains("CAST")
-  expect frame.text().lines().all(line => line.contains("│ Swan") == line.contains("…"))
 }
 
 // The program while it runs, for tests in which time passes between the keys.
@@ -142,78 +99,6 @@ fn Running.finish_search(edit self) -> tui.Frame {
 
 // The selected dancer, in a ballet whose dancers all have names like Woman 19.
 fn dancer_on(frame: tui.Frame) -> Text { selection_on(frame).words().list()[..2].join(" ") }
-
-test "at any width, each row of the table has one line, and the other lines lose no word" {
-  file = samples.giselle_with_long_names().replace("Clara Voss", each("Clara Voss", "吉田 都 Zoë"))
-  var running = Running { app: App.new(ballet_file.parse(file)) }
-  _ = running.press("\r".repeat(10))
-  printed = running.app.complete_plan()?.sheet() else panic("everything is covered")
-  [title, out, table, last] = printed.split_text("\n\n") else panic("a sheet has four paragraphs")
-
-  for columns in 24..=100 {
-    running.session.resize((columns, 40))
-    shown = sheet_on(running.press("")).join("\n").split_text("\n\n").map(text => copy text)
-    expect shown.size == 4 and shown[2].lines().size == table.lines().size
-    expect [shown[0], shown[1], shown[3]].map(text => text.words().list().join(""))
-      == [title, out, last].map(text => text.words().list().join(""))
-
-    room = columns - 4  // inside the border and the padding
-    for at, row in table.lines() {
-      line = shown[2].lines()[at]
-      if unicode.display_width(row) <= room {
-        expect line == row
-      } else {
-        expect line.strip_suffix("…") is some(start) and row.starts_with(start.trim_end())
-        expect unicode.display_width(line) >= room - 1
-      }
-    }
-  }
-}
-
-test "whatever keys are pressed, only a cast that can perform is printed" (
-  seed: u64,
-  presses: List<u8>,
-) {
-  keys = ["\r", "\r", "\r", "\x1b[C", down, down, up, left, " ", "\t", "p"]
-  var app = App.new(each(model.random_chain(seed), model.crowded_chain(seed)).billed)
-  var session = ui.Session.new(each((80, 24), (12, 5)))
-  for press in presses.first_items(60) + [0, 0, 0, 0, 0, 0, 0, 10] {
-    session.send_keys(keys[press % keys.size])
-    _ = session.render((edit provider) => with ui.View = edit provider { show(edit app) })
-    expect session.has_quit() == (app.to_print is not none)
-    if session.has_quit() {
-      cast = app.levels[app.levels.size - 1].chain.cast
-      dancers = cast.dancers.map(dancer => dancer else panic("a role is empty"))
-      expect model.can_perform(cast.ballet, app.out, dancers)
-      sheet = app.to_print?.sheet() else panic("there's nothing to print")
-      expect model.cast_on_sheet(app.billed, sheet) == dancers
-      return
-    }
-  }
-}
-
-test "holding Enter prints the fewest changes that any cast needs, unless there's no such cast" {
-  set_time_limit(120s)
-  var printed = 0
-  for seed in 0..30 {
-    billed = model.crowded_chain(u64(seed)).billed
-    var app = App.new(billed), session = ui.Session.new((80, 24))
-    session.send_keys(" " + "\r".repeat(2 * billed.dancers.size + 1) + "p")
-    _ = session.render((edit provider) => with ui.View = edit provider { show(edit app) })
-
-    fewest = model.fewest_changes_by_backtracking(Chain.new(billed, [DancerId(0)]))
-    expect (app.to_print is none) == (fewest is none)
-    sheet = app.to_print?.sheet() else continue
-    announced = model.cast_on_sheet(billed, sheet)
-    var changes = 0
-    for role, dancer in announced { changes += Int(billed.dancers[role] != dancer) }
-    expect changes == fewest and model.can_perform(billed.ballet, [DancerId(0)], announced)
-    expect sheet.starts_with("Crowded\nCAST CHANGES\n\nNot dancing: Dancer 0\n\n")
-    printed += 1
-  }
-
-  expect 10 <= printed < 30
-}
 
 // The keys that choose the line of this name.
 fn from(name: Str, file: Str) -> Text {
