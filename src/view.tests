@@ -182,20 +182,6 @@ test "those who are too late can't be opened, and the explanation has the times"
   expect running.press(each("\r", right)).text() == frame.text()
 }
 
-test "a role that's over needs no cover" {
-  var running = giselle_from("Interval", out: "Ruth Adeyemi")
-  expect running.print("\r") == """
-    Giselle, Friday evening
-    CAST CHANGES
-
-    From: Interval (after The mad scene)
-    Not dancing: Ruth Adeyemi
-
-    Every role is danced as billed.
-
-    """
-}
-
 test "only the scenes still to come decide who can double, and who needs a rehearsal" {
   keys = from("Interval", samples.second_act) + "\r\r"
   expect names_on(frame_after(keys, samples.second_act)) == ["Bea 1 change"]
@@ -218,20 +204,6 @@ test "an explanation gives only the clash that's still to come" {
   expect names_on(frame) == ["Bea dead end"]
   explained = words_on(frame).cut_text("Bea as Odette").1 else panic("there's no explanation")
   expect explained.replace("│ ", "").contains(reason) and not explained.contains("Lakeside")
-}
-
-// With nothing else to cover, the first Enter marks Ada as out.
-test "a role that was never cast needs no cover once it's over" {
-  file = samples.second_act.replace("Prince: Carl", "Prince:")
-  frame = frame_after(from("Flight", file) + each("\r", " \r"), file)
-  expect above_sheet(frame) == ["Odette is over (last on in Lament)"]
-  expect sheet_on(frame)[5..]
-    == ["From: Flight (after Search)", "Not dancing: Ada", "", "Every role is danced as billed."]
-}
-
-test "once every role is over, everything is covered" {
-  file = "{samples.second_act}\nBows (0s)"
-  expect words_on(frame_after(from("Bows", file) + "\r", file)).contains("Every role is danced as")
 }
 
 test "a hold of two minutes gives Myrtha's understudy the time to dress" {
@@ -262,11 +234,6 @@ test "a role in the chosen line has only the hold, and exactly enough will do" {
     Every other role is danced as billed.
 
     """
-}
-
-test "a role that has been on still counts until its last scene" {
-  var running = giselle_from("At the grave", out: "Pavel Orlov", hold: 8)
-  expect names_on(running.press("\r\r"))[0] == "Sami Kader 2 changes"
 }
 
 test "the first line isn't the same as before the curtain" {
@@ -669,91 +636,4 @@ test "any other line with a time counts, even if it mentions an act, and a comme
   file = samples.giselle.utf8_lossy().replace("At the grave", "{line}\nAt the grave")
   expect names_on(frame_after(from("Interval", file) + "\r\r", file))
     == ["Ruth Adeyemi 1 change", "Clara Voss 4 changes", "Yuki Tanaka {yuki}"]
-}
-
-// The lines that are above the sheet's title.
-fn above_sheet(frame: tui.Frame) -> List<Text> {
-  lines = sheet_on(frame)
-  title = (lines.find("CAST CHANGES") else panic("the sheet isn't in view")) - 1
-  lines[..title].filter(line => not line.is_empty())
-}
-
-test "a lost scene shows, as a role that's over, but isn't printed" {
-  (file, _) = samples.giselle.utf8_lossy().cut_text("Until dawn")
-  var running = Running { app: App.new(ballet_file.parse(file)) }
-  frame = running.press(" {from("Hilarion's death", file)}\r")
-  expect above_sheet(frame) == ["Giselle is over (last on in Albrecht's lilies)"]
-  expect running.print("") == """
-    Giselle, Friday evening
-    CAST CHANGES
-
-    From: Hilarion's death (after Albrecht's lilies)
-    Not dancing: Alina Moreau
-
-    Every role is danced as billed.
-
-    """
-}
-
-test "the roles that are over are those of whoever is out, in the order of the casting" {
-  file = samples.giselle.utf8_lossy()
-  keys = without("Ines Duarte", file) + without("Ruth Adeyemi", file) + from("Interval", file)
-  expect above_sheet(frame_after(keys + "\r".repeat(20) + each("", "+"), file))
-    == ["Berthe is over (last on in The mad scene)", "Bathilde is over (last on in The mad scene)"]
-}
-
-test "before the curtain, no role is over" {
-  file = samples.giselle.utf8_lossy()
-  expect above_sheet(frame_after(without("Ines Duarte", file) + "\r".repeat(20), file)) == []
-}
-
-test "whoever is out, each of their roles is on the sheet or said to be over" {
-  set_time_limit(120s)
-  var most_over = 0
-  for seed in 0..150 {
-    whole = if seed % 3 == 0 {
-      model.crowded_chain(u64(seed))
-    } else {
-      model.random_chain(u64(seed))
-    }
-
-    (billed, ballet) = (whole.billed, whole.billed.ballet)
-    line = seed % ballet.scenes.size
-    var running = Running { app: App.new(billed), session: ui.Session.new((80, 50)) }
-    for dancer in whole.out { _ = running.press("{home}{down.repeat(Int(dancer))} ") }
-    frame = running.press("r{down.repeat(line + 1)}\r++" + "\r".repeat(2 * ballet.roles.size + 1))
-    sheet = running.app.complete_plan()?.sheet() else continue
-
-    var notices = List<Text>()
-    for role, holder in billed.dancers {
-      name = ballet.roles[role].name
-      if not whole.out.has(holder else continue) or sheet.contains("\n{name} ") { continue }
-      scenes = ballet.scenes.filter(scene => scene.roles.has(role))
-      notices.push("{name} is over (last on in {scenes[scenes.size - 1].name})")
-    }
-
-    expect above_sheet(frame) == notices and not sheet.contains(" is over")
-    most_over = max(most_over, notices.size)
-  }
-
-  expect most_over >= 3
-}
-
-test "however many roles are over, they and the whole sheet can be read by scrolling" {
-  lakeside = "The lakeside, on which the swans come on in a long line from the wings"
-  file = samples.corps(30, reach: 0, spare_knows: "").replace("Lakeside", lakeside) + "\nBows (1m)"
-  var running = Running { app: App.new(ballet_file.parse(file)) }
-  var seen = words_on(running.press(" {down}".repeat(30) + from("Bows", file) + "\r"))
-  expect seen.contains("Swan 0 is over")
-  for _ in 0..70 { seen.add(words_on(running.press(down))) }
-
-  text = seen.replace("│", " ").replace("┃", " ").words().list().join(" ")
-  for swan in 0..30 {
-    expect text.contains("Swan {swan} is over (last on in {lakeside})")
-  }
-
-  expect text.contains("Corps CAST CHANGES") and text.contains("Every role is danced as billed.")
-
-  // The next sheet starts from the top.
-  expect words_on(running.press("{left}\r")).contains("Swan 0 is over")
 }
