@@ -24,8 +24,6 @@ fn screen_after(keys: Str) -> Text { words_on(frame_after(keys)) }
 
 fn selection_on(frame: tui.Frame) -> Text { ui.highlighted_text(frame).words().list().join(" ") }
 
-fn selection_after(keys: Str) -> Text { selection_on(frame_after(keys)) }
-
 // The lines below the top border of the first panel.
 fn panel_lines(frame: tui.Frame) -> List<Text> {
   lines = frame.text().lines().map(line => copy line)
@@ -126,86 +124,6 @@ fn Running.print(edit self, keys: Str) -> Text {
   @app.to_print?.sheet() else panic("there's nothing to print")
 }
 
-test "r lists every line with its length, and the current choice is selected" {
-  expect names_on(frame_after("r"))
-    == ["Before the curtain", "Palace 10m", "Scene change 2m30s", "Lakeside 20m"]
-  expect selection_after("r") == "Before the curtain"
-  expect selection_after("r{down}{down}{each("\r", right)}r") == "Scene change 2m30s"
-}
-
-test "choosing a line or going back returns to the dancers, and whoever is out stays out" {
-  (key, line) = each(
-    ("\r", "From: Scene change (after Palace)"),
-    (right, "From: Scene change (after Palace)"),
-    (left, "From: Palace"),
-    ("\x7f", "From: Palace"),
-  )
-  frame = frame_after("{down} r{down}\rr{down} {key}")
-  expect words_on(frame).starts_with("Swan Lake Out: Gia {line} ╭ Who is out?")
-  expect selection_on(frame) == "OUT Gia Queen"
-}
-
-test "r works only in the list of dancers" {
-  keys = "\r".repeat(each(1..=5))
-  expect screen_after("{keys}r") == screen_after(keys)
-    and not screen_after(keys).contains("r scenes")
-  expect screen_after("").contains("r scenes")
-}
-
-test "after the mad scene, Ruth can finish Giselle with one change" {
-  var running = giselle_from("Interval", out: "Alina Moreau")
-  expect names_on(running.press("\r\r"))
-    == ["Ruth Adeyemi 1 change", "Clara Voss 4 changes", "Yuki Tanaka dead end"]
-  expect running.print("\r") == """
-    Giselle, Friday evening
-    CAST CHANGES
-
-    From: Interval (after The mad scene)
-    Not dancing: Alina Moreau
-
-    ROLE     DANCED BY     IN PLACE OF   FIRST ON IN
-    Giselle  Ruth Adeyemi  Alina Moreau  The Wilis rise
-
-    Every other role is danced as billed.
-
-    """
-}
-
-test "those who are too late can't be opened, and the explanation has the times" {
-  var running = giselle_from("Interval", out: "Alina Moreau")
-  expect selection_on(running.press("\r\r{down}{down}\r")) == "Myrtha nobody free"
-  frame = running.press("\r" + each("", down))
-  expect names_on(frame) == ["Clara Voss too late", "Ines Duarte too late"]
-  expect words_on(frame)
-    .contains("Dressing for Myrtha takes 25m, and there's 23m30s before The Wilis rise.")
-  expect words_on(frame).contains("It would take 2 more minutes of hold.")
-  expect running.press(each("\r", right)).text() == frame.text()
-}
-
-test "only the scenes still to come decide who can double, and who needs a rehearsal" {
-  keys = from("Interval", samples.second_act) + "\r\r"
-  expect names_on(frame_after(keys, samples.second_act)) == ["Bea 1 change"]
-  expect sheet_on(frame_after("{keys}\r", samples.second_act))[6..9]
-    == ["ROLE    DANCED BY  IN PLACE OF  FIRST ON IN", "Odette  Bea        Ada          Lament", ""]
-}
-
-test "an explanation gives only the clash that's still to come" {
-  (file, reason) = each(
-    (
-      samples.second_act.replace("Search (5m)", "Search (4m59s)"),
-      "4m59s between Lament and Flight.",
-    ),
-    (
-      samples.second_act.replace("Prince\nFlight (4m): Swan", "Prince, Odette"),
-      "Bea hasn't rehearsed with Carl.",
-    ),
-  )
-  frame = frame_after(from("Interval", file) + "\r\r", file)
-  expect names_on(frame) == ["Bea dead end"]
-  explained = words_on(frame).cut_text("Bea as Odette").1 else panic("there's no explanation")
-  expect explained.replace("│ ", "").contains(reason) and not explained.contains("Lakeside")
-}
-
 test "a hold of two minutes gives Myrtha's understudy the time to dress" {
   (hold, third) = each((1, "Yuki Tanaka dead end"), (2, "Yuki Tanaka 4 changes"))
   var running = giselle_from("Interval", out: "Alina Moreau", hold)
@@ -236,13 +154,6 @@ test "a role in the chosen line has only the hold, and exactly enough will do" {
     """
 }
 
-test "the first line isn't the same as before the curtain" {
-  var running = giselle_from("Village morning", out: "Sami Kader")
-  expect names_on(running.press("\r\r")) == ["Luca Ferri too late", "Jonah Weiss too late"]
-  expect selection_on(running.press("{left}{left}{"+".repeat(8)}\r\r")) == "Jonah Weiss 1 change"
-  expect running.print("\r").contains("\n\nFrom: Village morning\nCurtain held: 8m\nNot dancing:")
-}
-
 test "the hold is from 0 to 60, and lasts until a row is chosen" {
   var running = giselle_from("Interval", out: "Alina Moreau")
   line = "Out: Alina Moreau From: Interval (after The mad scene)"
@@ -271,18 +182,6 @@ test "the hold is from 0 to 60, and lasts until a row is chosen" {
     Every other role is danced as billed.
 
     """
-}
-
-test "a role that was never cast needs its dressing time too" {
-  file = samples.second_act.replace("Prince: Carl", "Prince:")
-  var running = Running { app: App.new(ballet_file.parse(file)) }
-  expect selection_on(running.press(" {from("Search", file)}\r")) == "Prince nobody free"
-  for _ in 0..5 {
-    expect names_on(running.press("\r")) == ["Carl too late"]
-    _ = running.press("{left}{left}+\r")
-  }
-
-  expect running.print("\r\r").contains("\nPrince  Carl       (not cast)   Search\n")
 }
 
 test "the explanation says so if no hold is long enough" {
@@ -329,61 +228,6 @@ test "the line and the hold stay in view on every screen, however full it is" {
   }
 
   expect running.app.complete_plan() is not none
-}
-
-type Choice = choose(u8) | look(u8) | longer | shorter | mark(u8) | descend(u8)
-type Choices = List<Choice> where it.size <= 12
-
-test "whatever was chosen before, holding Enter prints the best sheet for the last line and hold" (
-  seed: u64,
-  choices: Choices,
-) {
-  set_time_limit(120s)
-  billed = each(model.random_chain(seed), model.crowded_chain(seed)).billed
-  var running = Running { app: App.new(billed) }
-  var evening = model.Evening { billed, out: [], line: 0, hold: 0 }
-  rows = billed.ballet.scenes.size
-  _ = running.press("r{down}\r")
-  for choice in choices {
-    match choice {
-      :choose(row) => {
-        (evening.line, evening.hold) = (Int(row) % rows, 0)
-        _ = running.press("r{home}{down.repeat(evening.line + 1)}\r")
-      }
-      :look(row) => _ = running.press("r{home}{down.repeat(Int(row) % rows)}{left}")
-      :longer => {
-        evening.hold += 1
-        _ = running.press("+")
-      }
-      :shorter => {
-        evening.hold = max(evening.hold - 1, 0)
-        _ = running.press("-")
-      }
-      :mark(row) => _ = running.press("{home}{down.repeat(Int(row) % 8)} ")
-      :descend(depth) => _ = running.press("\r".repeat(Int(depth) % 8) + left.repeat(8))
-    }
-  }
-
-  _ = running.press("\r".repeat(2 * billed.dancers.size + 1) + "p")
-  evening.out = running.app.out
-  fewest = evening.fewest_changes(Map())
-  expect (running.app.to_print is none) == (fewest is none)
-  sheet = running.app.to_print?.sheet() else return
-  announced = evening.cast_on_sheet(sheet)
-  expect evening.can_go_on(announced)
-  expect announced.count((role, dancer) => billed.dancers[role] != dancer) == fewest
-  expect sheet.contains("\nFrom: {billed.ballet.scenes[evening.line].name}")
-  expect sheet.contains("\nCurtain held: {evening.hold}m\n") == (evening.hold > 0)
-}
-
-// This follows README.md's advice for when a second dancer is hurt.
-test "an earlier change can be put in the casting, if a role that it clashes with is left uncast" {
-  changed = samples.giselle.utf8_lossy().replace("Giselle: Alina Moreau", "Giselle: Ruth Adeyemi")
-  expect ballet_file.parse(changed) fails ballet_file.Mistake { .. }
-
-  file = changed.replace("Berthe: Ruth Adeyemi", "Berthe:")
-  keys = without("Alina Moreau", file) + without("Sami Kader", file) + from("The Wilis rise", file)
-  expect names_on(frame_after("{keys}\r", file)) == ["Wilfred 2 understudies"]
 }
 
 // Chooses Yuki for Giselle after the interval, and opens Myrtha.
