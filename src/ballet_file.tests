@@ -2,6 +2,7 @@ import random
 import ./model
 import ./samples { swan_lake }
 import ./scribe
+import ./view/driver { Running }
 
 // Returns what's wrong with the sample once `before` has been replaced by `after`.
 fn mistake_with(before: Str, after: Str) -> Text {
@@ -375,4 +376,45 @@ test "no section can be lost so that a rule goes with it" (seed: u64) {
     expect parse(file) fails Mistake { line_number, .. }
       and file.lines()[line_number - 1] == first_pair
   }
+}
+
+// Returns Odette's list with Ada out. Bea needs 2 changes if Odette and the Swan clash, or else 1.
+fn cover_for_odette(file: Str) -> List<Text> { Running(file).press("\r\r").rows() }
+
+test "a scene that's numbered as No. 3 counts" {
+  file = "{samples.small_ballet}\nNo. 3 Lakeside (25m): Odette, Prince, Swan"
+  expect cover_for_odette(file) == ["Bea 2 changes"]
+}
+
+test "any other line that starts with # is a comment" {
+  file = each(
+    "{samples.small_ballet}\n# 3 minutes were cut here",
+    "{samples.small_ballet}\n#Lakeside (25m): Odette, Swan",
+    samples.small_ballet.replace("[Casting]", "[Casting]\n#1 cast"),
+  )
+  expect cover_for_odette(file) == ["Bea 1 change"]
+}
+
+test "a scene that lists its roles may be named after one" {
+  file = "{samples.small_ballet}\nOdette (25m): Odette, Prince, Swan"
+  expect cover_for_odette(file) == ["Bea 2 changes"]
+}
+
+test "an interval's name may mention a role" {
+  name = each("Swan costumes are fetched", "Odette's variation")
+  expect cover_for_odette("{samples.small_ballet}\n{name} (2m)") == ["Bea 1 change"]
+}
+
+test "any other line with a time counts, even if it mentions an act, and a comment doesn't" {
+  (line, yuki) = each(
+    ("# Act II (46m30s)", "dead end"),
+    ("Prelude to Act II (2m)", "4 changes"),
+    ("Action replay (2m)", "4 changes"),
+    ("Act II opens (2m): Hilarion", "4 changes"),
+  )
+  var running =
+    Running(samples.giselle.utf8_lossy().replace("At the grave", "{line}\nAt the grave"))
+  running.choose_line("Interval")
+  expect running.press("\r\r").rows()
+    == ["Ruth Adeyemi 1 change", "Clara Voss 4 changes", "Yuki Tanaka {yuki}"]
 }
