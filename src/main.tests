@@ -18,6 +18,23 @@ with Env = FakeEnv { vars: Map(), arguments: ["ballet.txt"] },
   Stdout, Console = FakeStdout.new(),
   Terminal = FakeTerminal.new()
 
+fn end_small_ballet_with(line: Str) {
+  Fs.files["ballet.txt"] = concat([samples.small_ballet, "\n{line}\n"])
+}
+
+fn edit_giselle(before: Str, after: Str) {
+  file = samples.giselle.utf8_lossy()
+  expect file.contains(before)
+  Fs.files["ballet.txt"] = file.replace(before, after).into_bytes()
+}
+
+// Expects the file to be refused, and returns the message.
+fn refusal() -> Text {
+  Stdin.after(1s, "q")
+  expect main() == 1 and Stdout.out == "" and Log.lines.size == 1
+  Log.lines[0]
+}
+
 test "q quits, and the terminal is put back" {
   // If the q were lost, the program would rightly keep running.
   run_as_written()
@@ -43,51 +60,6 @@ test "the terminal is put back after SIGTERM" {
 test "it says so if there's no terminal" {
   Terminal.attached = false
   expect main() == 1 and Log.lines.any(line => line.contains("can't use the terminal"))
-}
-
-test "a mistake in the file is reported with its line" {
-  run_as_written()
-  Fs.files["ballet.txt"] = copy samples.swan_lake.replace("Swan: Bea", "Swan: Bee").bytes
-  expect main() == 1 and Log.lines == ["understudy: line 6: Bee isn't listed under [Dancers]"]
-}
-
-fn end_small_ballet_with(line: Str) {
-  Fs.files["ballet.txt"] = concat([samples.small_ballet, "\n{line}\n"])
-}
-
-test "a scene that's numbered with # is refused" {
-  run_as_written()
-  end_small_ballet_with("#3 Lakeside (25m): Odette, Prince, Swan")
-  Stdin.after(1s, "q")
-  expect main() == 1 and Stdout.out == ""
-  expect Log.lines == [
-    "understudy: line 17: this could be a scene or a comment. "
-      + "Number a scene as No. 3, or put a space after the # of a comment",
-  ]
-}
-
-test "a scene that's named by its roles, and lists none, is refused" {
-  run_as_written()
-  (line, role) = each(
-    ("Odette, Prince, Swan (25m)", "Odette"),
-    ("odette & swan (25m)", "Odette"),
-    ("Odette and the hunters (25m)", "Odette"),
-    ("Swan (25m)", "Swan"),
-    ("Swan (25m):", "Swan"),
-  )
-  end_small_ballet_with(line)
-  Stdin.after(1s, "q")
-  expect main() == 1 and Stdout.out == ""
-  expect Log.lines == [
-    "understudy: line 17: {role} is a role, but this line lists no roles. "
-      + "Put a scene's roles after its time, as in Lakeside (25m): {role}",
-  ]
-}
-
-test "a missing file is reported" {
-  run_as_written()
-  Fs.files.clear()
-  expect main() == 1 and Log.lines == [`understudy: "ballet.txt": no such file or folder`]
 }
 
 test "p prints the sheet, once the screen has closed" {
@@ -147,17 +119,39 @@ test "a sheet that can't be written isn't a success" {
   expect main() == 1 and Log.lines.any(line => line.contains("can't print the changes"))
 }
 
-fn edit_giselle(before: Str, after: Str) {
-  file = samples.giselle.utf8_lossy()
-  expect file.contains(before)
-  Fs.files["ballet.txt"] = file.replace(before, after).into_bytes()
+test "a missing file is reported" {
+  run_as_written()
+  Fs.files.clear()
+  expect refusal() == `understudy: "ballet.txt": no such file or folder`
 }
 
-// Expects the file to be refused, and returns the message.
-fn refusal() -> Text {
-  Stdin.after(1s, "q")
-  expect main() == 1 and Stdout.out == "" and Log.lines.size == 1
-  Log.lines[0]
+test "a mistake in the file is reported with its line" {
+  run_as_written()
+  Fs.files["ballet.txt"] = copy samples.swan_lake.replace("Swan: Bea", "Swan: Bee").bytes
+  expect refusal() == "understudy: line 6: Bee isn't listed under [Dancers]"
+}
+
+test "a scene that's numbered with # is refused" {
+  run_as_written()
+  end_small_ballet_with("#3 Lakeside (25m): Odette, Prince, Swan")
+  expect refusal()
+    == "understudy: line 17: this could be a scene or a comment. "
+      + "Number a scene as No. 3, or put a space after the # of a comment"
+}
+
+test "a scene that's named by its roles, and lists none, is refused" {
+  run_as_written()
+  (line, role) = each(
+    ("Odette, Prince, Swan (25m)", "Odette"),
+    ("odette & swan (25m)", "Odette"),
+    ("Odette and the hunters (25m)", "Odette"),
+    ("Swan (25m)", "Swan"),
+    ("Swan (25m):", "Swan"),
+  )
+  end_small_ballet_with(line)
+  expect refusal()
+    == "understudy: line 17: {role} is a role, but this line lists no roles. "
+      + "Put a scene's roles after its time, as in Lakeside (25m): {role}"
 }
 
 test "an act's heading in the running order is refused" {
