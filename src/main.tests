@@ -22,10 +22,15 @@ fn end_small_ballet_with(line: Str) {
   Fs.files["ballet.txt"] = concat([samples.small_ballet, "\n{line}\n"])
 }
 
-fn edit_giselle(before: Str, after: Str) {
-  file = samples.giselle.utf8_lossy()
+fn edit_ballet(before: Str, after: Str) {
+  file = Fs.files["ballet.txt"].utf8_lossy()
   expect file.contains(before)
   Fs.files["ballet.txt"] = file.replace(before, after).into_bytes()
+}
+
+fn edit_giselle(before: Str, after: Str) {
+  Fs.files["ballet.txt"] = copy samples.giselle
+  edit_ballet(before, after)
 }
 
 // Expects the file to be refused, and returns the message.
@@ -176,4 +181,30 @@ test "a file that has lost [Partnered roles] is refused at its first rehearsed p
   expect refusal()
     == "understudy: line 44: this pair has rehearsed, but there's no [Partnered roles] heading. "
       + "Add that heading, which may be left empty"
+}
+
+test "any other mistake is reported before a missing [Partnered roles]" {
+  run_as_written()
+  edit_giselle("[Partnered roles]\nGiselle & Albrecht\nPeasant girl & Peasant boy\n", "")
+  edit_ballet("Until dawn (19m): Giselle", "Until dawn (19m): Gisele")
+  expect refusal() == "understudy: line 71: Gisele isn't listed under [Casting]"
+}
+
+test "a name with & can only come second in a pair" {
+  run_as_written()
+  edit_giselle("Peasant boy", "Peasant & friend")
+  if each(false, true) {
+    edit_ballet("Peasant girl & Peasant & friend", "Peasant & friend & Peasant girl")
+    expect refusal() == "understudy: line 44: Peasant isn't listed under [Casting]"
+  } else {
+    Stdin.after(1s, "q")
+    expect main() == 0 and Stdout.out.contains("Peasant & friend")
+  }
+}
+
+test "a file that isn't UTF-8 is refused" {
+  run_as_written()
+  file = samples.giselle.utf8_lossy().replace("Ines", "Inès")
+  Fs.files["ballet.txt"] = file.char_list().map(char => u8(Int(char)))  // as Latin-1
+  expect refusal() == `understudy: "ballet.txt": it isn't UTF-8 text`
 }

@@ -330,3 +330,35 @@ test "a group with many lineups doesn't hold up a dead end that's elsewhere" {
 
   expect final_list(file, "Cygnet 1") == labeled(women[1..], "dead end")
 }
+
+// Nine nymphs in a line. Everyone knows them all, and the billed dancers have rehearsed in order.
+fn nymphs(also_rehearsed: Str) -> Text {
+  roles = samples.numbered("Nymph", 9).join(", ")
+  """
+    Nymphs
+    [Casting]
+    {List.filled_by(9, at => "Nymph {at + 1}: Dancer {at + 1}").join("\n")}
+    [Dancers]
+    {samples.numbered("Dancer", 11).map(dancer => "{dancer}: {roles}").join("\n")}
+    [Partnered roles]
+    {List.filled_by(8, at => "Nymph {at + 1} & Nymph {at + 2}").join("\n")}
+    [Rehearsed]
+    {List.filled_by(8, at => "Dancer {at + 1} & Dancer {at + 2}").join("\n")}
+    {also_rehearsed}
+    [Costume changes]
+    5m: {roles}
+    [Running order]
+    Glade (10m): {roles}
+    """
+}
+
+test "a group that's too large to cast as a whole still gets the right list" {
+  dancers = samples.numbered("Dancer", 11)
+  expect final_list(nymphs(""), "Nymph 1") == labeled(dancers[1..], "dead end")
+  expect final_list(nymphs("Dancer 9 & Dancer 10"), "Nymph 1")
+    == labeled(["Dancer 2", "Dancer 10"], "9") + labeled(dancers[2..9] + ["Dancer 11"], "dead end")
+
+  shortest: List<Text> = ["Dancer 11: 1", "Dancer 9: 8", "Dancer 2: 9", "Dancer 10: 9"]
+  expect final_list(nymphs("Dancer 9 & Dancer 10\nDancer 2 & Dancer 11"), "Nymph 1")
+    == shortest + labeled(dancers[2..8], "dead end")
+}

@@ -1,6 +1,6 @@
 // Going down a chain and back: the empty roles, a role's list, the explanations and the tree.
 import ../samples
-import ./driver { Running, down, end, left }
+import ./driver { Running, down, end, escape, left }
 
 test "opening a role lists its replacements, shortest chain first" {
   var running = Running()
@@ -51,6 +51,17 @@ test "going back undoes one opening, and keeps the selection" {
   expect Running().press("\r\r{down}\r\r{left}").selection() == "Prince 1 understudy"
   expect Running().press("\r\r{down}\r\r{left}{left}").selection() == "Dot 3 changes"
   expect Running().press("\r\r{left}{left}{left}").selection() == "OUT Ada Odette"
+}
+
+test "Esc goes back as far as the list of dancers, and doesn't quit" {
+  var running = Running(samples.giselle.utf8_lossy())
+  expect running.press("\r\r\r").rows() == ["Myrtha 2 understudies"]
+  expect running.press(escape).words().contains("Who could dance Giselle?")
+  expect running.press(escape).rows() == ["Giselle 3 understudies"]
+
+  company = running.press(escape)
+  expect company.words().contains("Out: Alina Moreau ╭ Who is out?")
+  expect running.press(escape).text() == company.text() and not running.session.has_quit()
 }
 
 test "a long search goes on while the list is showing" {

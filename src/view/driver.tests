@@ -16,6 +16,7 @@ pub const left = "\x1b[D"
 pub const right = "\x1b[C"
 pub const home = "\x1b[H"
 pub const end = "\x1b[F"
+pub const escape = "\x1b"  // It has to be the last of its keys, or it means Alt.
 pub const backspace = "\x7f"
 
 pub data Running { app: App, session: ui.Session }

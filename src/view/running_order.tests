@@ -15,6 +15,11 @@ test "r lists every line with its length, and the current choice is selected" {
   expect running.press("{down}{down}{each("\r", right)}r").selection() == "Scene change 2m30s"
 }
 
+test "a line of 0s takes no time" {
+  file = samples.giselle.utf8_lossy().replace("At the grave (3m30s)", "At the grave (0s)")
+  expect Running(file).press("r").rows().has("At the grave no time")
+}
+
 test "choosing a line or going back returns to the dancers, and whoever is out stays out" {
   (key, line) = each(
     ("\r", "From: Scene change (after Palace)"),
@@ -93,6 +98,13 @@ test "the first line isn't the same as before the curtain" {
   expect running.press("\r\r").rows() == ["Luca Ferri too late", "Jonah Weiss too late"]
   expect running.press("{left}{left}{"+".repeat(8)}\r\r").selection() == "Jonah Weiss 1 change"
   expect running.print("\r").contains("\n\nFrom: Village morning\nCurtain held: 8m\nNot dancing:")
+}
+
+test "with no hold, there's no time to dress for the chosen line" {
+  expect giselle_from("Village morning", out: "Sami Kader")
+    .press("\r\r")
+    .words()
+    .contains("Dressing for Wilfred takes 8m, and there's no time before Village morning.")
 }
 
 test "a role that was never cast needs its dressing time too" {
