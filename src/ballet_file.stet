@@ -7,6 +7,8 @@ import ./ballet { Ballet, DancerId, Role, RoleId, Scene, Seconds }
 import ./cast { Cast }
 import ./wording
 
+part ballet_file/lines, ballet_file/names
+
 const expected_scene = "expected a scene, such as Lakeside (4m30s): Odette, Siegfried"
 
 const scene_or_comment = "this could be a scene or a comment. "
@@ -19,21 +21,6 @@ const no_partnered_roles = "this pair has rehearsed, but there's no [Partnered r
   + "Add that heading, which may be left empty"
 
 pub data Mistake { line_number: Size, message: Text }
-
-table Section   | heading: Str {
-  casting       | "[Casting]"
-  dancers       | "[Dancers]"
-  partnered     | "[Partnered roles]"
-  rehearsed     | "[Rehearsed]"
-  costumes      | "[Costume changes]"
-  running_order | "[Running order]"
-}
-
-type Line { number: Size, section: Section, text: Text }
-
-// The roles or the dancers, in the order that their section lists them.
-type Names { section: Section, spellings: List<Text> = [], positions: Map<Text, Size> = Map() }
-  claim every _, position in @positions { position < @spellings.size }
 
 // Returns the cast as it's billed, before anyone is out.
 pub fn parse(text: Str) -> Cast {
@@ -97,59 +84,6 @@ fn read_lines(title: Str, lines: [Line]) -> Cast {
   }
 
   read_casting(casting, dancer_names, Frozen.of(ballet))
-}
-
-// Returns the title, the headings and the lines under them, without blank lines and comments.
-fn split_lines(text: Str) -> (Text, List<Section>, List<Line>) {
-  var title: Text? = none, headings = List<Section>(), lines = List<Line>()
-  for index, raw in text.trim_prefix("\u{feff}").lines() {
-    line_number = index + 1
-    spaced = raw.replace("\t", " ")
-    content = unicode.trim(spaced)
-    if headings.last() is some(:running_order) and starts_with_score_number(content) {
-      fail Mistake { line_number, message: scene_or_comment }
-    }
-
-    if content.is_empty() or is_comment(content) { continue }
-    if content.char_list().any(char => char.is_unsafe_to_print()) {
-      fail Mistake { line_number, message: "there's a control character in this line" }
-    }
-
-    if content.starts_with("[") {
-      headings.push(find_section(content, line_number))
-    } else if headings.last() is some(section) {
-      lines.push(Line { number: line_number, section, text: content })
-    } else if title is none {
-      title = content
-    } else {
-      fail Mistake { line_number, message: "expected a heading, such as [Casting]" }
-    }
-  }
-
-  found = title else fail Mistake { line_number: 1, message: "expected the ballet's title" }
-  (found, headings, lines)
-}
-
-// Scores often number their scenes as #3.
-fn starts_with_score_number(line: Str) -> Bool {
-  line.char_list() is ['#', next, ..] and unicode.is_digit(next)
-}
-
-// A line with a break in it isn't one, since an editor may show the rest as a line of its own.
-fn is_comment(line: Str) -> Bool {
-  line.starts_with("#")
-    and not line.char_list().any(char => char.is_space() and char.is_unsafe_to_print())
-}
-
-fn find_section(heading: Str, line_number: Size) -> Section {
-  Section.all.first_where(section => section.heading.equals_no_case_ascii(heading)) else {
-    headings = Section.all.map(section => section.heading).join(", ")
-    fail Mistake { line_number, message: "expected one of the headings {headings}" }
-  }
-}
-
-fn in_section(lines: [Line], section: Section) -> List<Line> {
-  lines.filter(line => line.section == section)
 }
 
 spec fn has_scenes(scenes: [Scene], lines: [Line], role_names: Names) -> Bool {
@@ -418,122 +352,4 @@ fn read_casting(casting: [Line], dancer_names: Names, ballet: Frozen<Ballet>) ->
 fn Line.billed_dancer(self, dancer_names: Names) -> DancerId? {
   (_, name) = @name_and_rest()
   if is_nameless(name) { none } else { DancerId(dancer_names.find(self, name)) }
-}
-
-fn Line.mistake(self, message: Str) -> Mistake { Mistake { line_number: @number, message } }
-
-fn Line.halves(self, separator: u8, example: Str) -> (Text, Text) {
-  require separator < 128
-
-  (left, some(right)) = @text.cut(separator) else fail @mistake("expected a line like {example}")
-  (unicode.trim(left), unicode.trim(right))
-}
-
-fn Line.name_and_rest(self) -> (Text, Text) {
-  @halves(':', if @section is :casting { "Odette: Ada" } else { "Ada: Odette, Odile" })
-}
-
-fn Line.seconds(self, text: Str) -> Seconds {
-  if read_time(text) is some(length) and length.micros() % 1_000_000 == 0 {
-    return Seconds.of(length.seconds()) else fail @mistake("{text} is out of range")
-  }
-
-  fail @mistake("expected a time in whole seconds, such as 20m, 45s or 4m30s")
-}
-
-// The library wants 5m in lower case, and PT5M in capitals.
-fn read_time(text: Str) -> Duration? {
-  trimmed = unicode.trim(text)
-  time.parse_duration(trimmed.lower_ascii()) else time.parse_duration(trimmed.upper_ascii())
-}
-
-// Names are the same if they differ only in case, in the kind or number of spaces between their
-// words, or in zero-width spaces and soft hyphens.
-fn name_key(name: Str) -> Text {
-  var seen = ""
-  for char in name.chars {
-    if char is not '\u{200b}' | '\u{2060}' | '\u{feff}' | '\u{ad}' { seen.push_char(char) }
-  }
-
-  unicode.name_key(unicode.words(seen).join(" "))
-}
-
-fn is_nameless(text: Str) -> Bool { name_key(text).is_empty() }
-
-fn Names.declared(lines: [Line], section: Section) -> Names {
-  claim if succeeds { result.spellings.size == in_section(lines, section).size }
-
-  var names = Names { section }
-  for line in in_section(lines, section) {
-    (name, _) = line.name_and_rest()
-    if is_nameless(name) { fail line.mistake("a name is missing") }
-    key = name_key(name)
-    if names.positions.has(key) { fail line.mistake("{name} is listed twice") }
-    names.positions[key] = names.spellings.size
-    names.spellings.push(name)
-  }
-
-  names
-}
-
-fn Names.find(self, line: Line, name: Str) -> Size {
-  if is_nameless(name) { fail line.mistake("a name is missing") }
-  @positions.get(name_key(name))
-    else fail line.mistake("{unicode.trim(name)} isn't listed under {@section.heading}")
-}
-
-// Finds the first name that's a whole part of the text, with a cut or an end on each side. A name
-// such as Lord and Lady has a cut of its own, so a part may run across one.
-fn Names.find_part_of(self, text: Str) -> Size? {
-  key = name_key(text)
-  longest = try @positions.map((name, _) => name.size).max()
-  edges = [(0, 0)] + cuts_in(key) + [(key.size, key.size)]
-  for at, (_, start) in edges {
-    for (end, _) in edges[at + 1..] {
-      part = unicode.trim(key[start..end])
-      if part.size > longest { break }
-      if @positions.get(part) is some(position) { return position }
-    }
-  }
-
-  none
-}
-
-// Returns where each comma, & and word "and" starts and ends, in a text that's in lower case.
-fn cuts_in(text: Str) -> List<(Size, Size)> {
-  var cuts = List<(Size, Size)>(), at: Size = 0
-  while at < text.size {
-    rest = text[at..]
-    (word, _) =
-      unicode.split_prefix_where(rest, char => unicode.is_letter(char) or unicode.is_digit(char))
-    token = if word.is_empty() { rest.first_chars(1) } else { word }
-    if token is "," | "&" | "and" { cuts.push((at, at + token.size)) }
-    at += token.size
-  }
-
-  cuts
-}
-
-fn Names.find_all(self, line: Line, listed: Str) -> List<Size> {
-  claim if succeeds {
-    every position in result { position < @spellings.size }
-  }
-
-  var found = List<Size>()
-  if is_nameless(listed) { return found }
-  for name in listed.split(',') {
-    position = @find(line, name)
-    if found.has(position) { fail line.mistake("{@spellings[position]} is listed twice") }
-    found.push(position)
-  }
-
-  found
-}
-
-fn Names.find_pair(self, line: Line) -> (Size, Size) {
-  example = if @section is :casting { "Odette & Siegfried" } else { "Ada & Carl" }
-  (left, right) = line.halves('&', example)
-  (a, b) = (@find(line, left), @find(line, right))
-  if a == b { fail line.mistake("{left} is listed twice") }
-  (a, b)
 }
