@@ -1,5 +1,8 @@
 // Reads the file that describes a ballet and its casting. README.md gives the format.
 //
+// This file builds the ballet from its lines, and is the part that's proved. What each line means
+// comes from the three files in ballet_file/, which are only tested.
+//
 // A slip in the file could hide a clash, so anything doubtful is refused and not guessed at.
 import time
 import unicode
@@ -7,18 +10,7 @@ import ./ballet { Ballet, DancerId, Role, RoleId, Scene, Seconds }
 import ./cast { Cast }
 import ./wording
 
-part ballet_file/lines, ballet_file/names
-
-const expected_scene = "expected a scene, such as Lakeside (4m30s): Odette, Siegfried"
-
-const scene_or_comment = "this could be a scene or a comment. "
-  + "Number a scene as No. 3, or put a space after the # of a comment"
-
-const heading_as_comment = "this line begins with Act, and lists no roles after a time. "
-  + "Write a heading as a comment, as in # Act II"
-
-const no_partnered_roles = "this pair has rehearsed, but there's no [Partnered roles] heading. "
-  + "Add that heading, which may be left empty"
+part ballet_file/lines, ballet_file/names, ballet_file/scene_line
 
 pub data Mistake { line_number: Size, message: Text }
 
@@ -26,15 +18,24 @@ pub data Mistake { line_number: Size, message: Text }
 pub fn parse(text: Str) -> Cast {
   (title, headings, lines) = split_lines(text)
   billed = read_lines(title, lines)
-  if not headings.has(:partnered) and in_section(lines, :rehearsed).first() is some(pair) {
-    fail pair.mistake(no_partnered_roles)
-  }
 
+  // This comes last because it's only a sign that something was lost. Any other mistake is certain,
+  // and so is the better one to report.
+  refuse_lost_partners(headings, lines)
   billed
 }
 
+// Rehearsals only matter to partnered roles, so a file that has them has probably lost that
+// section.
+fn refuse_lost_partners(headings: [Section], lines: [Line]) {
+  if not headings.has(:partnered) and in_section(lines, :rehearsed).first() is some(pair) {
+    advice = "Add that heading, which may be left empty"
+    fail pair.mistake("this pair has rehearsed, but there's no [Partnered roles] heading. {advice}")
+  }
+}
+
 // These claims say that the ballet has what each line is taken to mean, with no scene, time, pair
-// or billed dancer lost or added. Cutting the text into names and times is only tested.
+// or billed dancer lost or added.
 fn read_lines(title: Str, lines: [Line]) -> Cast {
   claim if succeeds { result.ballet.title == title }
   claim if succeeds {
@@ -97,47 +98,6 @@ fn read_scenes(lines: [Line], role_names: Names) -> List<Scene> {
   var scenes = List<Scene>()
   for line in lines { scenes.push(line.scene(role_names)) }
   scenes
-}
-
-fn Line.scene(self, role_names: Names) -> Scene {
-  if @is_act_heading(role_names) { fail @mistake(heading_as_comment) }
-
-  // An interval needs no colon. But a line with one before its time may have its roles in the
-  // wrong place, and mustn't pass for an interval.
-  is_interval = @text.ends_with(")") and not @text.cut_last('(').0.has(':')
-  text = if is_interval { "{@text}:" } else { @text }
-  (head, some(listed)) = text.cut_text("):") else fail @mistake(expected_scene)
-  (name, some(length)) = head.cut_last('(') else fail @mistake(expected_scene)
-  if name.is_blank() { fail @mistake("a name is missing") }
-  if has_length(name) { fail @mistake("this scene has two times") }
-  scene = Scene {
-    name: unicode.trim(name),
-    length: @seconds(length),
-    roles: role_names.find_all(self, listed),
-  }
-
-  if scene.roles.is_empty() and role_names.find_part_of(name) is some(position) {
-    role = role_names.spellings[position]
-    advice = "Put a scene's roles after its time, as in Lakeside (25m): {role}"
-    fail @mistake("{role} is a role, but this line lists no roles. {advice}")
-  }
-
-  scene
-}
-
-// As an interval, a heading would count the act's time twice. A line that lists roles isn't one,
-// even if it has lost its time.
-fn Line.is_act_heading(self, role_names: Names) -> Bool {
-  key = name_key(@text)
-  rest = key.strip_prefix("act") else return false
-  if rest.char_list().first() is some(next) and unicode.is_letter(next) { return false }
-  if rest.cut_text("):").1 is some(listed) { return listed.is_empty() }
-  role_names.find_part_of(rest.cut_last(':').1 else "") is none
-}
-
-// Whether some brackets hold what could be a scene's length. In a score, 13d is just a number.
-fn has_length(name: Str) -> Bool {
-  name.split('(').list()[1..].any(rest => read_time(rest.cut(')').0) is some(span) and span < 24h)
 }
 
 spec fn has_names(roles: [Role], role_names: Names) -> Bool {
@@ -251,15 +211,6 @@ fn teach_roles(edit roles: List<Role>, lines: [Line], role_names: Names) {
   }
 }
 
-fn Line.costume(self, role_names: Names) -> (Seconds, List<RoleId>) {
-  (length, listed) = @halves(':', "5m: Odette, Odile")
-  (@seconds(length), role_names.find_all(self, listed))
-}
-
-fn Line.known_roles(self, role_names: Names) -> List<RoleId> {
-  role_names.find_all(self, @name_and_rest().1)
-}
-
 spec fn has_partnered(pairs: Set<(RoleId, RoleId)>, lines: [Line], role_names: Names) -> Bool {
   every pair: (RoleId, RoleId) {
     pairs.has(pair)
@@ -347,9 +298,4 @@ fn read_casting(casting: [Line], dancer_names: Names, ballet: Frozen<Ballet>) ->
   }
 
   billed
-}
-
-fn Line.billed_dancer(self, dancer_names: Names) -> DancerId? {
-  (_, name) = @name_and_rest()
-  if is_nameless(name) { none } else { DancerId(dancer_names.find(self, name)) }
 }

@@ -20,10 +20,7 @@ fn split_lines(text: Str) -> (Text, List<Section>, List<Line>) {
     line_number = index + 1
     spaced = raw.replace("\t", " ")
     content = unicode.trim(spaced)
-    if headings.last() is some(:running_order) and starts_with_score_number(content) {
-      fail Mistake { line_number, message: scene_or_comment }
-    }
-
+    if headings.last() is some(:running_order) { refuse_score_number(content, line_number) }
     if content.is_empty() or is_comment(content) { continue }
     if content.char_list().any(char => char.is_unsafe_to_print()) {
       fail Mistake { line_number, message: "there's a control character in this line" }
@@ -42,11 +39,6 @@ fn split_lines(text: Str) -> (Text, List<Section>, List<Line>) {
 
   found = title else fail Mistake { line_number: 1, message: "expected the ballet's title" }
   (found, headings, lines)
-}
-
-// Scores often number their scenes as #3.
-fn starts_with_score_number(line: Str) -> Bool {
-  line.char_list() is ['#', next, ..] and unicode.is_digit(next)
 }
 
 // A line with a break in it isn't one, since an editor may show the rest as a line of its own.

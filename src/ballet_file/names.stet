@@ -19,15 +19,19 @@ fn name_key(name: Str) -> Text {
 
 fn is_nameless(text: Str) -> Bool { name_key(text).is_empty() }
 
+fn Line.missing_name(self) -> Mistake { @mistake("a name is missing") }
+
+fn Line.repeated_name(self, name: Str) -> Mistake { @mistake("{name} is listed twice") }
+
 fn Names.declared(lines: [Line], section: Section) -> Names {
   claim if succeeds { result.spellings.size == in_section(lines, section).size }
 
   var names = Names { section }
   for line in in_section(lines, section) {
     (name, _) = line.name_and_rest()
-    if is_nameless(name) { fail line.mistake("a name is missing") }
+    if is_nameless(name) { fail line.missing_name() }
     key = name_key(name)
-    if names.positions.has(key) { fail line.mistake("{name} is listed twice") }
+    if names.positions.has(key) { fail line.repeated_name(name) }
     names.positions[key] = names.spellings.size
     names.spellings.push(name)
   }
@@ -36,7 +40,7 @@ fn Names.declared(lines: [Line], section: Section) -> Names {
 }
 
 fn Names.find(self, line: Line, name: Str) -> Size {
-  if is_nameless(name) { fail line.mistake("a name is missing") }
+  if is_nameless(name) { fail line.missing_name() }
   @positions.get(name_key(name))
     else fail line.mistake("{unicode.trim(name)} isn't listed under {@section.heading}")
 }
@@ -50,7 +54,7 @@ fn Names.find_all(self, line: Line, listed: Str) -> List<Size> {
   if is_nameless(listed) { return found }
   for name in listed.split(',') {
     position = @find(line, name)
-    if found.has(position) { fail line.mistake("{@spellings[position]} is listed twice") }
+    if found.has(position) { fail line.repeated_name(@spellings[position]) }
     found.push(position)
   }
 
@@ -61,7 +65,7 @@ fn Names.find_pair(self, line: Line) -> (Size, Size) {
   example = if @section is :casting { "Odette & Siegfried" } else { "Ada & Carl" }
   (left, right) = line.halves('&', example)
   (a, b) = (@find(line, left), @find(line, right))
-  if a == b { fail line.mistake("{left} is listed twice") }
+  if a == b { fail line.repeated_name(left) }
   (a, b)
 }
 
@@ -95,4 +99,18 @@ fn cuts_in(text: Str) -> List<(Size, Size)> {
   }
 
   cuts
+}
+
+fn Line.billed_dancer(self, dancer_names: Names) -> DancerId? {
+  (_, name) = @name_and_rest()
+  if is_nameless(name) { none } else { DancerId(dancer_names.find(self, name)) }
+}
+
+fn Line.known_roles(self, role_names: Names) -> List<RoleId> {
+  role_names.find_all(self, @name_and_rest().1)
+}
+
+fn Line.costume(self, role_names: Names) -> (Seconds, List<RoleId>) {
+  (length, listed) = @halves(':', "5m: Odette, Odile")
+  (@seconds(length), role_names.find_all(self, listed))
 }
