@@ -13,7 +13,7 @@ import ./choices { Choices }
 import ./links { Links, Trio, is_crowd, is_group, is_listed }
 import ./prices { Haggle, Prices, doubled, points_per_change }
 
-part lineup, proofs/bound
+part bound/lineup, proofs/bound
 
 // For each role, the points that it pays for each dancer.
 type Charges = List<List<Int>>
@@ -122,13 +122,13 @@ fn best_bargains(choices: Choices, cast: Cast, links: Links, prices: Prices) -> 
     refund += asked
   }
 
-  var lineups = List<List<DancerId>>()
+  var lineups = List<Lineup>()
   for group in links.groups {
     invariant is_fair(charges, refund, choices, cast)
 
     lineup = pay_for_group(edit charges, group, choices, links)
-    refund -= lineup?.points else 0
-    lineups.push(lineup?.dancers else [])
+    refund -= lineup.points()
+    lineups.push(lineup)
   }
 
   var trio_charges = List<(List<Int>, List<Int>)>()
@@ -171,7 +171,8 @@ fn best_bargains(choices: Choices, cast: Cast, links: Links, prices: Prices) -> 
   }
 
   for at, group in links.groups {
-    for place, dancer in lineups[at] { dancers[group[place]] = dancer }
+    :cheapest(_, lineup) = lineups[at] else continue
+    for place, dancer in lineup { dancers[group[place]] = dancer }
   }
 
   Bargains { points: paid - refund, dancers }

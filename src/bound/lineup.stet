@@ -5,41 +5,56 @@
 part of bound
 
 // How many dancers may be tried for one group at one set of prices. A group that takes more is left
-// to its couples and trios, so that keys don't wait for it.
+// to its couples and trios, since keys wait for it meanwhile.
 const tries_per_lineup = 5000
 
 // A role of the group, with its possible dancers from the cheapest up. `later` is the least that
 // the roles after it can cost.
 data Place { dancers: List<DancerId>, later: Int }
 
-// The picks are for the group's first roles, and `best` is the cheapest whole lineup so far.
-data Audition { picks: List<DancerId>, best: Bargains, tries_left: Size }
+// What came of casting a group. `cheapest` has its points, and a dancer for each of its roles.
+type Lineup = cheapest(Int, List<DancerId>) | impossible | gave_up
 
-// Returns the group's cheapest lineup that keeps the rules, and its roles then pay nothing. If
-// there is no such lineup, it has no dancers and is out of reach. Returns none if that took too
-// long.
-fn pay_for_group(
-  edit charges: Charges,
-  group: [RoleId],
-  choices: Choices,
-  links: Links,
-) -> Bargains? {
+// What the group pays. If it was given up on, its roles still pay for themselves.
+fn Lineup.points(self) -> Int {
+  match self {
+    :cheapest(points, _) => points
+    :impossible => out_of_reach
+    :gave_up => 0
+  }
+}
+
+// The picks are for the group's first roles. `best` is the cheapest whole lineup so far, and
+// `to_beat` is what it costs.
+data Audition {
+  picks: List<DancerId> = [],
+  best: List<DancerId>? = none,
+  to_beat: Int = out_of_reach,
+  tries_left: Size = tries_per_lineup,
+}
+
+// Finds the group's cheapest lineup that keeps the rules. Its roles then pay nothing, unless that
+// took too long.
+fn pay_for_group(edit charges: Charges, group: [RoleId], choices: Choices, links: Links) -> Lineup {
   proved require is_group(group, charges.size) and choices.possible.size == charges.size
   proved require charges.size == links.ballet.roles.size
   claim charges.size == old charges.size
   claim every tonight: Cast {
     if identical(tonight.ballet, links.ballet) and choices.admits(tonight) {
-      bill(tonight, charges) + (result?.points else 0) <= bill(tonight, old charges)
+      bill(tonight, charges) + result.points() <= bill(tonight, old charges)
     }
   }
 
   places = places_in(group, charges, choices)
-  best = Bargains { points: out_of_reach, dancers: [] }
-  var audition = Audition { picks: [], best, tries_left: tries_per_lineup }
-  if not audition.try_the_rest(0, group, places, charges, links) { return none }
+  var audition = Audition {}
+  if not audition.try_the_rest(0, group, places, charges, links) { return :gave_up }
 
   waive(edit charges, group, links.ballet.dancers.size)
-  audition.best
+  if take audition.best is some(dancers) {
+    :cheapest(audition.to_beat, dancers)
+  } else {
+    :impossible
+  }
 }
 
 fn waive(edit charges: Charges, group: [RoleId], dancer_count: Size) {
@@ -104,7 +119,8 @@ fn Audition.try_the_rest(
   links: Links,
 ) -> Bool {
   proved require is_group(group, links.ballet.roles.size) and @picks.size <= group.size
-  claim if result { @picks == old @picks and @best.points <= old @best.points }
+  claim if result { @picks == old @picks and @to_beat <= old @to_beat }
+  claim if @best is none { old @best is none and @to_beat == old @to_beat }
 
   // No cast that has these picks has a cheaper lineup than the best.
   claim every tonight: Cast {
@@ -112,30 +128,30 @@ fn Audition.try_the_rest(
         and identical(tonight.ballet, links.ballet)
         and are_fair_to(tonight, places, group, charges)
         and has_picks(tonight, old @picks, group) {
-      @best.points <= paid + bill_for(tonight, charges, group[old @picks.size..])
+      @to_beat <= paid + bill_for(tonight, charges, group[old @picks.size..])
     }
   }
 
   at = @picks.size
   if at == group.size {
-    if paid < @best.points { @best = Bargains { points: paid, dancers: @picks } }
+    if paid < @to_beat { (@best, @to_beat) = (copy @picks, paid) }
     return true
   }
 
   for done, dancer in places[at].dancers {
-    invariant @picks == old @picks and @best.points <= old @best.points
+    invariant @picks == old @picks and @to_beat <= old @to_beat
     invariant every tonight: Cast {
       if identical(tonight.ballet, links.ballet)
           and are_fair_to(tonight, places, group, charges)
           and has_picks(tonight, @picks, group)
           and tonight.dancers[group[at]] is some(chosen)
           and places[at].dancers[..done].has(chosen) {
-        @best.points <= paid + bill_for(tonight, charges, group[at..])
+        @to_beat <= paid + bill_for(tonight, charges, group[at..])
       }
     }
 
     cost = paid + charges[group[at]][Int(dancer)]
-    if cost + places[at].later >= @best.points { continue }
+    if cost + places[at].later >= @to_beat { continue }
     if @tries_left == 0 { return false }
     @tries_left -= 1
     if not can_join(dancer, @picks, group, links) { continue }
