@@ -18,7 +18,7 @@ pub type Links {
   // come first.
   pub readonly crowds: List<List<RoleId>>,
   // Partnered roles, as a lead and a follower. A role follows one lead at most, and only after its
-  // own followers.
+  // own followers. The roles of a trio or a group are here too.
   pub readonly couples: List<(RoleId, RoleId)>,
   pub readonly trios: List<Trio>,
   // Roles that are tied together by more partnerships than a trio has. Each role but the first is

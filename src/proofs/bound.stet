@@ -55,6 +55,21 @@ spec fn is_fair(charges: [List<Int>], refund: Int, choices: Choices, cast: Cast)
   }
 }
 
+// Every cast that's still possible pays at least `points` less than it did `before`.
+spec fn has_saved(
+  charges: [List<Int>],
+  before: [List<Int>],
+  points: Int,
+  choices: Choices,
+  links: Links,
+) -> Bool {
+  charges.size == before.size and every tonight: Cast {
+    if identical(tonight.ballet, links.ballet) and choices.admits(tonight) {
+      bill(tonight, charges) + points <= bill(tonight, before)
+    }
+  }
+}
+
 proof fn bill_for_changes(tonight: Cast, cast: Cast, charges: [List<Int>], count: Size) {
   require every role in 0..count {
     charge_in(tonight, role, charges)
