@@ -9,7 +9,7 @@ fn bound_at_start(chain: Chain) -> Size? {
   links = Links.new(chain.cast.ballet)
   choices = try Choices.new(chain, links)
   var prices = Frozen.of(opening_prices(choices, chain.cast, links))
-  fewest_changes(choices, chain.cast, links, edit prices, limit: 0, tries: 1)
+  changes_at_least(choices, chain.cast, links, edit prices, limit: 0, tries: 1)
 }
 
 // Ada is out of Dawn and Dusk, which are in different scenes. Only Bea and Cat know them, and they

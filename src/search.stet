@@ -1,4 +1,5 @@
-// Finds the shortest way to finish a chain, a little at a time so that the screen never waits.
+// Finds the shortest way to finish a chain, a branch at a time, so that keys can be read in
+// between.
 //
 // This is iterative deepening. Each round tries every way that could stay within `limit` more
 // changes, so the first that works is a shortest one. The answer is made by `Chain.step_in`, which
@@ -85,11 +86,9 @@ pub fn Search.advance(edit self) {
   var finished: Chain? = none
   if @round.untried.pop() is some(branch) {
     reached = branch.choices.choose(branch.role, branch.dancer, @start, @links)
-    var prices = copy branch.prices
-    if reached is some(choices) and @links.groups.any(group => group.has(branch.role)) {
-      prices = prices_that_rule_out(choices, @round.limit, @start.cast, @links) else prices
-    }
-
+    var prices = bound.prices_after_settling(
+      branch.role, reached, @start.cast, @links, branch.prices, @round.limit,
+    )
     finished = @round.explore(reached, edit prices, tries_per_branch, @start, @links)
   } else if @round.next_limit is some(limit) {
     prove every tonight: Cast {
@@ -142,7 +141,7 @@ fn Round.explore(
   }
 
   choices = Frozen.of(try reached)
-  needed = try bound.fewest_changes(choices, start.cast, links, edit prices, @limit, tries)
+  needed = try bound.changes_at_least(choices, start.cast, links, edit prices, @limit, tries)
   if needed > @limit {
     @next_limit = min(needed, @next_limit else needed)
   } else if choices.hardest_open_role(start.cast) is some(hardest) {
@@ -191,21 +190,6 @@ fn role_to_settle(
   }
 
   hardest
-}
-
-// Settling a group can leave a corps one dancer short. Haggling may never show that, since the
-// whole corps has to go up in price together, but opening prices show it at once.
-fn prices_that_rule_out(
-  choices: Choices,
-  limit: Size,
-  cast: Cast,
-  links: Links,
-) -> Frozen<Prices>? {
-  proved require choices.possible.size == cast.dancers.size and identical(links.ballet, cast.ballet)
-
-  var prices = Frozen.of(opening_prices(choices, cast, links))
-  needed = bound.fewest_changes(choices, cast, links, edit prices, limit, tries: 1)
-  if needed is some(least) and least <= limit { none } else { prices }
 }
 
 // Fills each empty role with the one dancer that `choices` has left for it.

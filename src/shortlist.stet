@@ -75,7 +75,8 @@ pub proof fn first_is_best(list: Shortlist, tonight: Cast) {
   }
 }
 
-// How much searching is done between two keys. It's under a second for a full company.
+// How much searching is done between two keys. For a full company that's usually well under a
+// second, but in a hard search a key can wait for two.
 const branches_per_slice = 400
 
 // Most lists are in their final order after this one call. `search_more` finishes the others.

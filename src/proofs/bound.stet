@@ -46,6 +46,15 @@ spec fn bill(tonight: Cast, charges: [List<Int>]) -> Int {
   bill_up_to(tonight, charges, charges.size)
 }
 
+// No cast that's still possible has changes that are worth fewer points than this.
+spec fn is_lower_bound(points: Int, choices: Choices, cast: Cast) -> Bool {
+  every tonight: Cast {
+    if is_option(tonight, choices, cast) {
+      points <= points_per_change * tonight.changes_from(cast)
+    }
+  }
+}
+
 // After the refund, no cast pays for more than its changes.
 spec fn is_fair(charges: [List<Int>], refund: Int, choices: Choices, cast: Cast) -> Bool {
   charges.size == cast.dancers.size and every tonight: Cast {
