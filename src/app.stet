@@ -6,6 +6,14 @@ import ./links { Links }
 import ./plan { Plan }
 import ./shortlist { Shortlist }
 
+// What's showing. `App.screen` is the one place that decides it.
+pub type Screen =
+  | company
+  | running_order(selected_row: Size)
+  | empty_roles(read Chain, selected_row: Size)
+  | shortlist(read Chain, read Shortlist)
+  | sheet(Plan)
+
 // One depth of the descent. It shows the chain's empty roles, until one is opened as a shortlist.
 // A list that's out of sight is dropped if the hold changes, and made again on the way back.
 pub data Level { chain: Chain, selected_role: Size = 0, shortlist: Shortlist? = none }
@@ -34,7 +42,7 @@ pub type App {
   pub selected_dancer: Size = 0,
   // The selected row of the running order, while that's open. Row 0 is before the curtain.
   pub order_row: Size? = none,
-  // The last is on the screen. While there are none, the company or the running order is.
+  // The descent so far, of which only the last level can be on the screen.
   pub readonly levels: List<Level> = [],
   // The choice for which a shorter hold was refused, until she opens, goes back or holds longer.
   pub readonly needs_hold: Step? = none,
@@ -108,6 +116,14 @@ pub fn App.new(take billed: Cast) -> App {
 
   links = Frozen.of(Links.new(billed.ballet))
   App { billed, remaining: billed, links }
+}
+
+pub fn App.screen(self) -> Screen {
+  if @order_row is some(row) { return :running_order(row) }
+  level = @levels.last() else return :company
+  if @complete_plan() is some(plan) { return :sheet(plan) }
+  opened = level.shortlist else return :empty_roles(level.chain, level.selected_role)
+  :shortlist(level.chain, opened)
 }
 
 pub fn App.open_running_order(edit self) {

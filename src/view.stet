@@ -1,8 +1,8 @@
 // What the screen shows, and what each key does.
 import extra/term_ui as ui
 import extra/tui { Run, Style }
-import ./app { App, Level }
-import ./ballet { Cue, DancerId, RoleId }
+import ./app { App }
+import ./ballet { Ballet, Cue, DancerId, RoleId }
 import ./chain { Chain }
 import ./outline
 import ./plan { SheetParts }
@@ -21,6 +21,79 @@ const search_pause = 10ms
 
 // This runs again after every key or timer, so it changes the state only inside a handler.
 pub fn show(edit app: App) {
+  if app.is_searching() and ui.every("search", search_pause) { app.search_more() }
+
+  show_header(app)
+  match app.screen() {
+    :company => {
+      app.selected_dancer = show_company(app)
+      handle_company_keys(edit app)
+    }
+    :running_order(row) => {
+      app.order_row = show_running_order(app.billed.ballet, row)
+      handle_running_order_keys(edit app)
+    }
+    :empty_roles(chain, row) => {
+      app.select(show_empty_roles(chain, row))
+      handle_descent_keys(edit app)
+    }
+    :shortlist(chain, opened) => {
+      app.select(show_shortlist(chain, opened))
+      handle_descent_keys(edit app)
+    }
+    :sheet(plan) => {
+      show_sheet(app.billed.ballet, app.roles_over(), plan.sheet_parts())
+      handle_sheet_keys(edit app)
+    }
+  }
+
+  if ui.is_pressed(:char('q'), help: "quit") { ui.quit() }
+  ui.row(padding: (1, 0), () => ui.key_help())
+}
+
+// The help line lists a screen's keys in the order that they're handled here.
+fn handle_company_keys(edit app: App) {
+  if ui.is_pressed(:char(' '), help: "out or in") { app.toggle_out() }
+  if ui.is_pressed(:char('r'), help: "scenes") { app.open_running_order() }
+  handle_hold_keys(edit app)
+  help = if app.is_as_billed() { "this dancer is out" } else { "find cover" }
+  if is_open_pressed(help) { app.open() }
+}
+
+fn handle_running_order_keys(edit app: App) {
+  if is_open_pressed("choose") { app.choose_row() }
+  if is_back_pressed() { app.order_row = none }
+}
+
+fn handle_descent_keys(edit app: App) {
+  handle_hold_keys(edit app)
+  if is_open_pressed("open") { app.open() }
+  if is_back_pressed() { app.go_back() }
+}
+
+fn handle_sheet_keys(edit app: App) {
+  handle_hold_keys(edit app)
+  if ui.is_pressed(:char('p'), help: "print and quit") {
+    app.choose_plan()
+    ui.quit()
+  }
+
+  if is_back_pressed() { app.go_back() }
+}
+
+fn handle_hold_keys(edit app: App) {
+  if app.cue is none { return }
+  if ui.is_pressed(:char('+'), help: "hold") { app.add_to_hold(1) }
+  if ui.is_pressed(:char('-'), help: "less") { app.add_to_hold(-1) }
+}
+
+fn is_open_pressed(help: Str) -> Bool { ui.is_pressed(:enter, help: help) or ui.is_pressed(:right) }
+
+fn is_back_pressed() -> Bool {
+  ui.is_pressed(:left, help: "back") or ui.is_pressed(:escape) or ui.is_pressed(:backspace)
+}
+
+fn show_header(app: App) {
   ballet = app.billed.ballet
   ui.row(gap: 2, padding: (1, 0), () => {
     ui.label(ballet.title, style: Style { bold: true })
@@ -33,49 +106,6 @@ pub fn show(edit app: App) {
     why = wording.why_hold_stays(level.chain.cast.ballet, step)
     ui.column(padding: (1, 0), () => ui.text(why, style: alarm))
   }
-
-  if app.order_row is some(row) {
-    show_running_order(edit app, row)
-  } else if app.complete_plan() is some(plan) {
-    show_sheet(app.roles_over().map(role => wording.role_over(ballet, role)), plan.sheet_parts())
-    offer_hold(edit app)
-    if ui.is_pressed(:char('p'), help: "print and quit") {
-      app.choose_plan()
-      ui.quit()
-    }
-  } else {
-    if app.is_searching() and ui.every("search", search_pause) { app.search_more() }
-    if app.levels.last() is some(level) {
-      row = show_level(level)
-      app.select(row)
-    } else {
-      show_company(edit app)
-    }
-
-    offer_hold(edit app)
-    if is_open_pressed(open_help(app)) { app.open() }
-  }
-
-  if not app.levels.is_empty() and is_back_pressed() { app.go_back() }
-  if ui.is_pressed(:char('q'), help: "quit") { ui.quit() }
-  ui.row(padding: (1, 0), () => ui.key_help())
-}
-
-fn open_help(app: App) -> Str {
-  if not app.levels.is_empty() { return "open" }
-  if app.is_as_billed() { "this dancer is out" } else { "find cover" }
-}
-
-fn is_open_pressed(help: Str) -> Bool { ui.is_pressed(:enter, help: help) or ui.is_pressed(:right) }
-
-fn is_back_pressed() -> Bool {
-  ui.is_pressed(:left, help: "back") or ui.is_pressed(:escape) or ui.is_pressed(:backspace)
-}
-
-fn offer_hold(edit app: App) {
-  if app.cue is none { return }
-  if ui.is_pressed(:char('+'), help: "hold") { app.add_to_hold(1) }
-  if ui.is_pressed(:char('-'), help: "less") { app.add_to_hold(-1) }
 }
 
 // A long name wraps, since its end may be all that tells two intervals apart.
@@ -86,20 +116,8 @@ fn show_cue(cue: Cue) {
   })
 }
 
-fn show_running_order(edit app: App, selected: Size) {
-  scenes = app.billed.ballet.scenes
-  ui.panel("What is about to start?", padding: (1, 0), () => {
-    app.order_row = ui.list("running order", scenes.size + 1, selected, row => {
-      scene = scenes.get(row - 1) else return ui.label("Before the curtain")
-      list_row(scene.name, wording.duration(scene.length), Style {})
-    })
-  })
-
-  if is_open_pressed("choose") { app.choose_row() }
-  if is_back_pressed() { app.order_row = none }
-}
-
-fn show_company(edit app: App) {
+// Returns the row that's selected now, as each screen with a list does.
+fn show_company(app: App) -> Size {
   ballet = app.billed.ballet
   columns = [
     ui.TableColumn { title: "", width: :fixed(3) },
@@ -107,30 +125,36 @@ fn show_company(edit app: App) {
     ui.TableColumn { title: "Cast as" },
   ]
 
+  var selected = app.selected_dancer
   ui.panel("Who is out?", padding: (1, 0), () => {
-    count = ballet.dancers.size
-    app.selected_dancer = ui.table_list(
-      "company",
-      columns,
-      count,
-      app.selected_dancer,
-      (row, column) => {
-        dancer = DancerId(row)
-        match column {
-          0 => ui.label(if app.out.has(dancer) { "OUT" } else { "" }, style: alarm)
-          1 => ui.label(ballet.dancers[dancer])
-          else => ui.label(wording.role_names(ballet, app.billed.roles_of(dancer)))
-        }
-      },
-    )
+    selected = ui.table_list("company", columns, ballet.dancers.size, selected, (row, column) => {
+      dancer = DancerId(row)
+      match column {
+        0 => ui.label(if app.out.has(dancer) { "OUT" } else { "" }, style: alarm)
+        1 => ui.label(ballet.dancers[dancer])
+        else => ui.label(wording.role_names(ballet, app.billed.roles_of(dancer)))
+      }
+    })
   })
 
-  if ui.is_pressed(:char(' '), help: "out or in") { app.toggle_out() }
-  if ui.is_pressed(:char('r'), help: "scenes") { app.open_running_order() }
+  selected
+}
+
+fn show_running_order(ballet: Ballet, was_selected: Size) -> Size {
+  var selected = was_selected
+  ui.panel("What is about to start?", padding: (1, 0), () => {
+    selected = ui.list("running order", ballet.scenes.size + 1, selected, row => {
+      scene = ballet.scenes.get(row - 1) else return ui.label("Before the curtain")
+      list_row(scene.name, wording.duration(scene.length), Style {})
+    })
+  })
+
+  selected
 }
 
 // The panel has no padding, so that the table can reach as far as the scroll bar's column.
-fn show_sheet(notices: [Text], sheet: SheetParts) {
+fn show_sheet(whole: Ballet, roles_over: [RoleId], sheet: SheetParts) {
+  notices = roles_over.map(role => wording.role_over(whole, role))
   ui.panel("Everything is covered", border_style: good, () => {
     ui.scroll("sheet", () => {
       ui.column(gap: 1, padding: (1, 0), () => {
@@ -143,15 +167,6 @@ fn show_sheet(notices: [Text], sheet: SheetParts) {
       ui.column(padding: (1, 0), () => ui.text(sheet.closing))
     })
   })
-}
-
-// Returns the row that's selected now, as the next two do.
-fn show_level(level: Level) -> Size {
-  if level.shortlist is some(opened) {
-    show_shortlist(level.chain, opened)
-  } else {
-    show_empty_roles(level.chain, level.selected_role)
-  }
 }
 
 fn show_empty_roles(chain: Chain, was_selected: Size) -> Size {
