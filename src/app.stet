@@ -6,6 +6,8 @@ import ./links { Links }
 import ./plan { Plan }
 import ./shortlist { Shortlist }
 
+part proofs/app
+
 // What's showing. `App.screen` is the one place that decides it.
 pub type Screen =
   | company
@@ -32,6 +34,29 @@ spec fn Level.has_open(self, role: RoleId, kept: DancerId?) -> Bool {
   opened.role == role
     and opened.is_touched == (kept is not none)
     and (kept is none or opened.selected_candidate()?.dancer == kept)
+}
+
+spec fn Level.has_choices_of(self, was: Level) -> Bool {
+  @chain.steps == was.chain.steps
+    and identical(@chain.cast, was.chain.cast)
+    and @selected_role == was.selected_role
+}
+
+// Returns what `reopen` would need to bring back the list that's open, if there is one.
+fn Level.bookmark(self) -> (RoleId, DancerId?)? {
+  opened = try @shortlist
+  (opened.role, if opened.is_touched { opened.selected_candidate()?.dancer } else { none })
+}
+
+// Makes the role's list afresh, with the selection on `kept`, or else untouched.
+fn Level.reopen(edit self, role: RoleId, kept: DancerId?, links: Frozen<Links>) {
+  proved require identical(links.ballet, @chain.cast.ballet)
+  claim identical(self, Level { ..old self, shortlist: @shortlist }) and @has_open(role, kept)
+  claim @shortlist is some(opened) and identical(opened.chain, @chain)
+
+  var opened = Shortlist.new(@chain, role, links)
+  if kept is some(dancer) { opened.select_dancer(dancer) }
+  @shortlist = opened
 }
 
 pub type App {
@@ -80,35 +105,6 @@ pub type App {
       @levels[earlier].chain.steps.is_prefix_of(@levels[later].chain.steps)
     }
   }
-
-// This goes by the file's own roles and running order, and not by the ballet that's made from them.
-// A role that changes isn't over, and nobody is due on as it before they could have dressed.
-pub proof fn App.changes_can_be_made(self, depth: Size, changed: RoleId) {
-  require depth < @levels.size, @levels[depth].chain.cast.has_new_dancer(@remaining, changed)
-  claim if @cue is some(cue) {
-    whole = @billed.ballet
-    role = whole.roles_left(cue.line)[changed]
-    whole.is_still_on(role, cue.line) and every entrance in cue.line..whole.scenes.size {
-      if whole.scenes[entrance].roles.has(role) {
-        60 * cue.hold + whole.scenes[cue.line..entrance].sum(scene => Int(scene.length))
-          >= whole.roles[role].dressing_time
-      }
-    }
-  }
-
-  if @cue is some(cue) {
-    (whole, rest) = (@billed.ballet, @remaining.ballet)
-    left = whole.roles_left(cue.line)
-    prove every entrance in cue.line..whole.scenes.size {
-      if whole.scenes[entrance].roles.has(left[changed]) {
-        60 * cue.hold + whole.scenes[cue.line..entrance].sum(scene => Int(scene.length))
-          >= whole.roles[left[changed]].dressing_time
-      }
-    } by {
-      rest.keeps_lengths(whole, cue.line, left, 0, entrance - cue.line)
-    }
-  }
-}
 
 pub fn App.new(take billed: Cast) -> App {
   claim identical(result.billed, billed) and result.out.is_empty() and result.to_print is none
@@ -180,8 +176,26 @@ pub fn App.add_to_hold(edit self, minutes: Int) {
   @needs_hold = @levels.last()?.chain.first_late_step(hold)
   if @needs_hold is not none { return }
 
-  @cue = Cue { ..cue, hold }
-  shown = @levels.last()?.shortlist
+  bookmark = @levels.last()?.bookmark()
+  @set_hold(hold)
+  if bookmark is some((role, kept)) { @levels[@levels.size - 1].reopen(role, kept, @links) }
+}
+
+// Gives the cue and every chain this hold, and drops the lists, which were for the old one.
+fn App.set_hold(edit self, hold: Hold) {
+  proved require every level in @levels { level.chain.can_have_hold(hold) }
+  claim identical(self, App {
+    ..old self,
+    cue: (old @cue).map(cue => Cue { ..cue, hold }),
+    levels: @levels,
+  })
+
+  claim @levels.size == old @levels.size
+  claim every at, level in @levels {
+    level.has_choices_of((old @levels)[at]) and level.shortlist is none
+  }
+
+  if edit @cue is some(cue) { cue.hold = hold }
   for at, edit level in @levels {
     invariant every each in 0..@levels.size {
       was = (old @levels)[each]
@@ -199,27 +213,6 @@ pub fn App.add_to_hold(edit self, minutes: Int) {
     level.chain.set_hold(hold)
     level.shortlist = none
   }
-
-  listed = shown else return
-  kept = if listed.is_touched { listed.selected_candidate()?.dancer } else { none }
-  @levels[@levels.size - 1].reopen(listed.role, kept, @links)
-}
-
-spec fn Level.has_choices_of(self, was: Level) -> Bool {
-  @chain.steps == was.chain.steps
-    and identical(@chain.cast, was.chain.cast)
-    and @selected_role == was.selected_role
-}
-
-// Makes the role's list afresh, with the selection on `kept`, or else untouched.
-fn Level.reopen(edit self, role: RoleId, kept: DancerId?, links: Frozen<Links>) {
-  proved require identical(links.ballet, @chain.cast.ballet)
-  claim identical(self, Level { ..old self, shortlist: @shortlist }) and @has_open(role, kept)
-  claim @shortlist is some(opened) and identical(opened.chain, @chain)
-
-  var opened = Shortlist.new(@chain, role, links)
-  if kept is some(dancer) { opened.select_dancer(dancer) }
-  @shortlist = opened
 }
 
 // Marks the selected dancer as out, or as back in.

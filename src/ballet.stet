@@ -3,7 +3,11 @@
 
 part proofs/ballet
 
-// A position in `Ballet.roles`.
+// A position in one ballet's `roles`, and the type doesn't say which. Once a line is chosen there
+// are two ballets: the file's, and the rest of the evening from `rest_from`, where the roles that
+// are left have new positions. `App.billed` and `App.roles_over` use the file's. Chains, lists,
+// searches and plans use their own cast's, which is the rest. `roles_left(line)[role]` turns one of
+// those into the file's.
 pub type RoleId = Size
 pub type DancerId = index of Ballet.dancers
 pub type Seconds = u32
