@@ -1,5 +1,4 @@
 import ./ballet { DancerId, Scene }
-import ./ballet_file
 import ./chain { Chain }
 import ./model
 import ./prices { opening_prices }
@@ -36,7 +35,7 @@ fn two_crowds(beside_dusk: Str) -> Chain {
     Evening (5m): Dusk, {beside_dusk}
     Night (5m): Wili 1, Wili 2
     """
-  Chain.new(ballet_file.parse(file), [DancerId(0)])
+  samples.first_dancer_out(file)
 }
 
 test "the knock-on changes of separate crowds add up" {
@@ -85,7 +84,7 @@ test "the bound is exact for a ballet that's one crowd" (seed: u64) {
 
 test "the bound counts the partner that a replacement has to bring" {
   file = samples.waltz(4, also_rehearsed: "Spare woman & Spare man")
-  chain = Chain.new(ballet_file.parse(file), [DancerId(0)])
+  chain = samples.first_dancer_out(file)
   expect bound_at_start(chain) == 2 and model.fewest_changes_by_backtracking(chain) == 2
 }
 
@@ -115,6 +114,6 @@ test "a pas de trois needs two partners who have rehearsed with its lead" {
     [Running order]
     Park (5m): Benno, Left, Right
     """
-  chain = Chain.new(ballet_file.parse(file), [DancerId(0)])
+  chain = samples.first_dancer_out(file)
   expect bound_at_start(chain) is none and model.fewest_changes(chain) is none
 }

@@ -1,7 +1,6 @@
 import ./ballet_file
-import ./links { Links }
 import ./model
-import ./search { Search }
+import ./search
 import ./samples { ada, carl, dot, eve, finn, jester, odette, prince, swan }
 
 fn plan_after(take start: Chain, steps: [(RoleId, DancerId)]) -> Plan? {
@@ -83,10 +82,7 @@ test "whoever follows the printed sheet gets the plan's cast" {
   var longest = 0
   for seed in 0..150 {
     for start in [model.random_chain(u64(seed)), model.crowded_chain(u64(seed))] {
-      var finding = Search.new(start, Frozen.of(Links.new(start.cast.ballet)))
-      while not finding.is_finished() { finding.advance() }
-      :shortest(chain) = finding.outlook else continue
-
+      :shortest(chain) = search.outlook_of(start) else continue
       sheet = Plan.of(chain)?.sheet() else panic("a finished chain is a plan")
       announced = model.cast_on_sheet(start.billed, sheet)
       expect announced == chain.cast.dancers.filter_map(dancer => dancer)

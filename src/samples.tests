@@ -69,6 +69,8 @@ pub fn chain_from(billed: Cast, out: [DancerId], line: Size, hold: Hold) -> Chai
   Chain.new(billed.rest_from(line), out, billed.ballet.cue(line, hold))
 }
 
+pub fn first_dancer_out(file: Str) -> Chain { Chain.new(ballet_file.parse(file), [DancerId(0)]) }
+
 // If Ada is out, Bea can dance Odette and keep the Swan, unless a 17th line puts both on stage.
 pub const small_ballet = """
   Swan Lake

@@ -13,6 +13,57 @@ fn Candidate.length(self) -> Int? {
   if search.outlook is :shortest(found) { found.steps.size } else { none }
 }
 
+fn Candidate.label(self) -> Text {
+  match @prospect {
+    :too_late => "too late"
+    :blocked(_) => "ruled out"
+    :open(_) => if @length() is some(length) { "{length}" } else { "dead end" }
+  }
+}
+
+// Returns the role's list, if it's final within this many more slices of searching. Each chain that
+// it offers has to be one that can be performed.
+fn final_list(chain: Chain, role: RoleId, slices: Int = Int.max_value()) -> Shortlist? {
+  var shortlist = opened(chain, role)
+  for _ in 0..slices {
+    if not shortlist.is_searching() { break }
+    shortlist.search_more()
+  }
+
+  for found in shortlist.offered_chains() {
+    dancers = found.cast.dancers.filter_map(dancer => dancer)
+    expect model.can_perform(chain.cast.ballet, chain.out, dancers)
+  }
+
+  if shortlist.is_searching() { none } else { shortlist }
+}
+
+fn Shortlist.offered_chains(self) -> List<Chain> {
+  @candidates.filter_map(candidate => {
+    :open(search) = candidate.prospect else return none
+    if search.outlook is :shortest(found) { copy found } else { none }
+  })
+}
+
+// Returns the seeds for which the first empty role's list isn't final within this many slices.
+fn slow_seeds(seeds: [u64], slices: Int, chain_for: fn(u64) -> Chain) -> List<u64> {
+  seeds.filter(seed => {
+    chain = chain_for(seed)
+    final_list(chain, chain.cast.empty_roles()[0], slices) is none
+  })
+}
+
+// Takes the first dancer out, and returns the rows of the role's list, which has to be final soon.
+fn final_rows(file: Str, role_name: Str) -> List<Text> {
+  chain = samples.first_dancer_out(file)
+  ballet = chain.cast.ballet
+  role = ballet.roles.find_where(each => each.name == role_name) else panic("no such role")
+  shortlist = final_list(chain, role, slices: 10) else panic("the list isn't final")
+  shortlist.candidates.map(candidate => "{ballet.dancers[candidate.dancer]}: {candidate.label()}")
+}
+
+fn labeled(names: [Text], label: Str) -> List<Text> { names.map(name => "{name}: {label}") }
+
 test "short chains come first, and dead ends last" {
   shortlist = opened(samples.swan_lake_without([ada]), odette)
   expect shortlist.candidates.map(candidate => (candidate.dancer, candidate.length()))
@@ -62,8 +113,7 @@ test "in a crowded ballet, each understudy is listed once, with the length of th
   for seed in 300..400 {
     chain = model.crowded_chain(u64(seed))
     role = chain.cast.empty_roles()[0]
-    var shortlist = opened(chain, role)
-    while shortlist.is_searching() { shortlist.search_more() }
+    shortlist = final_list(chain, role) else panic("the search has no limit")
 
     var expected = List<(DancerId, Int?)>()
     for dancer in chain.cast.ballet.roles[role].known_by {
@@ -78,23 +128,14 @@ test "in a crowded ballet, each understudy is listed once, with the length of th
 
 test "a full company's list is soon final, whether or not the evening can be saved" {
   set_time_limit(120s)
-  var lengths = Set<Int?>(), unfinished = List<Int>()
+  var lengths = Set<Int?>()
   for seed in 0..30 {
     chain = evenings.random_chain(u64(seed))
-    var shortlist = opened(chain, chain.cast.empty_roles()[0])
-    for _ in 0..50 { shortlist.search_more() }
-    if shortlist.is_searching() { unfinished.push(seed) }
-
-    for candidate in shortlist.candidates {
-      lengths.add(candidate.length())
-      if candidate.prospect is :open(search) and search.outlook is :shortest(found) {
-        dancers = found.cast.dancers.filter_map(dancer => dancer)
-        expect model.can_perform(chain.cast.ballet, chain.out, dancers)
-      }
-    }
+    shortlist =
+      final_list(chain, chain.cast.empty_roles()[0], slices: 50) else panic("seed {seed} is slow")
+    lengths.extend(shortlist.candidates.map(candidate => candidate.length()))
   }
 
-  expect unfinished == []
   expect lengths.has(none) and lengths.any(length => (length else 0) >= 15)
 }
 
@@ -114,14 +155,6 @@ test "someone who would undo an earlier step, and is too late as well, is listed
   expect candidates.all(candidate => candidate.prospect is :too_late)
 }
 
-fn Candidate.label(self) -> Text {
-  match @prospect {
-    :too_late => "too late"
-    :blocked(_) => "ruled out"
-    :open(_) => if @length() is some(length) { "{length}" } else { "dead end" }
-  }
-}
-
 // Follows a random chain as far as it goes, and compares each list on the way with the model's.
 // Returns the labels that it saw.
 fn checked_labels(evening: model.Evening, edit rng: random.Rng) -> Set<Text> {
@@ -129,8 +162,7 @@ fn checked_labels(evening: model.Evening, edit rng: random.Rng) -> Set<Text> {
   var labels = Set<Text>(), chosen = Map<RoleId, DancerId>()
   in_file = chain.cast.ballet.roles.map(role => evening.role_named(role.name))
   while rng.choice(chain.cast.empty_roles()) is some(role) {
-    var shortlist = opened(chain, role)
-    while shortlist.is_searching() { shortlist.search_more() }
+    shortlist = final_list(chain, role) else panic("the search has no limit")
     expected = list_by_model(evening, chosen, in_file[role])
     expect shortlist.candidates.map(candidate => (candidate.dancer, candidate.label())) == expected
     labels.extend(expected.map(((_, label)) => copy label))
@@ -219,86 +251,54 @@ test "a full company's list is soon final from partway through the evening too" 
     whole = evenings.random_chain(u64(seed))
     evening = model.Evening { billed: whole.billed, out: whole.out, line: seed % 20, hold: 0 }
     chain = samples.chain_from(evening.billed, evening.out, evening.line, evening.hold)
-    var shortlist = opened(chain, chain.cast.empty_roles().last() else continue)
-    for _ in 0..50 { shortlist.search_more() }
-    expect not shortlist.is_searching()
-
-    for candidate in shortlist.candidates {
-      labels.add(candidate.label())
-      if candidate.prospect is :open(search) and search.outlook is :shortest(found) {
-        expect evening.can_go_on(dancers_in_file(evening, found.cast))
-      }
+    role = chain.cast.empty_roles().last() else continue
+    shortlist = final_list(chain, role, slices: 50) else panic("seed {seed} is slow")
+    labels.extend(shortlist.candidates.map(candidate => candidate.label()))
+    for found in shortlist.offered_chains() {
+      expect evening.can_go_on(dancers_in_file(evening, found.cast))
     }
   }
 
   expect ["1", "8", "dead end", "too late"].all(label => labels.has(label))
 }
 
-// Takes the first dancer out, and returns the role's list, which has to be final soon.
-fn final_list(file: Str, role_name: Str) -> List<Text> {
-  chain = Chain.new(ballet_file.parse(file), [DancerId(0)])
-  ballet = chain.cast.ballet
-  role = ballet.roles.find_where(each => each.name == role_name) else panic("no such role")
-  var shortlist = opened(chain, role)
-  for _ in 0..10 { shortlist.search_more() }
-  expect not shortlist.is_searching()
-  shortlist.candidates.map(candidate => "{ballet.dancers[candidate.dancer]}: {candidate.label()}")
-}
-
-fn labeled(names: [Text], label: Str) -> List<Text> { names.map(name => "{name}: {label}") }
-
 test "a list is soon final beside the Rose Adagio" {
   guards: List<Text> = ["Dan", "Ed", "Finn", "Ian", "Jon", "Kit", "Leo", "Max", "Ned"]
   spares: List<Text> = ["Gus", "Hal"]
-  expect final_list(samples.rose_adagio(""), "Guard 1") == labeled(guards + spares, "dead end")
-  expect final_list(samples.rose_adagio("Ada & Gus"), "Guard 1")
+  expect final_rows(samples.rose_adagio(""), "Guard 1") == labeled(guards + spares, "dead end")
+  expect final_rows(samples.rose_adagio("Ada & Gus"), "Guard 1")
     == labeled(spares, "2") + labeled(guards, "3")
 }
 
 test "a list is soon final beside four cygnets in a line" {
   women = samples.numbered("Woman", 16)[1..]
   rehearsed = ["Ann & Bea", "Bea & Cat", "Cat & Dot", "Eve & Fay"]
-  expect final_list(samples.cygnets(4, "", rehearsed), "Swan 1")
+  expect final_rows(samples.cygnets(4, "", rehearsed), "Swan 1")
     == labeled(women + ["Ann"], "dead end")
-  expect final_list(samples.cygnets(4, "", rehearsed + ["Dot & Eve"]), "Swan 1")
+  expect final_rows(samples.cygnets(4, "", rehearsed + ["Dot & Eve"]), "Swan 1")
     == labeled(["Ann"], "4") + labeled(women, "5")
 }
 
 test "a list is soon final beside three who all partner each other" {
   women = samples.numbered("Woman", 16)[1..]
   rehearsed = ["Ann & Bea", "Bea & Cat", "Ann & Cat", "Bea & Dot", "Cat & Eve"]
-  expect final_list(samples.cygnets(3, "Cygnet 1 & Cygnet 3", rehearsed), "Swan 1")
+  expect final_rows(samples.cygnets(3, "Cygnet 1 & Cygnet 3", rehearsed), "Swan 1")
     == labeled(women + ["Ann"], "dead end")
-  expect final_list(samples.cygnets(3, "Cygnet 1 & Cygnet 3", rehearsed + ["Cat & Dot"]), "Swan 1")
+  expect final_rows(samples.cygnets(3, "Cygnet 1 & Cygnet 3", rehearsed + ["Cat & Dot"]), "Swan 1")
     == labeled(["Ann"], "2") + labeled(women, "3")
-}
-
-// Whether the first empty role's list is final after this many slices. Each chain that it offers
-// has to be one that can be performed.
-fn is_final_within(slices: Size, chain: Chain) -> Bool {
-  var shortlist = opened(chain, chain.cast.empty_roles()[0])
-  for _ in 0..slices { shortlist.search_more() }
-  for candidate in shortlist.candidates {
-    if candidate.prospect is :open(search) and search.outlook is :shortest(found) {
-      dancers = found.cast.dancers.filter_map(dancer => dancer)
-      expect model.can_perform(chain.cast.ballet, chain.out, dancers)
-    }
-  }
-
-  not shortlist.is_searching()
 }
 
 test "a full company's list is soon final, whatever the shape of a partnered group" {
   set_time_limit(120s)
   seeds = List.filled_by(30, seed => u64(seed))
-  expect seeds.filter(seed => not is_final_within(10, evenings.chain_with_group(seed))) == []
+  expect slow_seeds(seeds, slices: 10, evenings.chain_with_group) == []
 }
 
 // The last four are rare ones, in which a mixture of lineups would do, but no one lineup does.
 test "so it is when a corps needs the group's dancers" {
   set_time_limit(120s)
   seeds = List.filled_by(100, seed => u64(seed)) + [1694, 2148, 2491, 2716]
-  expect seeds.filter(seed => not is_final_within(3, evenings.corps_with_group(seed, 12))) == []
+  expect slow_seeds(seeds, slices: 3, seed => evenings.corps_with_group(seed, 12)) == []
 }
 
 // The Fairies are a ring of five who clash with their neighbors, and two dancers can't share such
@@ -328,7 +328,7 @@ test "a group with many lineups doesn't hold up a dead end that's elsewhere" {
     for other in women[..at] { file.add("\n{woman} & {other}") }
   }
 
-  expect final_list(file, "Cygnet 1") == labeled(women[1..], "dead end")
+  expect final_rows(file, "Cygnet 1") == labeled(women[1..], "dead end")
 }
 
 // Nine nymphs in a line. Everyone knows them all, and the billed dancers have rehearsed in order.
@@ -354,11 +354,11 @@ fn nymphs(also_rehearsed: Str) -> Text {
 
 test "a group that's too large to cast as a whole still gets the right list" {
   dancers = samples.numbered("Dancer", 11)
-  expect final_list(nymphs(""), "Nymph 1") == labeled(dancers[1..], "dead end")
-  expect final_list(nymphs("Dancer 9 & Dancer 10"), "Nymph 1")
+  expect final_rows(nymphs(""), "Nymph 1") == labeled(dancers[1..], "dead end")
+  expect final_rows(nymphs("Dancer 9 & Dancer 10"), "Nymph 1")
     == labeled(["Dancer 2", "Dancer 10"], "9") + labeled(dancers[2..9] + ["Dancer 11"], "dead end")
 
   shortest: List<Text> = ["Dancer 11: 1", "Dancer 9: 8", "Dancer 2: 9", "Dancer 10: 9"]
-  expect final_list(nymphs("Dancer 9 & Dancer 10\nDancer 2 & Dancer 11"), "Nymph 1")
+  expect final_rows(nymphs("Dancer 9 & Dancer 10\nDancer 2 & Dancer 11"), "Nymph 1")
     == shortest + labeled(dancers[2..8], "dead end")
 }
