@@ -151,7 +151,7 @@ test "a note at the end of any line is refused, or changes nothing" {
 
 test "a ballet that's written down reads back with every scene, time, pair and dancer" (seed: u64) {
   var rng = random.new(seed)
-  for chain in [model.random_chain(seed), model.crowded_chain(seed)] {
+  for chain in [model.small_chain(seed), model.crowded_chain(seed)] {
     ballet = scribe.embellished(chain.billed.ballet.value, edit rng)
     billing = random_billing(ballet, edit rng)
     billed = parse(scribe.file_for(ballet, billing, edit rng))
@@ -163,7 +163,7 @@ test "a full casting is accepted just when it can be performed" {
   var accepted = 0, refused = 0
   for seed in 0..600 {
     var rng = random.new(u64(seed))
-    ballet = scribe.embellished(model.random_chain(u64(seed)).billed.ballet.value, edit rng)
+    ballet = scribe.embellished(model.small_chain(u64(seed)).billed.ballet.value, edit rng)
     dancers = ballet.roles.map(role => rng.choice(role.known_by) else DancerId(0))
     billing = dancers.map(dancer => some(dancer))
     file = scribe.file_for(ballet, billing, edit rng)
@@ -189,7 +189,7 @@ test "[Partnered roles] may be empty, or be left out along with the rehearsed pa
 // Losing [Dancers] or [Rehearsed] can only allow fewer casts.
 test "no section can be lost so that a rule goes with it" (seed: u64) {
   var rng = random.new(seed)
-  var ballet = scribe.embellished(model.random_chain(seed).billed.ballet.value, edit rng)
+  var ballet = scribe.embellished(model.small_chain(seed).billed.ballet.value, edit rng)
   if each(false, true) { (ballet.partnered, ballet.rehearsed) = (Set(), Set()) }
   heading = each("[Casting]", "[Partnered roles]", "[Costume changes]", "[Running order]")
   whole = uncommented(scribe.file_for(ballet, random_billing(ballet, edit rng), edit rng))

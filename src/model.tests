@@ -7,7 +7,7 @@ import ./chain { Chain }
 
 // Returns a ballet of up to six roles and six dancers, with one or two of them out. A role is
 // billed with no dancer if the few who were tried for it didn't fit.
-pub fn random_chain(seed: u64) -> Chain {
+pub fn small_chain(seed: u64) -> Chain {
   var rng = random.new(seed)
   (role_count, dancer_count) = (2 + rng.below(5), 3 + rng.below(4))
   var ballet = Ballet {
@@ -187,7 +187,7 @@ fn cast_the_rest(chain: Chain, dancers: [DancerId], changes: Int, edit fewest: I
 }
 
 test "backtracking agrees with trying every cast" (seed: u64) {
-  chain = random_chain(seed)
+  chain = small_chain(seed)
   expect fewest_changes_by_backtracking(chain) == fewest_changes(chain)
 }
 

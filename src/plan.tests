@@ -81,7 +81,7 @@ test "the line is on the sheet even if nobody is out, and a hold only if there i
 test "whoever follows the printed sheet gets the plan's cast" {
   var longest = 0
   for seed in 0..150 {
-    for start in [model.random_chain(u64(seed)), model.crowded_chain(u64(seed))] {
+    for start in [model.small_chain(u64(seed)), model.crowded_chain(u64(seed))] {
       :shortest(chain) = search.outlook_of(start) else continue
       sheet = Plan.of(chain)?.sheet() else panic("a finished chain is a plan")
       announced = model.cast_on_sheet(start.billed, sheet)

@@ -1,5 +1,5 @@
 import ./ballet_file
-import ./evenings
+import ./companies
 import ./model
 import ./samples { ada, bea, eve, gia, odette, swan }
 
@@ -85,7 +85,7 @@ fn agreed_lengths(
 
 test "the search agrees with trying every cast, from the start and after any first step" {
   set_time_limit(120s)
-  lengths = agreed_lengths(1500, model.random_chain, model.fewest_changes)
+  lengths = agreed_lengths(1500, model.small_chain, model.fewest_changes)
   expect lengths.has(none) and lengths.has(0) and lengths.has(5)
 }
 
@@ -99,7 +99,7 @@ test "the search agrees with backtracking, whatever the shape of a partnered gro
   set_time_limit(120s)
   lengths = agreed_lengths(
     300,
-    seed => evenings.corps_with_group(seed, 2),
+    seed => companies.corps_with_group(seed, 2),
     model.fewest_changes_by_backtracking,
   )
   expect lengths.has(none) and lengths.has(1) and lengths.has(7)
@@ -134,5 +134,5 @@ test "a waltz that's a couple short is a dead end, without trying every order" {
 // Only a bound that passes the number of roles shows a dead end, and a round may add just one.
 test "a full company's dead end doesn't take a round for each of its roles" {
   set_time_limit(120s)
-  expect outlook_of(evenings.chain_with_group(each(98, 294, 405)), branches: 90) is :dead_end
+  expect outlook_of(companies.full_chain_with_group(each(98, 294, 405)), branches: 90) is :dead_end
 }

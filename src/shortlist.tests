@@ -1,6 +1,6 @@
 import random
 import ./ballet_file
-import ./evenings
+import ./companies
 import ./model
 import ./samples { ada, bea, dot, finn, gia, odette, prince, swan }
 
@@ -96,7 +96,7 @@ test "a selection that's been moved keeps its dancer as the order changes" {
 }
 
 test "always taking the first name ends in as few changes as any cast could" (seed: u64) {
-  var chain = model.random_chain(seed)
+  var chain = model.small_chain(seed)
   fewest = model.fewest_changes(chain) else return
   while chain.cast.empty_roles().last() is some(role) {
     shortlist = opened(chain, role)
@@ -130,7 +130,7 @@ test "a full company's list is soon final, whether or not the evening can be sav
   set_time_limit(120s)
   var lengths = Set<Int?>()
   for seed in 0..30 {
-    chain = evenings.random_chain(u64(seed))
+    chain = companies.full_chain(u64(seed))
     shortlist =
       final_list(chain, chain.cast.empty_roles()[0], slices: 50) else panic("seed {seed} is slow")
     lengths.extend(shortlist.candidates.map(candidate => candidate.length()))
@@ -221,7 +221,7 @@ test "from any line, with any hold, each list is the one that the model gives" {
   var labels = Set<Text>()
   for seed in 0..count {
     var rng = random.new(u64(seed))
-    whole = if is_crowded { model.crowded_chain(u64(seed)) } else { model.random_chain(u64(seed)) }
+    whole = if is_crowded { model.crowded_chain(u64(seed)) } else { model.small_chain(u64(seed)) }
     for line in 0..whole.billed.ballet.scenes.size {
       evening = model.Evening { billed: whole.billed, out: whole.out, line, hold: rng.below(3) }
       labels.add_all(checked_labels(evening, edit rng))
@@ -248,7 +248,7 @@ test "a full company's list is soon final from partway through the evening too" 
   set_time_limit(120s)
   var labels = Set<Text>()
   for seed in 0..30 {
-    whole = evenings.random_chain(u64(seed))
+    whole = companies.full_chain(u64(seed))
     evening = model.Evening { billed: whole.billed, out: whole.out, line: seed % 20, hold: 0 }
     chain = samples.chain_from(evening.billed, evening.out, evening.line, evening.hold)
     role = chain.cast.empty_roles().last() else continue
@@ -291,14 +291,14 @@ test "a list is soon final beside three who all partner each other" {
 test "a full company's list is soon final, whatever the shape of a partnered group" {
   set_time_limit(120s)
   seeds = List.filled_by(30, seed => u64(seed))
-  expect slow_seeds(seeds, slices: 10, evenings.chain_with_group) == []
+  expect slow_seeds(seeds, slices: 10, companies.full_chain_with_group) == []
 }
 
 // The last four are rare ones, in which a mixture of lineups would do, but no one lineup does.
 test "so it is when a corps needs the group's dancers" {
   set_time_limit(120s)
   seeds = List.filled_by(100, seed => u64(seed)) + [1694, 2148, 2491, 2716]
-  expect slow_seeds(seeds, slices: 3, seed => evenings.corps_with_group(seed, 12)) == []
+  expect slow_seeds(seeds, slices: 3, seed => companies.corps_with_group(seed, 12)) == []
 }
 
 // The Fairies are a ring of five who clash with their neighbors, and two dancers can't share such

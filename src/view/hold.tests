@@ -316,7 +316,7 @@ test "however the hold is changed, the choices stay, and the screen is as if it 
     whole = if seed % 4 == 0 {
       model.crowded_chain(u64(seed))
     } else {
-      model.random_chain(u64(seed))
+      model.small_chain(u64(seed))
     }
 
     var evening = model.Evening { billed: whole.billed, out: whole.out, line: seed % 3, hold: 0 }

@@ -81,7 +81,7 @@ test "whoever is out, each of their roles is on the sheet or said to be over" {
     whole = if seed % 3 == 0 {
       model.crowded_chain(u64(seed))
     } else {
-      model.random_chain(u64(seed))
+      model.small_chain(u64(seed))
     }
 
     (billed, ballet) = (whole.billed, whole.billed.ballet)

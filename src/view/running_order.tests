@@ -137,7 +137,7 @@ test "whatever was chosen before, holding Enter prints the best sheet for the la
   actions: Actions,
 ) {
   set_time_limit(120s)
-  billed = each(model.random_chain(seed), model.crowded_chain(seed)).billed
+  billed = each(model.small_chain(seed), model.crowded_chain(seed)).billed
   var running = Running.of(billed)
   var evening = model.Evening { billed, out: [], line: 0, hold: 0 }
   rows = billed.ballet.scenes.size

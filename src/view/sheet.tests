@@ -81,7 +81,7 @@ test "whatever keys are pressed, only a cast that can perform is printed" (
   presses: List<u8>,
 ) {
   keys = ["\r", "\r", "\r", right, down, down, up, left, " ", "\t", "p"]
-  billed = each(model.random_chain(seed), model.crowded_chain(seed)).billed
+  billed = each(model.small_chain(seed), model.crowded_chain(seed)).billed
   var running = Running.of(billed, size: each((80, 24), (12, 5)))
   for press in presses.first_items(60) + [0, 0, 0, 0, 0, 0, 0, 10] {
     _ = running.press(keys[press % keys.size])

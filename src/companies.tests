@@ -1,30 +1,32 @@
-// Random ballets of a real company's size, most of which are too large for the model to solve.
+// Random ballets of a real company's size, for testing how soon a search ends. Most are too large
+// for the model to solve.
 import random
 import ./ballet { Ballet, DancerId, Role, RoleId, Scene }
 import ./cast { Cast }
 import ./chain { Chain }
 
 // Roles that come on together. If they're partnered, the women are shared evenly among the men.
-data Group { women: Size, men: Size, is_partnered: Bool = false }
+data Ensemble { women: Size, men: Size, is_partnered: Bool = false }
 
-const groups: List<Group> = [
-  Group { women: 24, men: 0 },
-  Group { women: 12, men: 12, is_partnered: true },
-  Group { women: 6, men: 6, is_partnered: true },
-  Group { women: 4, men: 4, is_partnered: true },
-  Group { women: 4, men: 2, is_partnered: true },
-  Group { women: 2, men: 1, is_partnered: true },
-  Group { women: 1, men: 1, is_partnered: true },
-  Group { women: 1, men: 1, is_partnered: true },
-  Group { women: 6, men: 0 },
-  Group { women: 4, men: 0 },
-  Group { women: 1, men: 2 },
-  Group { women: 0, men: 6 },
+const ensembles: List<Ensemble> = [
+  Ensemble { women: 24, men: 0 },
+  Ensemble { women: 12, men: 12, is_partnered: true },
+  Ensemble { women: 6, men: 6, is_partnered: true },
+  Ensemble { women: 4, men: 4, is_partnered: true },
+  Ensemble { women: 4, men: 2, is_partnered: true },
+  Ensemble { women: 2, men: 1, is_partnered: true },
+  Ensemble { women: 1, men: 1, is_partnered: true },
+  Ensemble { women: 1, men: 1, is_partnered: true },
+  Ensemble { women: 6, men: 0 },
+  Ensemble { women: 4, men: 0 },
+  Ensemble { women: 1, men: 2 },
+  Ensemble { women: 0, men: 6 },
 ]
 
 const scene_count = 24
 
-// Which roles of a group are partnered: one with three others or four, four in a line or a ring,
+// A group is roles that are tied together by partnerships, as in `Links.groups`. These are its
+// shapes: one role with three others or four, four in a line or a ring,
 // and three who all partner each other.
 const shapes: List<List<(Size, Size)>> = [
   [(0, 1), (0, 2), (0, 3)],
@@ -38,7 +40,7 @@ type Company { ballet: Ballet, billing: List<DancerId> = [] }
 
 // Returns a ballet of 100 roles, with one to three of the billed dancers out. Nobody can change
 // costume between one scene and the next, and the company has few dancers to spare.
-pub fn random_chain(seed: u64) -> Chain {
+pub fn full_chain(seed: u64) -> Chain {
   var rng = random.new(seed), out = List<DancerId>()
   (company, _) = full_company(edit rng)
   for _ in 0..=rng.below(3) { _ = out.push_unique(any_of(company.billing, edit rng)) }
@@ -46,7 +48,7 @@ pub fn random_chain(seed: u64) -> Chain {
 }
 
 // The same, with a partnered group added. One of its dancers is out, and sometimes one other.
-pub fn chain_with_group(seed: u64) -> Chain {
+pub fn full_chain_with_group(seed: u64) -> Chain {
   var rng = random.new(seed)
   var (company, women) = full_company(edit rng)
   shape = shapes[seed % u64(shapes.size)]
@@ -108,12 +110,12 @@ fn Company.new() -> Company {
 // Returns the company and its women.
 fn full_company(edit rng: random.Rng) -> (Company, List<DancerId>) {
   var company = Company.new(), women = List<DancerId>(), men = List<DancerId>()
-  parts = groups.map(group => {
+  parts = ensembles.map(ensemble => {
     first = rng.below(scene_count - 4)
     scenes = List.filled_by(1 + rng.below(3), _ => first + rng.below(5))
     (
-      company.add_roles(group.women, scenes, edit women, edit rng),
-      company.add_roles(group.men, scenes, edit men, edit rng),
+      company.add_roles(ensemble.women, scenes, edit women, edit rng),
+      company.add_roles(ensemble.men, scenes, edit men, edit rng),
     )
   })
 
@@ -125,7 +127,7 @@ fn full_company(edit rng: random.Rng) -> (Company, List<DancerId>) {
   for at, (ladies, lords) in parts {
     company.teach(ladies, women, edit rng)
     company.teach(lords, men, edit rng)
-    if groups[at].is_partnered { company.pair_off(ladies, lords, edit rng) }
+    if ensembles[at].is_partnered { company.pair_off(ladies, lords, edit rng) }
   }
 
   (company, women)
@@ -174,7 +176,7 @@ fn Company.add_roles(
   roles
 }
 
-// The group's own dancers and a few covers learn some or all of its places.
+// The dancers of these roles, and a few covers, learn some or all of them.
 fn Company.teach(edit self, roles: [RoleId], pool: [DancerId], edit rng: random.Rng) {
   covers = List.filled_by(max(4, roles.size / 2), _ => any_of(pool, edit rng))
   thoroughness = 2 + rng.below(3)
