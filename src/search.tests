@@ -1,3 +1,4 @@
+import /test/large_files
 import ./ballet_file
 import ./companies
 import ./model
@@ -106,12 +107,12 @@ test "the search agrees with backtracking, whatever the shape of a partnered gro
 }
 
 test "a corps with nobody to spare is a dead end, without trying every order" {
-  file = samples.corps(32, reach: 32, spare_knows: "")
+  file = large_files.corps(32, reach: 32, spare_knows: "")
   expect outlook_of(samples.first_dancer_out(file), branches: 1) is :dead_end
 }
 
 test "so is a scene with more roles than the company has dancers" {
-  file = samples.corps(32, reach: 32, spare_knows: "")
+  file = large_files.corps(32, reach: 32, spare_knows: "")
     .replace("Spare: \n", "")
     .replace("Swan 31: Dancer 31", "Swan 31:")
     .replace("Dancer 31:", "# Dancer 31:")
@@ -120,14 +121,14 @@ test "so is a scene with more roles than the company has dancers" {
 }
 
 test "a long chain through a corps is found, without trying every order" {
-  file = samples.corps(32, reach: 3, spare_knows: "Swan 31")
+  file = large_files.corps(32, reach: 3, spare_knows: "Swan 31")
   outlook = outlook_of(samples.first_dancer_out(file), branches: 500)
   expect outlook is :shortest(found) and found.steps.size == 12
 }
 
 // In the second, each spare dancer has a partner, but only by taking someone else's.
 test "a waltz that's a couple short is a dead end, without trying every order" {
-  file = samples.waltz(12, also_rehearsed: each("", "Spare woman & Man 1\nSpare man & Woman 2"))
+  file = large_files.waltz(12, also_rehearsed: each("", "Spare woman & Man 1\nSpare man & Woman 2"))
   expect outlook_of(samples.first_dancer_out(file), branches: 500) is :dead_end
 }
 

@@ -1,4 +1,5 @@
 import random
+import /test/large_files
 import ./ballet_file
 import ./companies
 import ./model
@@ -79,7 +80,7 @@ test "someone who would undo an earlier step is listed at the end" {
 }
 
 test "a selection that's been moved keeps its dancer as the order changes" {
-  corps = ballet_file.parse(samples.corps(48, reach: 8, spare_knows: "Swan 47"))
+  corps = ballet_file.parse(large_files.corps(48, reach: 8, spare_knows: "Swan 47"))
   var shortlist = opened(Chain.new(corps, [DancerId(20)]), 20)
   shortlist.select(1)
   dancer = shortlist.candidates[1].dancer
@@ -265,27 +266,29 @@ test "a full company's list is soon final from partway through the evening too" 
 test "a list is soon final beside the Rose Adagio" {
   guards: List<Text> = ["Dan", "Ed", "Finn", "Ian", "Jon", "Kit", "Leo", "Max", "Ned"]
   spares: List<Text> = ["Gus", "Hal"]
-  expect final_rows(samples.rose_adagio(""), "Guard 1") == labeled(guards + spares, "dead end")
-  expect final_rows(samples.rose_adagio("Ada & Gus"), "Guard 1")
+  expect final_rows(large_files.rose_adagio(""), "Guard 1") == labeled(guards + spares, "dead end")
+  expect final_rows(large_files.rose_adagio("Ada & Gus"), "Guard 1")
     == labeled(spares, "2") + labeled(guards, "3")
 }
 
 test "a list is soon final beside four cygnets in a line" {
-  women = samples.numbered("Woman", 16)[1..]
+  women = large_files.numbered("Woman", 16)[1..]
   rehearsed = ["Ann & Bea", "Bea & Cat", "Cat & Dot", "Eve & Fay"]
-  expect final_rows(samples.cygnets(4, "", rehearsed), "Swan 1")
+  expect final_rows(large_files.cygnets(4, "", rehearsed), "Swan 1")
     == labeled(women + ["Ann"], "dead end")
-  expect final_rows(samples.cygnets(4, "", rehearsed + ["Dot & Eve"]), "Swan 1")
+  expect final_rows(large_files.cygnets(4, "", rehearsed + ["Dot & Eve"]), "Swan 1")
     == labeled(["Ann"], "4") + labeled(women, "5")
 }
 
 test "a list is soon final beside three who all partner each other" {
-  women = samples.numbered("Woman", 16)[1..]
+  women = large_files.numbered("Woman", 16)[1..]
   rehearsed = ["Ann & Bea", "Bea & Cat", "Ann & Cat", "Bea & Dot", "Cat & Eve"]
-  expect final_rows(samples.cygnets(3, "Cygnet 1 & Cygnet 3", rehearsed), "Swan 1")
+  expect final_rows(large_files.cygnets(3, "Cygnet 1 & Cygnet 3", rehearsed), "Swan 1")
     == labeled(women + ["Ann"], "dead end")
-  expect final_rows(samples.cygnets(3, "Cygnet 1 & Cygnet 3", rehearsed + ["Cat & Dot"]), "Swan 1")
-    == labeled(["Ann"], "2") + labeled(women, "3")
+  expect final_rows(
+    large_files.cygnets(3, "Cygnet 1 & Cygnet 3", rehearsed + ["Cat & Dot"]),
+    "Swan 1",
+  ) == labeled(["Ann"], "2") + labeled(women, "3")
 }
 
 test "a full company's list is soon final, whatever the shape of a partnered group" {
@@ -304,8 +307,9 @@ test "so it is when a corps needs the group's dancers" {
 // The Fairies are a ring of five who clash with their neighbors, and two dancers can't share such
 // a ring. That's soon found, unless every lineup of the cygnets is tried first.
 test "a group with many lineups doesn't hold up a dead end that's elsewhere" {
-  (women, cygnets) = (samples.numbered("Woman", 12), samples.numbered("Cygnet", 4).join(", "))
-  fairies = samples.numbered("Fairy", 5)
+  (women, cygnets) =
+    (large_files.numbered("Woman", 12), large_files.numbered("Cygnet", 4).join(", "))
+  fairies = large_files.numbered("Fairy", 5)
   var file = """
     Gala
     [Casting]
@@ -333,13 +337,13 @@ test "a group with many lineups doesn't hold up a dead end that's elsewhere" {
 
 // Nine nymphs in a line. Everyone knows them all, and the billed dancers have rehearsed in order.
 fn nymphs(also_rehearsed: Str) -> Text {
-  roles = samples.numbered("Nymph", 9).join(", ")
+  roles = large_files.numbered("Nymph", 9).join(", ")
   """
     Nymphs
     [Casting]
     {List.filled_by(9, at => "Nymph {at + 1}: Dancer {at + 1}").join("\n")}
     [Dancers]
-    {samples.numbered("Dancer", 11).map(dancer => "{dancer}: {roles}").join("\n")}
+    {large_files.numbered("Dancer", 11).map(dancer => "{dancer}: {roles}").join("\n")}
     [Partnered roles]
     {List.filled_by(8, at => "Nymph {at + 1} & Nymph {at + 2}").join("\n")}
     [Rehearsed]
@@ -353,7 +357,7 @@ fn nymphs(also_rehearsed: Str) -> Text {
 }
 
 test "a group that's too large to cast as a whole still gets the right list" {
-  dancers = samples.numbered("Dancer", 11)
+  dancers = large_files.numbered("Dancer", 11)
   expect final_rows(nymphs(""), "Nymph 1") == labeled(dancers[1..], "dead end")
   expect final_rows(nymphs("Dancer 9 & Dancer 10"), "Nymph 1")
     == labeled(["Dancer 2", "Dancer 10"], "9") + labeled(dancers[2..9] + ["Dancer 11"], "dead end")

@@ -5,9 +5,9 @@ import net
 import settings
 import tasks
 import extra/tui
+import ./large_files { long_evening }
 
 const giselle: [u8] = embed "../examples/giselle.txt"
-const long_evening: [u8] = embed "../examples/long-evening.txt"
 
 const down = "\x1b[B"
 
@@ -34,6 +34,7 @@ fn play(ballet: [u8], steps: [(Str, Str)]) {
   :started(child) = exec.start("{program} ballet.txt", options) else panic("it didn't start")
   terminal = Exec.stream(child, :input) else panic("it has no terminal")
   var screen = tui.Pane.new(80, 24, 0)
+  wait_for(terminal, edit screen, "Who is out?")
   for (keys, awaited) in steps {
     terminal.add(keys.bytes)
     wait_for(terminal, edit screen, awaited)
@@ -44,101 +45,79 @@ fn play(ballet: [u8], steps: [(Str, Str)]) {
   if not exec.wait_for_end(child) is :exited(0) { panic("it didn't end cleanly") }
 }
 
-// More swans than any stage holds. Each dancer knows the ten places on either side of her own, and
-// the only spare dancer is at the far end.
-fn huge_corps() -> Text {
-  swans = List.filled_by(120, place => "Swan {place}")
-  var ballet = "Corps\n[Dancers]\n"
-  for place in 0..swans.size {
-    known = swans[max(place - 10, 0)..min(place + 11, swans.size)]
-    ballet.add("Dancer {place}: {known.join(", ")}\n")
-  }
-
-  ballet.add("Spare: Swan 119\n[Casting]\n")
-  for place, swan in swans { ballet.add("{swan}: Dancer {place}\n") }
-  ballet.add("[Costume changes]\n5m: {swans.join(", ")}\n")
-  ballet + "[Running order]\nLakeside (20m): {swans.join(", ")}\n"
-}
+// More swans than any stage holds, and the only spare dancer is at the far end.
+fn huge_corps() -> Text { large_files.corps(120, reach: 10, spare_knows: "Swan 119") }
 
 // Four cygnets in a line, and 24 swans. Ann can only be spared for the swans if Dot and Eve have
 // rehearsed.
-fn swan_lake(also_rehearsed: Str) -> Text {
-  swans = List.filled_by(24, place => "Swan {place}").join(", ")
-  cygnets = List.filled_by(4, place => "Cygnet {place}").join(", ")
-  var ballet = "Swan Lake\n"
-  for place in 0..24 {
-    ballet.add("[Casting]\nSwan {place}: Woman {place}\n[Dancers]\nWoman {place}: {swans}\n")
-  }
-
-  ballet + """
-    Ann: {cygnets}, {swans}
-    {["Bea", "Cat", "Dot", "Eve", "Fay"].map(woman => "{woman}: {cygnets}").join("\n")}
-    [Casting]
-    Cygnet 0: Ann\nCygnet 1: Bea\nCygnet 2: Cat\nCygnet 3: Dot
-    [Partnered roles]
-    Cygnet 0 & Cygnet 1\nCygnet 1 & Cygnet 2\nCygnet 2 & Cygnet 3
-    [Rehearsed]
-    Ann & Bea\nBea & Cat\nCat & Dot\nEve & Fay\n{also_rehearsed}
-    [Costume changes]
-    5m: {swans}, {cygnets}
-    [Running order]
-    Lakeside (25m): {swans}, {cygnets}
-    """
+fn swan_lake(also_rehearsed: [Str]) -> Text {
+  rehearsed = ["Ann & Bea", "Bea & Cat", "Cat & Dot", "Eve & Fay"] + also_rehearsed
+  large_files.cygnets(4, "", rehearsed, swan_count: 24)
 }
 
 fn main() {
+  // README.md's first example: holding Enter follows the shortest chain, and p prints it.
   play(giselle, [
-    ("", "Who is out?"),
     ("\r\r", "4 changes"),
     ("\r\r\r\r\r\r\r", "Everything is covered"),
     ("p", "\nWili 1   Elif Demir   Noor Haddad   The Wilis rise"),
   ])
-  play(huge_corps(), [("", "Who is out?"), ("\r\r", "13 changes"), ("q", "")])
-  play(long_evening, [
-    ("", "Who is out?"),
-    ("{down.repeat(18)} \r\r", "Woman 1 as Swan 19"),
-    ("q", ""),
-  ])
+
+  // From the interval, a role that's over frees its dancer.
   play(giselle, [
-    ("", "Who is out?"),
     (" r{down.repeat(7)}\r++", "Curtain held: 2m"),
     ("\r\r", "1 change"),
     ("\r", "Everything is covered"),
     ("p", "\nGiselle  Ruth Adeyemi  Alina Moreau  The Wilis rise"),
   ])
-  play(huge_corps(), [
-    ("", "Who is out?"),
-    ("r{down}\r\r\r", "too late"),
-    ("\x7f\x7f{"+".repeat(61)}", "Curtain held: 60m"),
-    ("\r\r", "13 changes"),
-    ("q", ""),
-  ])
-  play(long_evening, [
-    ("", "Who is out?"),
-    ("{down.repeat(18)} r{down.repeat(8)}\r", "From: Scene 8 (after Scene 7)"),
-    ("\r\r", "Woman 1 as Swan 19"),
-    ("q", ""),
-  ])
+
+  // A hold that's added partway down a chain lets it be finished, and then can't be shortened.
   play(giselle, [
-    ("", "Who is out?"),
     (" r{down.repeat(7)}\r\r\r{down}{down}\r\r", "2 more minutes"),
     ("++", "4 changes"),
     ("\r\r\r\r\r-", "Clara Voss needs this hold"),
     ("p", "Curtain held: 2m\nNot dancing: Alina Moreau\n"),
   ])
+
+  // A file that has lost its last scene shows that as a role that's over.
+  play(giselle.utf8_lossy().cut_text("Until dawn").0, [
+    (" r{down.repeat(11)}\r\r", "Giselle is over (last on in Albrecht's lilies)"),
+    ("p", "Not dancing: Alina Moreau\n\nEvery role is danced as billed."),
+  ])
+
+  // The largest corps is searched in time.
+  play(huge_corps(), [("\r\r", "13 changes"), ("q", "")])
+
+  // So it is from a chosen line, with the longest hold.
   play(huge_corps(), [
-    ("", "Who is out?"),
+    ("r{down}\r\r\r", "too late"),
+    ("\x7f\x7f{"+".repeat(61)}", "Curtain held: 60m"),
+    ("\r\r", "13 changes"),
+    ("q", ""),
+  ])
+
+  // And when its list is made again for a new hold, both on the screen and on the way back.
+  play(huge_corps(), [
     ("r{down}\r\r\r", "too late"),
     ("+++++", "13 changes"),
     ("\r+", "Curtain held: 6m"),
     ("\x7f", "13 changes"),
     ("q", ""),
   ])
-  play(swan_lake(""), [("", "Who is out?"), ("\r\r", "no way to cover everything"), ("q", "")])
-  play(swan_lake("Dot & Eve"), [("", "Who is out?"), ("\r\r", "4 changes"), ("q", "")])
-  play(giselle.utf8_lossy().cut_text("Until dawn").0, [
-    ("", "Who is out?"),
-    (" r{down.repeat(11)}\r\r", "Giselle is over (last on in Albrecht's lilies)"),
-    ("p", "Not dancing: Alina Moreau\n\nEvery role is danced as billed."),
+
+  // A long search goes on with no key pressed, until the shortest chain is selected.
+  play(long_evening, [("{down.repeat(18)} \r\r", "Woman 1 as Swan 19"), ("q", "")])
+
+  // So it does from partway through the evening.
+  play(long_evening, [
+    ("{down.repeat(18)} r{down.repeat(8)}\r", "From: Scene 8 (after Scene 7)"),
+    ("\r\r", "Woman 1 as Swan 19"),
+    ("q", ""),
   ])
+
+  // Beside a partnered group, a dead end is found without trying every order of the corps.
+  play(swan_lake([]), [("\r\r", "no way to cover everything"), ("q", "")])
+
+  // So is the chain, if the group can spare a dancer.
+  play(swan_lake(["Dot & Eve"]), [("\r\r", "4 changes"), ("q", "")])
 }

@@ -1,4 +1,5 @@
 // Going down a chain and back: the empty roles, a role's list, the explanations and the tree.
+import /test/large_files
 import ../samples
 import ./driver { Running, down, end, escape, left }
 
@@ -65,7 +66,7 @@ test "Esc goes back as far as the list of dancers, and doesn't quit" {
 }
 
 test "a long search goes on while the list is showing" {
-  var running = Running(samples.corps(48, reach: 8, spare_knows: "Swan 47"))
+  var running = Running(large_files.corps(48, reach: 8, spare_knows: "Swan 47"))
   expect running.press("\r\r").words().contains("Dancer 8 7 or more?")
   screen = running.finish_search().text()
   expect screen.contains("7 changes") and not screen.contains("or more?")
@@ -83,7 +84,7 @@ test "the tree shows the steps that have been taken, and what's still empty" {
 }
 
 test "Tab scrolls a long tree, and the next list has the keys again" {
-  var running = Running(samples.corps(20, reach: 1, spare_knows: "Swan 19"))
+  var running = Running(large_files.corps(20, reach: 1, spare_knows: "Swan 19"))
   expect not running.press("\r\r").words().contains("Spare?")
   expect running.press("\t{end}").words().contains("Spare?")
   expect Running().press("\r\t\r{down}").selection() == "Dot 3 changes"

@@ -1,5 +1,6 @@
 // Holding the curtain with + and -.
 import random
+import /test/large_files
 import ../ballet { DancerId, RoleId }
 import ../model
 import ../samples
@@ -119,7 +120,7 @@ test "the hold is from 0 to 60, and lasts until a row is chosen" {
 
 test "the line and the hold stay in view on every screen, however full it is" {
   (last, next) = ("Entrance of the Queen and all of her court", "The long interval with the drinks")
-  file = samples.corps(30, reach: 1, spare_knows: "Swan 29")
+  file = large_files.corps(30, reach: 1, spare_knows: "Swan 29")
     .replace("Corps", "Corps ".repeat(20))
     .replace("Lakeside", "{"Overture (1m)\n".repeat(30)}{last} (1m)\n{next} (5m)\nLakeside")
   var running = Running(file)
@@ -278,7 +279,7 @@ test "a refused - leaves the tree with the keys, and the finished sheet ready to
 
 test "+ and - work during a search, which goes on for the new hold" {
   set_time_limit(120s)
-  var running = opened_swan_0(samples.corps(48, reach: 8, spare_knows: "Swan 47"))
+  var running = opened_swan_0(large_files.corps(48, reach: 8, spare_knows: "Swan 47"))
   dancer = running.press(down).selected_dancer()
   expect running.app.is_searching()
   expect running.press("-").rows().all(row => row.ends_with(" too late"))
@@ -292,14 +293,14 @@ test "+ and - work during a search, which goes on for the new hold" {
 
 test "+ at 60 doesn't start a search again" {
   set_time_limit(120s)
-  var running = opened_swan_0(samples.corps(48, reach: 8, spare_knows: "Swan 47"))
+  var running = opened_swan_0(large_files.corps(48, reach: 8, spare_knows: "Swan 47"))
   _ = running.press("{left}{"+".repeat(55)}\r")
   finished = running.finish_search()
   expect running.press("+").text() == finished.text() and not running.app.is_searching()
 }
 
 test "+ and - work while the tree is being scrolled, and leave it where it is" {
-  var running = opened_swan_0(samples.corps(20, reach: 1, spare_knows: "Swan 19"))
+  var running = opened_swan_0(large_files.corps(20, reach: 1, spare_knows: "Swan 19"))
   scrolled = running.press("\t{end}")
   screen = running.press("++-")
   expect screen.words().contains("Curtain held: 6m") and screen.words().contains("Spare?")

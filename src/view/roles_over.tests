@@ -1,4 +1,5 @@
 // Roles with no scene left: they need no cover, and the screen names them above the sheet.
+import /test/large_files
 import ../model
 import ../samples
 import ./driver { Running, Snapshot, down, giselle_from, left }
@@ -108,7 +109,8 @@ test "whoever is out, each of their roles is on the sheet or said to be over" {
 
 test "however many roles are over, they and the whole sheet can be read by scrolling" {
   lakeside = "The lakeside, on which the swans come on in a long line from the wings"
-  file = samples.corps(30, reach: 0, spare_knows: "").replace("Lakeside", lakeside) + "\nBows (1m)"
+  file =
+    large_files.corps(30, reach: 0, spare_knows: "").replace("Lakeside", lakeside) + "\nBows (1m)"
   var running = Running(file)
   for row in 0..30 { running.mark_at(row) }
   running.choose_line("Bows")

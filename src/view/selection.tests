@@ -1,14 +1,13 @@
 // Where the selection goes when a list is sorted again, by a search or for a new hold.
+import /test/large_files
 import ./driver { Running, down, end, giselle_from, home, left, up }
 
 type Move = wait | wait_longer | up | down | home | end | scroll_tree | open_name | open_afresh
 type Moves = List<Move> where it.size <= 8
 
-const long_evening: [u8] = embed "../../examples/long-evening.txt"
-
 // Marks Woman 19 as out, and opens Swan 19.
 fn opened_swan_19() -> Running {
-  var running = Running(long_evening.utf8_lossy())
+  var running = Running(large_files.long_evening.utf8_lossy())
   running.mark("Woman 19")
   screen = running.press("\r\r").words()
   expect screen.contains("Out: Woman 19") and screen.contains("Who could dance Swan 19?")

@@ -1,5 +1,6 @@
 // The finished sheet: how it's shown, and what p prints.
 import unicode
+import /test/large_files
 import ../ballet { DancerId }
 import ../chain { Chain }
 import ../model
@@ -42,7 +43,8 @@ test "the sheet's title wraps after 75 columns of 80" {
 }
 
 test "a long sheet scrolls, and its wide rows are still cut" {
-  corps = samples.corps(20, reach: 1, spare_knows: "Swan 19").replace("Lakeside", "Lake".repeat(20))
+  corps =
+    large_files.corps(20, reach: 1, spare_knows: "Swan 19").replace("Lakeside", "Lake".repeat(20))
   screen = Running(corps).press("\r".repeat(41) + end)
   expect screen.words().contains("Swan 19 Spare Dancer 19 LakeLake")
   expect screen.words().contains("Every other role") and not screen.words().contains("CAST")
