@@ -5,7 +5,7 @@ part of ballet_file
 // A line such as `Lakeside (25m): Odette, Swan`, cut at the colon before its roles. `head` is the
 // name and the time, up to the closing bracket. If no colon follows a bracket, there's no head, and
 // `listed` is whatever follows the last colon.
-data SceneParts { head: Text?, listed: Text }
+data SceneParts { head: Str?, listed: Str }
 
 fn SceneParts.of(text: Str) -> SceneParts {
   if text.cut_text("):") is (head, some(listed)) { return SceneParts { head, listed } }
@@ -27,7 +27,8 @@ fn Line.scene(self, role_names: Names) -> Scene {
     fail @mistake("this line begins with Act, and lists no roles after a time. {advice}")
   }
 
-  parts = SceneParts.of(if is_bare_interval(@text) { "{@text}:" } else { @text })
+  text = if is_bare_interval(@text) { "{@text}:" } else { @text }
+  parts = SceneParts.of(text)
   some((name, some(length))) = parts.head?.cut_last('(')
     else fail @mistake("expected a scene, such as Lakeside (4m30s): Odette, Siegfried")
   if name.is_blank() { fail @missing_name() }
@@ -50,7 +51,8 @@ fn Line.scene(self, role_names: Names) -> Scene {
 // As an interval, a heading would count the act's time twice. It's judged on the line's key, so
 // that case and invisible marks can't hide one.
 fn is_act_heading(text: Str, role_names: Names) -> Bool {
-  rest = name_key(text).strip_prefix("act") else return false
+  key = name_key(text)
+  rest = key.strip_prefix("act") else return false
   if rest.char_list().first() is some(next) and unicode.is_letter(next) { return false }
 
   // A line that lists roles is a scene, even if it has lost its time.
