@@ -6,10 +6,10 @@
 // - A couple's lead pays for one partner, whom another role may pick as well.
 //
 // They overlap, since `Links` lists the couples and trios inside a group, and the couples inside a
-// trio. Each way takes over its roles' charges and leaves zeros, so the first to reach a role is
-// the one that counts, and a later one finds nothing left to pay. That's why the most exact goes
-// first, and how a group that's given up on falls back to its trios and couples. Any order would
-// give a true bound, but a lower one, so no proof would notice.
+// trio. Each way leaves zeros in place of the charges that it takes over, so the first to reach a
+// role is the one that counts, and a later one finds nothing left to pay. That's why the most exact
+// goes first, and how a group that's given up on falls back to its trios and couples. Any order
+// would give a true bound, so no proof would notice a wrong one, but the search would be slower.
 part of bound
 
 // What was paid for each of `Links.groups`, `trios` and `couples`, kept so that their picks can be
