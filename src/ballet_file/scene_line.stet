@@ -48,8 +48,8 @@ fn Line.scene(self, role_names: Names) -> Scene {
   scene
 }
 
-// As an interval, a heading would count the act's time twice. It's judged on the line's key, so
-// that case and invisible marks can't hide one.
+// As an interval, a heading would count the act's time twice. It's judged on the line's key, as a
+// name is, to ignore case and spacing.
 fn is_act_heading(text: Str, role_names: Names) -> Bool {
   key = name_key(text)
   rest = key.strip_prefix("act") else return false
