@@ -34,15 +34,20 @@ The screen:
 - The list of dancers shows the whole evening's casting, even the roles that are over.
 - A role's list leaves out the dancer who has just had to give it up. Equal chains are in the order
   of [Dancers], and so are those who are too late.
-- A key that leaves the selection where it is, such as Up on the first row, doesn't count as moving
-  it. Nor does scrolling the tree.
+- A selection that has been moved or opened stays with its dancer, even back on the first row, until
+  the list is opened afresh. A key that leaves it where it is, such as Up on the first row, doesn't
+  count as moving it. Nor does scrolling the tree, or changing the hold.
 - Those who are too late aren't counted as understudies, so their role has "nobody free". If the
   hold that they need would pass 60 minutes, the explanation says so.
-- Wherever the hold can be changed, the help line offers both + and -, even if one would be refused.
+- With a line chosen, + and - work on every screen but the running order, and the help line offers
+  both, even if one would be refused.
 - A name that's only selected or suggested isn't a choice, so - can make it too late. If several
   choices need the whole hold, a refused - names the earliest. That message stays until she opens
   something, goes back or lengthens the hold.
-- The lines about roles that are over scroll with the sheet, and a long one wraps.
+- The lines about roles that are over aren't printed. They scroll with the sheet, and a long one
+  wraps. A row of the sheet's table that's too wide is cut with … on the screen, but printed whole.
+- The sheet names the chosen line and any hold. With a line chosen, FIRST ON IN is a role's next
+  scene.
 - The exit code is 0 after p or q, 1 for a bad file, no terminal or a failed print, 2 for a wrong
   command line, and 130 after Ctrl-C.
 
@@ -56,9 +61,12 @@ The file:
   has one time in brackets, and a second is refused, since either could be meant.
 - A role's or a dancer's name can't have a colon, and a role's can't have a comma. A name with & can
   only come second in a pair. A name that has nothing but what rule 12 ignores is missing.
+- A name is shown as [Dancers] or [Casting] spells it.
 - A scene's name can't have `):`. If an interval's name has a colon, its line has to end with one.
 - The digit of a `#3` in the running order may be in any script.
-- In a line that lists no roles, "and" is a word wherever it has no letter or digit beside it, as in
-  `Odette and/or Swan (5m)`, and a role such as Lord and Lady counts as one part of the name. The
-  message names the first role that's found.
-- A line such as `Act II: Odette, Swan` is refused as a scene with no time, and not as a heading.
+- A line is named by a role if that's its whole name, or a whole part of it between commas, & or the
+  word "and". That's a word wherever it has no letter or digit beside it, as in
+  `Odette and/or Swan`, and a role such as Lord and Lady counts as one part. The message names the
+  first role that's found.
+- Act is a word if no letter follows it, so `Acte II (46m)` is an interval. A line such as
+  `Act II: Odette, Swan` is refused as a scene with no time, and not as a heading.
