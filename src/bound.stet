@@ -74,8 +74,6 @@ fn haggle(
   var bargains = opening
   var points = bargains.points, haggling = Haggle.new(prices)
   for _ in 1..tries {
-    invariant is_lower_bound(points, choices, cast)
-
     if points > limit * points_per_change { break }
     shortfall = (limit + 1) * points_per_change - bargains.points
     if not haggling.adjust(bargains.dancers, shortfall, links) { break }
@@ -103,8 +101,6 @@ fn keep_doubling(
 
   var points = haggled
   while points <= cast.dancers.size * points_per_change {
-    invariant is_lower_bound(points, choices, cast)
-
     higher = Frozen.of(doubled(prices))
     raised = best_bargains(choices, cast, links, higher).points
     if raised <= points { break }

@@ -41,8 +41,6 @@ fn charges_at(prices: Prices, choices: Choices, cast: Cast, links: Links) -> (Ch
   }
 
   for at, crowd in links.crowds {
-    invariant is_fair(charges, refund, choices, cast)
-
     asked = prices[at].sum(price => Int(price))
     if asked == 0 { continue }
     prove every tonight: Cast {

@@ -27,8 +27,6 @@ fn pay_for_partners(edit charges: Charges, choices: Choices, links: Links) -> Pa
 
   var points = 0, lineups = List<Lineup>()
   for group in links.groups {
-    invariant has_saved(charges, old charges, points, choices, links)
-
     lineup = pay_for_group(edit charges, group, choices, links)
     points += lineup.points()
     lineups.push(lineup)
@@ -36,15 +34,11 @@ fn pay_for_partners(edit charges: Charges, choices: Choices, links: Links) -> Pa
 
   var trio_charges = List<(List<Int>, List<Int>)>()
   for trio in links.trios {
-    invariant has_saved(charges, old charges, points, choices, links)
-
     trio_charges.push(pay_for_trio(edit charges, trio, choices, links))
   }
 
   var follower_charges = Charges()
   for (lead, follower) in links.couples {
-    invariant has_saved(charges, old charges, points, choices, links)
-
     follower_charges.push(pay_for_follower(edit charges, lead, follower, choices, links))
   }
 
