@@ -1,4 +1,3 @@
-import /test/large_files
 import ./ballet { DancerId, Scene }
 import ./chain { Chain }
 import ./model
@@ -84,7 +83,7 @@ test "the bound is exact for a ballet that's one crowd" (seed: u64) {
 }
 
 test "the bound counts the partner that a replacement has to bring" {
-  file = large_files.waltz(4, also_rehearsed: "Spare woman & Spare man")
+  file = samples.waltz(4, also_rehearsed: "Spare woman & Spare man")
   chain = samples.first_dancer_out(file)
   expect bound_at_start(chain) == 2 and model.fewest_changes_by_backtracking(chain) == 2
 }

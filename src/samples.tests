@@ -1,4 +1,5 @@
 // Ballets that several modules' tests share.
+import /test/large_files { numbered }
 import ./ballet { DancerId, Hold }
 import ./ballet_file
 import ./cast { Cast }
@@ -124,4 +125,69 @@ pub fn giselle_with_long_names() -> Text {
     .replace("Alina Moreau", "Alexandra Ansanelli-Moreau")
     .replace("Yuki Tanaka", "Marianela Nunez Tanaka")
     .replace("The Wilis rise", "Entrance of Myrtha and the Wilis")
+}
+
+// One scene of couples, numbered from 0. Every woman knows every lady's place, and every man every
+// lord's. Each has rehearsed only with their own partner, apart from the `also_rehearsed` lines.
+// One more woman and one more man have no role.
+pub fn waltz(couples: Size, also_rehearsed: Str) -> Text {
+  ladies = List.filled_by(couples, place => "Lady {place}").join(", ")
+  lords = List.filled_by(couples, place => "Lord {place}").join(", ")
+  var file = "Waltz\n"
+  for place in 0..couples {
+    file.add("""
+      [Casting]
+      Lady {place}: Woman {place}
+      Lord {place}: Man {place}
+      [Dancers]
+      Woman {place}: {ladies}
+      Man {place}: {lords}
+      [Partnered roles]
+      Lady {place} & Lord {place}
+      [Rehearsed]
+      Woman {place} & Man {place}
+
+      """)
+  }
+
+  file + """
+    {also_rehearsed}
+    [Dancers]
+    Spare woman: {ladies}
+    Spare man: {lords}
+    [Costume changes]
+    5m: {ladies}, {lords}
+    [Running order]
+    Waltz (8m): {ladies}, {lords}
+    """
+}
+
+// Aurora needs four men who have rehearsed with her. Without Carl, Ada has three and Bea has two.
+pub fn rose_adagio(also_rehearsed: Str) -> Text {
+  men = ["Carl", "Dan", "Ed", "Finn", "Ian", "Jon", "Kit", "Leo", "Max", "Ned", "Gus", "Hal"]
+  (guards, princes) = (numbered("Guard", 10).join(", "), numbered("Prince", 4).join(", "))
+  """
+    The Sleeping Beauty
+    [Casting]
+    Aurora: Ada
+    {List.filled_by(4, at => "Prince {at + 1}: {men[at]}").join("\n")}
+    {List.filled_by(10, at => "Guard {at + 1}: {men[at]}").join("\n")}
+    [Dancers]
+    {men.map(man => "{man}: {princes}, {guards}").join("\n")}
+    Ada: Aurora
+    Bea: Aurora
+    [Partnered roles]
+    {numbered("Aurora & Prince", 4).join("\n")}
+    [Rehearsed]
+    {men[..4].map(man => "Ada & {man}").join("\n")}
+    Bea & Gus
+    Bea & Hal
+    {also_rehearsed}
+    [Costume changes]
+    5m: Aurora, {princes}, {guards}
+    [Running order]
+    Prologue (25m): {guards}
+    Interval (20m)
+    Rose Adagio (8m): Aurora, {princes}
+    """
 }

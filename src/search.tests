@@ -128,7 +128,7 @@ test "a long chain through a corps is found, without trying every order" {
 
 // In the second, each spare dancer has a partner, but only by taking someone else's.
 test "a waltz that's a couple short is a dead end, without trying every order" {
-  file = large_files.waltz(12, also_rehearsed: each("", "Spare woman & Man 1\nSpare man & Woman 2"))
+  file = samples.waltz(12, also_rehearsed: each("", "Spare woman & Man 1\nSpare man & Woman 2"))
   expect outlook_of(samples.first_dancer_out(file), branches: 500) is :dead_end
 }
 

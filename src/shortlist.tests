@@ -266,8 +266,8 @@ test "a full company's list is soon final from partway through the evening too" 
 test "a list is soon final beside the Rose Adagio" {
   guards: List<Text> = ["Dan", "Ed", "Finn", "Ian", "Jon", "Kit", "Leo", "Max", "Ned"]
   spares: List<Text> = ["Gus", "Hal"]
-  expect final_rows(large_files.rose_adagio(""), "Guard 1") == labeled(guards + spares, "dead end")
-  expect final_rows(large_files.rose_adagio("Ada & Gus"), "Guard 1")
+  expect final_rows(samples.rose_adagio(""), "Guard 1") == labeled(guards + spares, "dead end")
+  expect final_rows(samples.rose_adagio("Ada & Gus"), "Guard 1")
     == labeled(spares, "2") + labeled(guards, "3")
 }
 

@@ -1,5 +1,5 @@
-// Ballets' files that are hard to search. They're here, and not in src/samples.tests, so that
-// run.stet can use them as well as the tests.
+// The large ballets that both run.stet and the tests use. A script can't import src/samples.tests,
+// which has the others.
 
 // A ballet of 100 roles. With Woman 19 out, the list for Swan 19 takes several slices of searching,
 // and the name that ends up first doesn't start there.
@@ -32,71 +32,6 @@ pub fn corps(size: Size, reach: Size, spare_knows: Str) -> Text {
     5m: {swans.join(", ")}
     [Running order]
     Lakeside (20m): {swans.join(", ")}
-    """
-}
-
-// One scene of couples, numbered from 0. Every woman knows every lady's place, and every man every
-// lord's. Each has rehearsed only with their own partner, apart from the `also_rehearsed` lines.
-// One more woman and one more man have no role.
-pub fn waltz(couples: Size, also_rehearsed: Str) -> Text {
-  ladies = List.filled_by(couples, place => "Lady {place}").join(", ")
-  lords = List.filled_by(couples, place => "Lord {place}").join(", ")
-  var file = "Waltz\n"
-  for place in 0..couples {
-    file.add("""
-      [Casting]
-      Lady {place}: Woman {place}
-      Lord {place}: Man {place}
-      [Dancers]
-      Woman {place}: {ladies}
-      Man {place}: {lords}
-      [Partnered roles]
-      Lady {place} & Lord {place}
-      [Rehearsed]
-      Woman {place} & Man {place}
-
-      """)
-  }
-
-  file + """
-    {also_rehearsed}
-    [Dancers]
-    Spare woman: {ladies}
-    Spare man: {lords}
-    [Costume changes]
-    5m: {ladies}, {lords}
-    [Running order]
-    Waltz (8m): {ladies}, {lords}
-    """
-}
-
-// Aurora needs four men who have rehearsed with her. Without Carl, Ada has three and Bea has two.
-pub fn rose_adagio(also_rehearsed: Str) -> Text {
-  men = ["Carl", "Dan", "Ed", "Finn", "Ian", "Jon", "Kit", "Leo", "Max", "Ned", "Gus", "Hal"]
-  (guards, princes) = (numbered("Guard", 10).join(", "), numbered("Prince", 4).join(", "))
-  """
-    The Sleeping Beauty
-    [Casting]
-    Aurora: Ada
-    {List.filled_by(4, at => "Prince {at + 1}: {men[at]}").join("\n")}
-    {List.filled_by(10, at => "Guard {at + 1}: {men[at]}").join("\n")}
-    [Dancers]
-    {men.map(man => "{man}: {princes}, {guards}").join("\n")}
-    Ada: Aurora
-    Bea: Aurora
-    [Partnered roles]
-    {numbered("Aurora & Prince", 4).join("\n")}
-    [Rehearsed]
-    {men[..4].map(man => "Ada & {man}").join("\n")}
-    Bea & Gus
-    Bea & Hal
-    {also_rehearsed}
-    [Costume changes]
-    5m: Aurora, {princes}, {guards}
-    [Running order]
-    Prologue (25m): {guards}
-    Interval (20m)
-    Rose Adagio (8m): Aurora, {princes}
     """
 }
 
